@@ -23,7 +23,7 @@ const air_drag = 0.000006
 const rubbing_torque = 0.00006
 
 // A flick is hard enough to bend the spring by this many radians.
-const flick_reach = 0.4
+const flick_reach = 0.3
 
 // How fast the collar is going down, and how fast the lean is growing.
 pub data Motion { speed: F64 = 0.0, swing: F64 = 0.0 }
@@ -32,6 +32,8 @@ pub data Body { tuning: Tuning, lean: F64, motion: Motion = Motion {}, load: F64
 
 // A body that hangs still, with its spring bent just enough to bear it.
 pub fn Body.new(tuning: Tuning) -> Body {
+  claim result.lean >= 0.0
+
   masses = tuning.masses()
   sag = masses.moment * gravity / tuning.stiffness()
   Body { tuning, lean: tuning.play() + sag, load: masses.total * gravity }

@@ -1,0 +1,84 @@
+// The birds in the box. Each carries its own lane of the tape, and only `advance` can mark it.
+import ./body { Body }
+import ./collar { Finish }
+import ./tape { Mark, Tape }
+import ./tuning { Tuning }
+
+pub table Name | label: Str | as_made: Tuning {
+  ruby         | "Ruby"     | Tuning { spring: 40, weight: 3, gap: 8 }
+  pip          | "Pip"      | Tuning { spring: 85, weight: 1, gap: 9 }
+  bruno        | "Bruno"    | Tuning { spring: 25, weight: 6, gap: 6 }
+  dash         | "Dash"     | Tuning { spring: 45, weight: 0, gap: 10 }
+  olive        | "Olive"    | Tuning { spring: 20, weight: 0, gap: 7 }
+  tock         | "Tock"     | Tuning { spring: 70, weight: 8, gap: 7 }
+  hush         | "Hush"     | Tuning { spring: 50, weight: 0, gap: 4 }
+  ziggy        | "Ziggy"    | Tuning { spring: 40, weight: 6, gap: 13 }
+}
+
+pub type Bird {
+  pub readonly name: Name,
+  pub readonly body: Body,
+  pub readonly tape: Tape,
+
+  // How many nanometers it has come down, on all poles together.
+  fallen: Int = 0,
+}
+
+pub fn Bird.new(name: Name) -> Bird { Bird { name, body: Body(name.as_made), tape: Tape() } }
+
+// The rule of the tape: from one tick to the next, a bird gains one mark if its beak has come onto
+// the pole, and otherwise its tape is as it was. So a beak that rests there is marked only once.
+pub spec fn is_marked_truly(before: Bird, after: Bird, tick: Int) -> Bool {
+  if after.body.is_beak_on_pole() and not before.body.is_beak_on_pole() {
+    mark = after.tape.marks.last() else return false
+    kept = before.tape.marks.filter(earlier => earlier.tick >= tick - tape.kept_ticks)
+    mark.tick == tick
+      and after.tape.marks == kept + [mark]
+      and after.tape.total == before.tape.total + 1
+  } else {
+    identical(after.tape, before.tape)
+  }
+}
+
+// Rocks on to the given tick, having dropped by some nanometers.
+pub fn Bird.advance(edit self, tick: Int, drop: Int) {
+  claim is_marked_truly(old self, self, tick)
+
+  was_on_pole = @body.is_beak_on_pole()
+  @body.rock()
+  @fallen += drop
+  if @body.is_beak_on_pole() and not was_on_pole {
+    strength = (-@body.motion.swing).to_degrees().to_int_clamped()
+    @tape.punch(Mark { tick, strength, fallen: @fallen })
+  }
+}
+
+// Nothing else that's done to a bird brings its beak to the pole or touches its tape.
+spec fn is_unmarked(before: Bird, after: Bird) -> Bool {
+  identical(after.body.lean, before.body.lean) and identical(after.tape, before.tape)
+}
+
+pub fn Bird.accelerate(edit self, finish: Finish, push: F64) {
+  claim is_unmarked(old self, self)
+
+  @body.accelerate(finish, push)
+}
+
+pub fn Bird.flick(edit self) {
+  claim is_unmarked(old self, self)
+
+  @body.flick()
+}
+
+pub fn Bird.retune(edit self, tuning: Tuning) {
+  claim is_unmarked(old self, self)
+
+  @body.tuning = tuning
+}
+
+// Stills the bird, as a hand does that picks it up.
+pub fn Bird.steady(edit self) {
+  claim not @body.is_beak_on_pole() and identical(@tape, old @tape)
+
+  @body = Body(@body.tuning)
+}
