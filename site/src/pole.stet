@@ -1,0 +1,91 @@
+// A pole and the birds that ride it. Depths are whole nanometers, measured down from the highest
+// place that a collar can be, so that no rounding can let one bird through another.
+import ./bird { Bird }
+import ./collar { Finish }
+import ./tuning { Tuning }
+
+pub const millimeter = 1_000_000
+
+// How far a collar can go, from the knob at the top to the stand at the foot.
+pub const travel = 440 * millimeter
+
+// Each collar carries a wire fender as tall as its bird. Two collars are this far apart when their
+// fenders meet.
+pub const spacing = 88 * millimeter
+
+pub data Rider { bird: Bird, depth: Int }
+
+// The riders are listed from the top down.
+pub type Pole {
+  pub readonly riders: List<Rider> = [],
+  pub finish: Finish = :bare,
+
+  // Whether it's the other way up from how it began, which puts its birds on the other side.
+  pub readonly is_turned: Bool = false,
+}
+  claim every rider in @riders { 0 <= rider.depth <= travel }
+  claim every i in 1..@riders.size { @riders[i - 1].depth + spacing <= @riders[i].depth }
+
+pub fn Pole.new() -> Pole { Pole {} }
+
+// The least depth that's free below the first `count` riders.
+pub fn Pole.ceiling(self, count: Size) -> Int {
+  if count == 0 { 0 } else { @riders[count - 1].depth + spacing }
+}
+
+// The greatest depth that's free above the rider at `index` and those after it.
+pub fn Pole.floor(self, index: Size) -> Int {
+  if index < @riders.size { @riders[index].depth - spacing } else { travel }
+}
+
+// A place for one more bird: its depth, and how many riders would be above it.
+pub data Spot { index: Size, depth: Int }
+
+// The free place that's nearest to a depth, or none if no gap is large enough.
+pub fn Pole.spot_near(self, wanted: Int) -> Spot? {
+  var spots = List<Spot>()
+  for index in 0..=@riders.size {
+    (ceiling, floor) = (@ceiling(index), @floor(index))
+    if ceiling <= floor {
+      spots.push(Spot { index, depth: wanted.clamp(ceiling, floor) })
+    }
+  }
+
+  spots.min_by(spot => (spot.depth - wanted).abs())
+}
+
+// Hangs a bird at rest in a free place.
+pub fn Pole.hang(edit self, take bird: Bird, spot: Spot) {
+  require spot.index <= @riders.size, @ceiling(spot.index) <= spot.depth <= @floor(spot.index)
+
+  bird.steady()
+  @riders.insert(spot.index, Rider { bird, depth: spot.depth })
+}
+
+pub fn Pole.take_off(edit self, index: Size) -> Bird { @riders.remove(index).bird }
+
+pub fn Pole.flick(edit self, index: Size) { @riders[index].bird.flick() }
+
+pub fn Pole.retune(edit self, index: Size, tuning: Tuning) { @riders[index].bird.retune(tuning) }
+
+// Turns the pole end for end. Each bird swivels upright on its spring, and the jolt sets it off.
+pub fn Pole.turn_over(edit self) {
+  // Each bird stays where it was on the wood, so it has the same neighbors.
+  claim @riders.size == old @riders.size
+  claim every i, rider in @riders {
+    was = (old @riders)[@riders.size - 1 - i]
+    rider.bird.name == was.bird.name
+      and rider.depth == travel - was.depth
+      and identical(rider.bird.tape, was.bird.tape)
+  }
+
+  @riders = @riders.reversed().map(turned)
+  @is_turned = not @is_turned
+}
+
+fn turned(rider: Rider) -> Rider {
+  var bird = rider.bird
+  bird.steady()
+  bird.flick()
+  Rider { bird, depth: travel - rider.depth }
+}
