@@ -59,7 +59,7 @@ spec fn is_unmarked(before: Bird, after: Bird) -> Bool {
 }
 
 pub fn Bird.accelerate(edit self, finish: Finish, push: F64) {
-  claim is_unmarked(old self, self)
+  claim is_unmarked(old self, self) and @body.is_held_truly(finish)
 
   @body.accelerate(finish, push)
 }

@@ -55,24 +55,46 @@ pub fn Body.rock(edit self) {
 }
 
 // The speed that the collar gains in a tick from each newton that's left to move it.
-pub fn Body.give(self) -> F64 { tick_seconds / @tuning.masses().felt_at_collar() }
+pub fn Body.give(self) -> F64 {
+  claim 0.01 <= result <= 1.0
+
+  tick_seconds / @tuning.masses().felt_at_collar()
+}
 
 // The force that would stop the collar within this tick, if no other bird were touching it.
 pub fn Body.own_load(self, finish: Finish) -> F64 { @coasting(finish).speed / @give() }
 
+// The rule of the collar: a jammed one is at a stop, and one that's at a stop has the grip for its
+// load, to within a nanonewton. A collar has no grip unless it's tilted onto the pole.
+pub spec fn Body.is_held_truly(self, finish: Finish) -> Bool {
+  now = @collar(finish)
+  grip = if @lean.abs() > @tuning.play() { now.grip() } else { 0.0 }
+  (if now.is_jammed() { @motion.speed == 0.0 })
+    and (if @motion.speed == 0.0 { not (@load.abs() - grip > 1e-9) })
+}
+
 // Works out the motion for the next tick, given how hard the birds around it `push` it down.
 pub fn Body.accelerate(edit self, finish: Finish, push: F64) {
-  claim if @collar(finish).is_jammed() { @motion.speed == 0.0 }
+  claim @is_held_truly(finish)
 
   free = @coasting(finish)
   @load = @own_load(finish) + push
-  slip = @collar(finish).slip()
-  speed = if slip == 0.0 { 0.0 } else { slip * @give() }
+  speed = speed_from(@collar(finish).slip(), @give())
+  prove if @load.abs() - @collar(finish).grip() > 1e-9 { @collar(finish).grip() >= 0.0 }
+  prove if @load.abs() - @collar(finish).grip() > 1e-9 { speed != 0.0 }
 
   // When the collar is checked, the bird carries on downward. This is what keeps the toy going.
   masses = @tuning.masses()
   swing = free.swing + (free.speed - speed) * masses.moment / masses.inertia
   @motion = Motion { speed, swing }
+}
+
+fn speed_from(force: F64, give: F64) -> F64 {
+  proved require 0.01 <= give <= 1.0
+  claim if force == 0.0 { result == 0.0 }
+  claim if force.abs() > 1e-9 { result != 0.0 }
+
+  force * give
 }
 
 // The motion that one tick of gravity and the spring would leave, on a pole with no friction.

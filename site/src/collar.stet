@@ -40,6 +40,8 @@ pub fn Collar.spring_torque(self) -> F64 { @stiffness * (@lean - @tilt()) }
 // The most friction that the pole can give. The two rims are a collar's height apart, and between
 // them they resist all of the spring's torque.
 pub fn Collar.grip(self) -> F64 {
+  claim not (result < 0.0)
+
   if not @is_wedged() { return 0.0 }
   rim_force = @spring_torque().abs() / height
   2.0 * rim_force * @finish.friction
@@ -49,7 +51,11 @@ pub fn Collar.is_jammed(self) -> Bool { @is_wedged() and @load.abs() <= @grip() 
 
 // The part of a load that's left over when friction has borne all that it can.
 pub fn excess(load: F64, grip: F64) -> F64 {
-  if load > grip { load - grip } else if load < -grip { load + grip } else { 0.0 }
+  claim if load.abs() - grip > 1e-9 { result.abs() > 1e-9 }
+
+  if not (load.abs() > grip) { return 0.0 }
+  beyond = load.abs() - grip
+  if load > 0.0 { beyond } else { -beyond }
 }
 
 // The force that's left to move the collar.

@@ -1,7 +1,9 @@
 // A pole and the birds that ride it. Depths are whole nanometers, measured down from the highest
 // place that a collar can be, so that no rounding can let one bird through another.
-import ./bird { Bird }
+import ./bird { Bird, is_marked_truly }
+import ./body { tick_seconds }
 import ./collar { Finish }
+import ./crowd { Slider }
 import ./tuning { Tuning }
 
 pub const millimeter = 1_000_000
@@ -88,4 +90,60 @@ fn turned(rider: Rider) -> Rider {
   bird.steady()
   bird.flick()
   Rider { bird, depth: travel - rider.depth }
+}
+
+// Moves the pole's birds on to the given tick.
+pub fn Pole.step(edit self, tick: Int) {
+  // The birds are in the order that they were, and the rules of the tape and the collar hold.
+  claim @riders.size == old @riders.size
+  claim every i, now in @riders { now.bird.name == (old @riders)[i].bird.name }
+  claim every i, now in @riders { is_marked_truly((old @riders)[i].bird, now.bird, tick) }
+  claim every i, now in @riders { is_moved_truly((old @riders)[i], now, @floor(i + 1)) }
+  claim every now in @riders { now.bird.body.is_held_truly(@finish) }
+
+  if @riders.is_empty() { return }
+  @slide(tick)
+  pushes = crowd.pushes(@riders.map(rider => rider.slider(@finish)), @closing_speeds())
+  for i in 0..@riders.size { @riders[i].bird.accelerate(@finish, pushes[i]) }
+}
+
+// A collar that has stopped stays put. One that's slipping does go down, unless it's hard against
+// the bird below or the stand.
+spec fn is_moved_truly(before: Rider, after: Rider, floor: Int) -> Bool {
+  speed = before.bird.body.motion.speed
+  (if speed == 0.0 { after.depth == before.depth })
+    and (if 0.00001 <= speed <= 1000.0 { after.depth > before.depth or after.depth == floor })
+}
+
+// The lowest bird goes first, which makes room for those that follow it.
+fn Pole.slide(edit self, tick: Int) {
+  claim @riders.size == old @riders.size
+  claim every i, now in @riders { now.bird.name == (old @riders)[i].bird.name }
+  claim every i, now in @riders { is_marked_truly((old @riders)[i].bird, now.bird, tick) }
+  claim every i, now in @riders { is_moved_truly((old @riders)[i], now, @floor(i + 1)) }
+
+  for i in reverse 0..@riders.size {
+    from = @riders[i].depth
+    to = (from + @riders[i].wanted_drop()).clamp(@ceiling(i), @floor(i + 1))
+    @riders[i].depth = to
+    @riders[i].bird.advance(tick, to - from)
+  }
+}
+
+const nanometers_a_meter = 1e9
+
+fn Rider.wanted_drop(self) -> Int {
+  (@bird.body.motion.speed * tick_seconds * nanometers_a_meter).to_int_clamped(-travel, travel)
+}
+
+fn Rider.slider(self, finish: Finish) -> Slider {
+  held = @bird.body
+  Slider { load: held.own_load(finish), grip: held.collar(finish).grip(), give: held.give() }
+}
+
+// The free length of pole above the rider at `index`. Past the last one, it's the length below it.
+pub fn Pole.room_above(self, index: Size) -> Int { @floor(index) + spacing - @ceiling(index) }
+
+fn Pole.closing_speeds(self) -> List<F64> {
+  List.filled_by(@riders.size + 1, i => F64(@room_above(i)) / nanometers_a_meter / tick_seconds)
 }

@@ -43,3 +43,65 @@ test "taking a bird off leaves the others where they were" {
   expect pole.take_off(1).name == :pip
   expect layout(pole) == [(:ruby, 30), (:dash, 440)]
 }
+
+fn run(edit pole: Pole, seconds: Int) {
+  for tick in 1..=seconds * body.ticks_a_second { pole.step(tick) }
+}
+
+test "a flicked bird pecks its way to the stand, and comes to rest there" {
+  var pole = pole_with([(:ruby, 0)])
+  pole.flick(0)
+  run(edit pole, 20)
+  Rider { bird, depth } = pole.riders[0]
+  expect travel - depth < millimeter / 10 and bird.body.motion.swing.abs() < 0.01
+  expect 50 <= bird.tape.total <= 60
+}
+
+test "a quick bird catches a slow one, and then they come down together" {
+  var pole = pole_with([(:dash, 0), (:bruno, 150)])
+  pole.flick(0)
+  pole.flick(1)
+  run(edit pole, 4)
+  expect pole.room_above(1) < 10 * millimeter
+
+  // Alone, Dash would be 320 mm down by now, and Bruno 266.
+  expect pole.riders[0].depth < 250 * millimeter and pole.riders[1].depth > 270 * millimeter
+}
+
+test "a bird that hangs still holds up the one that lands on it" {
+  var pole = pole_with([(:ruby, 0), (:tock, 150)])
+  pole.flick(0)
+  run(edit pole, 8)
+  expect layout(pole) == [(:ruby, 62), (:tock, 150)]
+}
+
+test "on an oiled pole, birds that nobody flicked slide into a pile on the stand" {
+  var pole = pole_with([(:ruby, 0), (:pip, 100), (:bruno, 250)])
+  pole.finish = :oiled
+  run(edit pole, 5)
+  expect layout(pole) == [(:ruby, 264), (:pip, 352), (:bruno, 440)]
+}
+
+test "no collar stands still for 10 ms unless it jams or rests on something" (
+  birds: [(Name, Tuning, u8)],
+  finish: Finish,
+) {
+  var pole = pole_with(birds.map(((name, _, depth)) => (name, 2 * Int(depth))))
+  pole.finish = finish
+  for i in 0..pole.riders.size {
+    pole.retune(i, birds[i].1)
+    pole.flick(i)
+  }
+
+  var unexplained = List.filled(pole.riders.size, 0)
+  for tick in 1..=1500 {
+    depths = pole.riders.map(rider => rider.depth)
+    pole.step(tick)
+    for i, rider in pole.riders {
+      is_propped = pole.room_above(i + 1) < 1000
+      is_stuck = rider.depth == depths[i] and not rider.bird.body.collar(finish).is_jammed()
+      unexplained[i] = if is_stuck and not is_propped { unexplained[i] + 1 } else { 0 }
+      expect unexplained[i] < 20 and rider.bird.body.load.is_finite()
+    }
+  }
+}
