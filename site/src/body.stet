@@ -45,6 +45,9 @@ pub fn Body.collar(self, finish: Finish) -> Collar {
 
 pub fn Body.is_beak_on_pole(self) -> Bool { @lean <= beak_lean }
 
+// Whether it's moving too slowly to see.
+pub fn Body.is_quiet(self) -> Bool { @motion.speed.abs() < 0.0001 and @motion.swing.abs() < 0.05 }
+
 pub fn Body.flick(edit self) {
   @motion.swing = flick_reach * (@tuning.stiffness() / @tuning.masses().inertia).sqrt()
 }

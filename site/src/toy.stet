@@ -1,0 +1,111 @@
+// The whole toy: its poles, its box of birds and its clock.
+import ./bird { Bird, Name }
+import ./body { ticks_a_second }
+import ./collar { Finish }
+import ./pole { Pole }
+import ./tuning { Tuning }
+
+pub const pole_count = 4
+
+// The clock stops once nothing has stirred for this long, which is more than half of any swing.
+const settling_ticks = ticks_a_second / 5
+
+// Every bird is in just one place: on a pole, or in the box.
+pub type Toy {
+  pub readonly poles: List<Pole>,
+  box: List<Bird>,
+  pub readonly tick: Int = 0,
+  quiet_ticks: Int = settling_ticks,
+}
+
+// Which pole a bird is on, and how many birds are above it.
+pub data Place { pole: Size, index: Size }
+
+pub fn Toy.new() -> Toy {
+  Toy { poles: List.filled(pole_count, Pole()), box: Name.all.map(name => Bird(name)) }
+}
+
+// It's none for a bird that's in the box.
+pub fn Toy.place_of(self, name: Name) -> Place? {
+  for at, each in @poles {
+    if each.riders.find_where(rider => rider.bird.name == name) is some(index) {
+      return Place { pole: at, index }
+    }
+  }
+
+  none
+}
+
+fn Toy.box_index(self, name: Name) -> Size {
+  @box.find_where(each => each.name == name) else panic("a bird has gone missing")
+}
+
+pub fn Toy.bird(self, name: Name) -> read Bird {
+  place = @place_of(name) else return @box[@box_index(name)]
+  @poles[place.pole].riders[place.index].bird
+}
+
+pub fn Toy.is_still(self) -> Bool { @quiet_ticks >= settling_ticks }
+
+pub fn Toy.step(edit self) {
+  @tick += 1
+  for edit each in @poles { each.step(@tick) }
+  is_quiet = @poles.all(each => each.riders.all(rider => rider.bird.body.is_quiet()))
+  @quiet_ticks = if is_quiet { @quiet_ticks + 1 } else { 0 }
+}
+
+fn Toy.wake(edit self) { @quiet_ticks = 0 }
+
+// Hangs a bird as near as it'll go to a depth. If the pole has no room, the bird stays where it is
+// and the result is false.
+pub fn Toy.hang(edit self, name: Name, on: Size, depth: Int) -> Bool {
+  is_there_already = @place_of(name)?.pole == on
+  if not is_there_already and @poles[on].spot_near(depth) is none { return false }
+
+  lifted = @lift(name)
+  spot = @poles[on].spot_near(depth) else panic("the room on the pole has gone")
+  @poles[on].hang(lifted, spot)
+  @wake()
+  true
+}
+
+pub fn Toy.put_away(edit self, name: Name) {
+  var lifted = @lift(name)
+  lifted.steady()
+  @box.push(lifted)
+}
+
+fn Toy.lift(edit self, name: Name) -> Bird {
+  place = @place_of(name) else return @box.remove(@box_index(name))
+
+  // Another bird may have been resting on this one.
+  @wake()
+  @poles[place.pole].take_off(place.index)
+}
+
+pub fn Toy.flick(edit self, name: Name) {
+  place = @place_of(name) else return
+  @poles[place.pole].flick(place.index)
+  @wake()
+}
+
+pub fn Toy.retune(edit self, name: Name, tuning: Tuning) {
+  if @place_of(name) is some(place) {
+    @poles[place.pole].retune(place.index, tuning)
+    @wake()
+  } else {
+    edit boxed = @box[@box_index(name)]
+    boxed.retune(tuning)
+    boxed.steady()
+  }
+}
+
+pub fn Toy.refinish(edit self, which: Size, finish: Finish) {
+  @poles[which].finish = finish
+  @wake()
+}
+
+pub fn Toy.turn_over(edit self, which: Size) {
+  @poles[which].turn_over()
+  @wake()
+}

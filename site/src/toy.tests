@@ -1,0 +1,87 @@
+import ./pole { millimeter }
+
+fn run(edit toy: Toy, ticks: Int) {
+  for _ in 0..ticks { toy.step() }
+}
+
+test "a bird moves from the box to a pole, to another, and back to the box" {
+  var toy = Toy()
+  expect toy.place_of(:pip) is none
+  expect toy.hang(:pip, 1, 0) and toy.place_of(:pip) == Place { pole: 1, index: 0 }
+  expect toy.hang(:pip, 3, 0) and toy.poles[1].riders.is_empty()
+  toy.put_away(:pip)
+  expect toy.place_of(:pip) is none
+}
+
+test "a full pole refuses a bird, but its own can be moved" {
+  var toy = Toy()
+  for name in Name.all[..6] { expect toy.hang(name, 0, 0) }
+  expect toy.hang(:ziggy, 2, 0)
+  before = toy
+  expect not toy.hang(:ziggy, 0, 0) and toy == before
+  expect toy.hang(:pip, 0, 0) and toy.place_of(:pip) == Place { pole: 0, index: 1 }
+}
+
+test "the toy is still only when its birds have come to rest" {
+  var toy = Toy()
+  expect toy.is_still()
+  _ = toy.hang(:ruby, 0, 400 * millimeter)
+  toy.flick(:ruby)
+  while not toy.is_still() and toy.tick < 20 * ticks_a_second { toy.step() }
+  expect toy.is_still() and toy.poles[0].room_above(1) < millimeter
+}
+
+test "oiling a pole sets a still toy going" {
+  var toy = Toy()
+  _ = toy.hang(:ruby, 0, 0)
+  run(edit toy, ticks_a_second)
+  expect toy.is_still()
+  toy.refinish(0, :oiled)
+  run(edit toy, ticks_a_second / 4)
+  expect not toy.is_still() and toy.poles[0].riders[0].depth > millimeter
+}
+
+// Two poles are enough, and they bring the birds together more often.
+type Which = Int where 0 <= it <= 1
+
+type Move =
+  | hang(Name, Which, u8)
+  | put_away(Name)
+  | flick(Name)
+  | retune(Name, Tuning)
+  | refinish(Which, Finish)
+  | turn_over(Which)
+  | wait(u8)
+
+fn make(edit toy: Toy, move: Move) {
+  match move {
+    :hang(name, on, depth) => _ = toy.hang(name, on, 2 * Int(depth) * millimeter)
+    :put_away(name) => toy.put_away(name)
+    :flick(name) => toy.flick(name)
+    :retune(name, tuning) => toy.retune(name, tuning)
+    :refinish(which, finish) => toy.refinish(which, finish)
+    :turn_over(which) => toy.turn_over(which)
+    :wait(_) => {}
+  }
+}
+
+test "whatever is done, no bird is lost or doubled, and each tape counts the contacts" (
+  moves: List<Move>,
+) {
+  var toy = Toy(), contacts = List.filled(Name.all.size, 0)
+  for name in Name.all[..5] { _ = toy.hang(name, Int(name) % 2, 0) }
+  for move in moves {
+    make(edit toy, move)
+    for _ in 0..(if move is :wait(ticks) { 3 * Int(ticks) } else { 40 }) {
+      leans = Name.all.map(name => toy.bird(name).body.lean)
+      toy.step()
+      for i, name in Name.all {
+        if leans[i] > -0.18 and toy.bird(name).body.lean <= -0.18 { contacts[i] += 1 }
+      }
+    }
+
+    riding = toy.poles.flat_map(each => each.riders.map(rider => rider.bird.name))
+    expect (riding + toy.box.map(each => each.name)).sorted_by(name => Int(name)) == Name.all
+    expect Name.all.map(name => toy.bird(name).tape.total) == contacts
+  }
+}
