@@ -8,7 +8,7 @@ import ./tuning { Tuning }
 
 pub const millimeter = 1_000_000
 
-// How far a collar can go, from the knob at the top to the stand at the foot.
+// How far a collar can go, from the stand at one end to the stand at the other.
 pub const travel = 440 * millimeter
 
 // Each collar carries a wire fender as tall as its bird. Two collars are this far apart when their

@@ -1,0 +1,73 @@
+// The poles, and the birds that are on them.
+import ./bench
+import ./collar { Finish }
+import ./figure { Figure }
+import ./layout { end_size, fender_reach, half_length }
+import ./outline { pole_radius }
+import ./pole { Pole, Rider }
+
+pub view Stage() {
+  <svg id="poles" viewBox="0 0 {layout.width} {layout.height}" role="group" aria-label="The poles">
+    for which, each in bench.toy.poles key which { <Mast which={which} shown={each}/> }
+  </svg>
+}
+
+view Mast(which: Size, shown: Pole) {
+  <g id="pole-{which + 1}" transform="translate({layout.pole_x(which)} {layout.middle})">
+    <Dowel finish={shown.finish}/>
+    for rider in shown.riders key rider.bird.name { <Perched rider={rider} finish={shown.finish}/> }
+  </g>
+}
+
+view Dowel(finish: Finish) {
+  <g class="dowel finish-{finish.name}">
+    <rect
+      class="wood"
+      x={-pole_radius}
+      y={-half_length}
+      width={2.0 * pole_radius}
+      height={2.0 * half_length}
+    />
+    <rect class="gloss" x="-2.6" y={-half_length} width="1.6" height={2.0 * half_length}/>
+    <rect class="shade" x="2" y={-half_length} width="2" height={2.0 * half_length}/>
+    for side in [1, -1] {
+      <g transform="scale(1 {side}) translate(0 {half_length})">
+        <path
+          class="foot"
+          d="M -9 0 H 9 C 9 9 14 12 30 14 V {end_size - 4.0} H -30 V 14 C -14 12 -9 9 -9 0 Z"
+        />
+        <rect class="foot-rim" x="-34" y={end_size - 7.0} width="68" height="7" rx="3"/>
+      </g>
+    }
+  </g>
+}
+
+view Perched(rider: Rider, finish: Finish) {
+  live name = rider.bird.name
+
+  <g
+    class="rider"
+    transform="translate(0 {layout.collar_y(rider.depth).to_fixed(2)})"
+    role="button"
+    tabindex="0"
+    aria-label="Flick {@name.label}"
+    on.click={bench.flick(@name)}
+    on.keydown.enter={bench.flick(@name)}
+    on.keydown.space.prevent={bench.flick(@name)}
+  >
+    <rect class="reach" x="-14" y={-fender_reach} width="74" height={2.0 * fender_reach} rx="10"/>
+    <Fender/>
+    <Figure name={@name} tuning={rider.bird.body.tuning} collar={rider.bird.body.collar(finish)}/>
+  </g>
+}
+
+// A wire from the collar to a felt ring above and below it. These are what meet when birds catch
+// up.
+view Fender() {
+  for side in [1, -1] {
+    <g transform="scale(1 {side})">
+      <path class="wire" d="M -6 0 C -13 8 -13 30 -5 {fender_reach - 2.0}"/>
+      <rect class="felt" x="-6.5" y={fender_reach - 3.5} width="13" height="3.5" rx="1.4"/>
+    </g>
+  }
+}
