@@ -6,16 +6,15 @@
   --font-heading: "Iowan Old Style", "Palatino Linotype", Palatino, Georgia, serif;
   --font-size: 14px;
   --wall: light-dark(#f4ecdc, #1b1815);
-  --baize: #17403f;
+  --baize: #14383c;
   --brass: #dcb04e;
   --dark-brass: #8c6a1c;
   --cream: #fdf6e4;
   --ink: #26201b;
+  background: var(--wall);
 }
 
-body { background: var(--wall) }
-
-main { max-width: 1500px; margin: 0 auto; padding: 12px 20px }
+body { background: none }
 
 /* Each bird's paint. Its coat is also its color on the tape. */
 .plumage-ruby { --coat: #de4535; --wing: #8e1f22; --crest: #fbc94a }
@@ -30,5 +29,3 @@ main { max-width: 1500px; margin: 0 auto; padding: 12px 20px }
 .finish-bare { --wood: #e4bf88; --gloss: 0.2 }
 .finish-waxed { --wood: #d1903f; --gloss: 0.45 }
 .finish-oiled { --wood: #8d4f26; --gloss: 0.7 }
-
-.stage { max-width: 620px }

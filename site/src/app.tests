@@ -1,4 +1,4 @@
-import test_tabs { BrowserTab, css, open_tab, wait }
+import test_tabs { BrowserTab, css, open_blank_tab, open_tab, wait }
 
 with test_tabs
 
@@ -6,7 +6,8 @@ with test_tabs
 fn depth(tab: BrowserTab, name: Str) -> F64 {
   transform = tab.attribute("Flick {name}", "transform") else panic("{name} isn't on a pole")
   y = (transform.strip_prefix("translate(0 ")?.strip_suffix(")"))?.to_float()
-  220.0 + (y else panic("the transform has another form"))
+  is_turned = tab.count(css(".turned [aria-label='Flick {name}']")) == 1
+  220.0 + (y else panic("the transform has another form")) * if is_turned { -1.0 } else { 1.0 }
 }
 
 test "Ruby hangs still until she's flicked, and then comes down" {
@@ -14,7 +15,7 @@ test "Ruby hangs still until she's flicked, and then comes down" {
   wait(1s)
   expect depth(tab, "Ruby") == 0.0
   tab.click("Flick Ruby")
-  wait(2s)
+  wait(4s)
   expect 80.0 < depth(tab, "Ruby") < 100.0
 }
 
@@ -24,4 +25,82 @@ test "a bird can be flicked from the keyboard" {
   tab.press_in("Flick Ruby", key)
   wait(1s)
   expect depth(tab, "Ruby") > 10.0
+}
+
+// Ruby comes down 44 mm in each of the toy's seconds.
+test "each pace runs the toy at the rate that it says" {
+  (pace, time) =
+    each(("Full speed", 1s), ("Half speed", 2s), ("Slow motion", 8s), ("Very slow motion", 32s))
+  tab = open_tab("/")
+  tab.set_frame_rate(25)
+  tab.click(pace)
+  expect tab.attribute(pace, "aria-pressed") == "true"
+  tab.click("Flick Ruby")
+  wait(time)
+  expect 40.0 < depth(tab, "Ruby") < 48.0
+}
+
+test "a pause holds everything, until Play or a flick" {
+  tab = open_tab("/")
+  for resume in ["Play", "Flick Ruby"] {
+    tab.click("Pause")
+    paused_at = depth(tab, "Olive")
+    wait(1s)
+    expect depth(tab, "Olive") == paused_at
+    tab.click(resume)
+    wait(1s)
+    expect 10.0 < depth(tab, "Olive") - paused_at < 35.0
+  }
+}
+
+test "the toy waits for someone who has asked for less motion" {
+  tab = open_blank_tab()
+  tab.set_reduced_motion(true)
+  tab.visit("/")
+  wait(1s)
+  expect depth(tab, "Dash") == 0.0 and tab.is_visible("Play")
+  tab.click("Flick all")
+  wait(1s)
+  expect depth(tab, "Dash") > 10.0 and depth(tab, "Ruby") > 10.0
+}
+
+test "turning a pole over swaps its birds end for end, and leaves the other poles" {
+  tab = open_tab("/")
+  tab.click("Turn pole 2 over")
+  expect (depth(tab, "Bruno"), depth(tab, "Dash"), depth(tab, "Tock")) == (280.0, 440.0, 140.0)
+  wait(2s)
+  expect depth(tab, "Bruno") > 300.0
+  tab.click("Turn all")
+  expect depth(tab, "Ruby") == 440.0 and depth(tab, "Dash") < 1.0
+}
+
+test "a turned pole's birds end up on its other side, head up" {
+  tab = open_tab("/")
+  tab.click("Turn pole 1 over")
+  wait(1s)
+  wood = tab.bounding_box(css("#pole-1 .wood"))
+  crest = tab.bounding_box(css("#pole-1 .crest"))
+  expect crest.x < wood.x and crest.y > wood.y + wood.height / 2.0
+  expect crest.y < tab.bounding_box(css("#pole-1 .tail")).y
+}
+
+test "oil lets a hanging bird slide without a flick, and wax doesn't" {
+  tab = open_tab("/")
+  tab.type("Finish of pole 1", "Waxed")
+  wait(1s)
+  expect depth(tab, "Ruby") == 0.0
+  tab.type("Finish of pole 1", "Oiled")
+  wait(3s)
+  expect depth(tab, "Ruby") > 439.0
+}
+
+test "Keep turning turns a pole once its birds are down, and no other" {
+  tab = open_tab("/")
+  tab.type("Finish of pole 1", "Oiled")
+  wait(3s)
+  tab.type("Finish of pole 1", "Bare")
+  expect tab.count(css(".turned")) == 0
+  tab.click("Keep turning")
+  wait(2s)
+  expect tab.count(css(".turned")) == 1 and depth(tab, "Ruby") < 50.0
 }

@@ -1,23 +1,69 @@
 // The page's state: the toy, the clock that drives it, and the things that a person can do to it.
 import ./bird { Name }
 import ./body { ticks_a_second }
+import ./collar { Finish }
 import ./scenes { Scene }
 
+// How many seconds pass for the toy in each second of ours.
+pub table Pace | label: Str | spoken: Str        | rate: F64 {
+  full         | "1×"       | "Full speed"       | 1.0
+  half         | "1/2"      | "Half speed"       | 0.5
+  slow         | "1/8"      | "Slow motion"      | 0.125
+  crawl        | "1/32"     | "Very slow motion" | 0.03125
+}
+
 pub var toy = Scene.chase.set_up()
+pub var pace = Pace.half
+pub var is_paused = Window.matches_media("(prefers-reduced-motion: reduce)")
+pub var keeps_turning = false
 
 task run {
-  run while not @toy.is_still()
+  run while not @is_paused and not @toy.is_still()
 
   var last_frame = await Window.next_frame(), owed = 0.0
   loop {
     now = await Window.next_frame()
 
     // A hidden tab gets no frames, so a long gap counts as a short one.
-    owed += min(now - last_frame, 50.0) / 1000.0 * F64(ticks_a_second)
+    owed += min(now - last_frame, 50.0) / 1000.0 * @pace.rate * F64(ticks_a_second)
     last_frame = now
     for _ in 0..owed.floor().to_int_clamped() { @toy.step() }
     owed -= owed.floor()
   }
 }
 
-pub fn flick(name: Name) { @toy.flick(name) }
+task turn_poles_that_have_run_down {
+  run while @keeps_turning and not @is_paused
+
+  loop {
+    await sleep(1s)
+    for which in 0..@toy.poles.size {
+      if @toy.poles[which].has_run_down() { @toy.turn_over(which) }
+    }
+  }
+}
+
+pub fn set_pace(chosen: Pace) { @pace = chosen }
+pub fn toggle_pause() { @is_paused = not @is_paused }
+pub fn set_keeps_turning(is_on: Bool) { @keeps_turning = is_on }
+
+// Whoever sets a bird going wants to see it go, so this ends a pause, as turning a pole does.
+pub fn flick(name: Name) {
+  @toy.flick(name)
+  @is_paused = false
+}
+
+pub fn flick_all() {
+  for name in Name.all { flick(name) }
+}
+
+pub fn turn_over(which: Size) {
+  @toy.turn_over(which)
+  @is_paused = false
+}
+
+pub fn turn_all_over() {
+  for which in 0..@toy.poles.size { turn_over(which) }
+}
+
+pub fn refinish(which: Size, finish: Finish) { @toy.refinish(which, finish) }

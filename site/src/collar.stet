@@ -6,10 +6,10 @@
 pub const height = 0.010
 
 // What a pole is coated with, and the coefficient of friction between that and a collar.
-pub table Finish | label: Str  | friction: F64 {
-  bare           | "Bare wood" | 0.7
-  waxed          | "Waxed"     | 0.35
-  oiled          | "Oiled"     | 0.15
+pub table Finish | label: Str | friction: F64 {
+  bare           | "Bare"     | 0.7
+  waxed          | "Waxed"    | 0.35
+  oiled          | "Oiled"    | 0.15
 }
 
 // A collar at one instant.

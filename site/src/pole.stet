@@ -144,6 +144,13 @@ fn Rider.slider(self, finish: Finish) -> Slider {
 // The free length of pole above the rider at `index`. Past the last one, it's the length below it.
 pub fn Pole.room_above(self, index: Size) -> Int { @floor(index) + spacing - @ceiling(index) }
 
+// Whether its birds have come down, and are piled on the stand. A full pole's can't go anywhere.
+pub fn Pole.has_run_down(self) -> Bool {
+  top = @riders.first() else return false
+  left_to_fall = travel - (@riders.size - 1) * spacing - top.depth
+  left_to_fall < millimeter and top.depth > millimeter
+}
+
 fn Pole.closing_speeds(self) -> List<F64> {
   List.filled_by(@riders.size + 1, i => F64(@room_above(i)) / nanometers_a_meter / tick_seconds)
 }

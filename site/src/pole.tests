@@ -44,6 +44,13 @@ test "taking a bird off leaves the others where they were" {
   expect layout(pole) == [(:ruby, 30), (:dash, 440)]
 }
 
+test "a pole has run down when all of its birds are piled on the stand" {
+  expect pole_with([(:ruby, 440), (:pip, 352)]).has_run_down()
+  expect not pole_with([(:ruby, 440), (:pip, 350)]).has_run_down()
+  expect not Pole().has_run_down()
+  expect not pole_with(Name.all.map(name => (name, 0))).has_run_down()
+}
+
 fn run(edit pole: Pole, seconds: Int) {
   for tick in 1..=seconds * body.ticks_a_second { pole.step(tick) }
 }

@@ -1,7 +1,7 @@
 svg {
   display: block;
   width: 100%;
-  background: radial-gradient(120% 90% at 50% 20%, #22595a, var(--baize) 70%, #102f30);
+  background: linear-gradient(#14383c, #235c58 75%, #2c6a5f);
   user-select: none;
 }
 
@@ -18,3 +18,12 @@ svg {
 .reach { fill: transparent }
 .rider:hover .reach { fill: rgb(255 255 255 / 0.07) }
 .rider:focus-visible .reach { stroke: var(--cream); stroke-width: 1.5 }
+
+/* The pole goes round first, and then its birds right themselves. */
+.turned { transform: rotate(180deg) }
+.turned .swivel { transform: scaleY(-1) }
+
+@media (prefers-reduced-motion: no-preference) {
+  .mast { transition: transform 600ms cubic-bezier(0.5, 0, 0.25, 1) }
+  .swivel { transition: transform 280ms ease-in-out 380ms }
+}

@@ -1,4 +1,5 @@
 // The poles, and the birds that are on them.
+import ./backdrop { Backdrop }
 import ./bench
 import ./collar { Finish }
 import ./figure { Figure }
@@ -8,14 +9,20 @@ import ./pole { Pole, Rider }
 
 pub view Stage() {
   <svg id="poles" viewBox="0 0 {layout.width} {layout.height}" role="group" aria-label="The poles">
+    <Backdrop/>
     for which, each in bench.toy.poles key which { <Mast which={which} shown={each}/> }
   </svg>
 }
 
+// A pole is drawn as it first stood, and the style sheet swings it round when it's turned over.
 view Mast(which: Size, shown: Pole) {
   <g id="pole-{which + 1}" transform="translate({layout.pole_x(which)} {layout.middle})">
-    <Dowel finish={shown.finish}/>
-    for rider in shown.riders key rider.bird.name { <Perched rider={rider} finish={shown.finish}/> }
+    <g class="mast" class.turned={shown.is_turned}>
+      <Dowel finish={shown.finish}/>
+      for rider in shown.riders key rider.bird.name {
+        <Perched rider={rider} finish={shown.finish} is_turned={shown.is_turned}/>
+      }
+    </g>
   </g>
 }
 
@@ -42,12 +49,13 @@ view Dowel(finish: Finish) {
   </g>
 }
 
-view Perched(rider: Rider, finish: Finish) {
+view Perched(rider: Rider, finish: Finish, is_turned: Bool) {
   live name = rider.bird.name
+  live y = layout.collar_y(rider.depth) * if is_turned { -1.0 } else { 1.0 }
 
   <g
     class="rider"
-    transform="translate(0 {layout.collar_y(rider.depth).to_fixed(2)})"
+    transform="translate(0 {@y.to_fixed(2)})"
     role="button"
     tabindex="0"
     aria-label="Flick {@name.label}"
@@ -57,7 +65,9 @@ view Perched(rider: Rider, finish: Finish) {
   >
     <rect class="reach" x="-14" y={-fender_reach} width="74" height={2.0 * fender_reach} rx="10"/>
     <Fender/>
-    <Figure name={@name} tuning={rider.bird.body.tuning} collar={rider.bird.body.collar(finish)}/>
+    <g class="swivel">
+      <Figure name={@name} tuning={rider.bird.body.tuning} collar={rider.bird.body.collar(finish)}/>
+    </g>
   </g>
 }
 

@@ -1,0 +1,21 @@
+/* The stage is as large as the window's height allows, and the instruments have the rest. */
+main {
+  display: grid;
+  grid-template-columns: clamp(540px, min(100dvh - 215px, 50vw), 900px) minmax(0, 760px);
+  justify-content: center;
+  align-items: start;
+  gap: 12px 16px;
+  padding: 12px 20px;
+}
+
+.masthead { grid-column: 1 / -1; display: flex; flex-wrap: wrap; align-items: baseline; gap: 2px 16px }
+.masthead h1 { margin: 0; font-size: 28px }
+.masthead p { margin: 0; color: var(--muted-foreground) }
+
+.theater {
+  overflow: hidden;
+  border: 1px solid var(--border);
+  border-radius: 12px;
+  background: var(--card);
+  box-shadow: 0 6px 20px rgb(60 35 10 / 0.16);
+}

@@ -1,0 +1,21 @@
+.toolbar { display: flex; flex-wrap: wrap; align-items: center; gap: 8px; padding: 8px 10px }
+.switch { font-size: 13px; white-space: nowrap }
+.clock { display: flex; align-items: center; gap: 6px; margin-inline-start: auto }
+.clock .segmented button { min-width: 30px; padding-inline: 4px }
+
+.plinths { display: grid; grid-template-columns: repeat(4, 1fr); padding: 2px 0 10px; background: #4a2f1c }
+.plinth { display: flex; flex-wrap: wrap; justify-content: center; gap: 4px; min-width: 0; padding: 0 3px }
+.plinth select { width: 80px; max-width: 100%; padding-inline: 8px 22px; font-size: 12.5px }
+
+.plinth select, .plinth button {
+  min-height: 30px;
+  height: 30px;
+  border: 1px solid #94704a;
+  background-color: #35200f;
+  color: var(--cream);
+}
+
+.plinth button { width: 30px; min-width: 30px }
+
+/* A pole whose birds are all down asks to be turned. */
+.plinth button.ready { background-color: var(--brass); color: var(--ink) }
