@@ -19,3 +19,6 @@ main {
   background: var(--card);
   box-shadow: 0 6px 20px rgb(60 35 10 / 0.16);
 }
+
+.instruments { display: grid; grid-template-columns: minmax(0, 1fr); gap: 12px }
+.panel { padding: 12px 14px; border: 1px solid var(--border); border-radius: 12px; background: var(--card) }

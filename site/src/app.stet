@@ -1,5 +1,8 @@
+import widgets/toasts
+import ./box { BirdBox }
 import ./controls { PoleControls, Toolbar }
 import ./stage { Stage }
+import ./workshop { Workshop }
 
 view Page() {
   <main>
@@ -12,5 +15,10 @@ view Page() {
       <Stage/>
       <PoleControls/>
     </section>
+    <div class="instruments">
+      <BirdBox/>
+      <section class="panel inspector" aria-label="The chosen bird"><Workshop/></section>
+    </div>
+    <toasts.ToastList/>
   </main>
 }

@@ -1,14 +1,7 @@
-import test_tabs { BrowserTab, css, open_blank_tab, open_tab, wait }
+import test_tabs { css, open_blank_tab, open_tab, wait }
+import ./readings { depth }
 
 with test_tabs
-
-// How many millimeters a bird is drawn below the top of its pole's travel of 440.
-fn depth(tab: BrowserTab, name: Str) -> F64 {
-  transform = tab.attribute("Flick {name}", "transform") else panic("{name} isn't on a pole")
-  y = (transform.strip_prefix("translate(0 ")?.strip_suffix(")"))?.to_float()
-  is_turned = tab.count(css(".turned [aria-label='Flick {name}']")) == 1
-  220.0 + (y else panic("the transform has another form")) * if is_turned { -1.0 } else { 1.0 }
-}
 
 test "Ruby hangs still until she's flicked, and then comes down" {
   tab = open_tab("/")

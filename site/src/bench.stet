@@ -1,8 +1,10 @@
 // The page's state: the toy, the clock that drives it, and the things that a person can do to it.
+import widgets/toasts
 import ./bird { Name }
 import ./body { ticks_a_second }
 import ./collar { Finish }
 import ./scenes { Scene }
+import ./tuning { Tuning }
 
 // How many seconds pass for the toy in each second of ours.
 pub table Pace | label: Str | spoken: Str        | rate: F64 {
@@ -13,6 +15,7 @@ pub table Pace | label: Str | spoken: Str        | rate: F64 {
 }
 
 pub var toy = Scene.chase.set_up()
+pub var chosen = Scene.chase.star
 pub var pace = Pace.half
 pub var is_paused = Window.matches_media("(prefers-reduced-motion: reduce)")
 pub var keeps_turning = false
@@ -43,7 +46,7 @@ task turn_poles_that_have_run_down {
   }
 }
 
-pub fn set_pace(chosen: Pace) { @pace = chosen }
+pub fn set_pace(wanted: Pace) { @pace = wanted }
 pub fn toggle_pause() { @is_paused = not @is_paused }
 pub fn set_keeps_turning(is_on: Bool) { @keeps_turning = is_on }
 
@@ -67,3 +70,13 @@ pub fn turn_all_over() {
 }
 
 pub fn refinish(which: Size, finish: Finish) { @toy.refinish(which, finish) }
+
+pub fn choose(name: Name) { @chosen = name }
+pub fn retune(tuning: Tuning) { @toy.retune(@chosen, tuning) }
+pub fn put_away(name: Name) { @toy.put_away(name) }
+
+pub fn hang(name: Name, which: Size, depth: Int) {
+  if not @toy.hang(name, which, depth) {
+    toasts.show("Pole {which + 1} has no gap that's big enough for {name.label}.")
+  }
+}

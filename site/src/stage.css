@@ -10,7 +10,9 @@ svg {
 .shade { fill: black; opacity: 0.16 }
 .foot { fill: #b9814a }
 .foot-rim { fill: #8e5a30 }
+.numeral { fill: #35200f; font: bold 14px var(--font-heading); text-anchor: middle }
 
+.lens { fill: rgb(255 255 255 / 0.12); stroke: var(--cream); stroke-width: 1.1 }
 .wire { fill: none; stroke: var(--brass); stroke-width: 0.7; opacity: 0.75 }
 .felt { fill: #d9604c }
 

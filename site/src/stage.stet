@@ -23,6 +23,7 @@ view Mast(which: Size, shown: Pole) {
         <Perched rider={rider} finish={shown.finish} is_turned={shown.is_turned}/>
       }
     </g>
+    <text class="numeral" y={half_length + 13.5} aria-hidden="true">"{which + 1}"</text>
   </g>
 }
 
@@ -53,18 +54,24 @@ view Perched(rider: Rider, finish: Finish, is_turned: Bool) {
   live name = rider.bird.name
   live y = layout.collar_y(rider.depth) * if is_turned { -1.0 } else { 1.0 }
 
+  fn flick() {
+    bench.choose(@name)
+    bench.flick(@name)
+  }
+
   <g
     class="rider"
     transform="translate(0 {@y.to_fixed(2)})"
     role="button"
     tabindex="0"
     aria-label="Flick {@name.label}"
-    on.click={bench.flick(@name)}
-    on.keydown.enter={bench.flick(@name)}
-    on.keydown.space.prevent={bench.flick(@name)}
+    on.click={flick()}
+    on.keydown.enter={flick()}
+    on.keydown.space.prevent={flick()}
   >
     <rect class="reach" x="-14" y={-fender_reach} width="74" height={2.0 * fender_reach} rx="10"/>
     <Fender/>
+    if @name == bench.chosen { <circle class="lens" r="14"/> }
     <g class="swivel">
       <Figure name={@name} tuning={rider.bird.body.tuning} collar={rider.bird.body.collar(finish)}/>
     </g>

@@ -1,0 +1,29 @@
+.box {
+  display: grid;
+  grid-template-columns: repeat(8, minmax(0, 1fr));
+  gap: 5px;
+  padding: 7px;
+  border-radius: 10px;
+  background: linear-gradient(#c99660, #ad7843);
+  box-shadow: 0 4px 12px rgb(60 35 10 / 0.2), inset 0 0 0 1px #8e5a30;
+}
+
+.compartment {
+  display: grid;
+  justify-items: center;
+  gap: 0;
+  padding: 5px 0 4px;
+  border-radius: 5px;
+  background: #4a2f1c;
+  box-shadow: inset 0 3px 7px rgb(0 0 0 / 0.5);
+  color: var(--cream);
+  line-height: 1.2;
+  user-select: none;
+}
+
+.compartment:hover { background: #583923 }
+.compartment[aria-pressed="true"] { background: var(--baize); box-shadow: 0 0 0 2px var(--cream) }
+.compartment svg { width: auto; height: 56px }
+.compartment strong { font-size: 13px }
+.compartment small { color: #dcc6a4; font-size: 11px }
+.out svg { opacity: 0.28 }

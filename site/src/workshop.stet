@@ -1,0 +1,106 @@
+// The controls for the chosen bird: its tuning, and where it goes.
+import icons { Icon }
+import ./bench
+import ./bird { Name }
+import ./toy { pole_count }
+import ./tuning { Tuning }
+
+pub view Workshop() {
+  live name = bench.chosen
+  live now = bench.toy.bird(@name).body.tuning
+  live on_pole = bench.toy.place_of(@name)?.pole
+
+  <div class="workshop plumage-{@name.name}">
+    <header>
+      <h2>{@name.label}</h2>
+      <button
+        class="small ghost"
+        disabled={@now == @name.as_made}
+        on.click={bench.retune(@name.as_made)}
+      >
+        <Icon name={icons.undo_2}/>"As made"
+      </button>
+      <button class="small" disabled={@on_pole is none} on.click={bench.flick(@name)}>
+        <Icon name={icons.pointer}/>"Flick"
+      </button>
+    </header>
+    <Dial
+      label="Spring"
+      hint="stiffer is quicker"
+      reading="{@now.spring} mN·m/rad"
+      low={20}
+      high={100}
+      step={5}
+      setting={@now.spring}
+      on.set={bench.retune(Tuning { ..@now, spring: value })}
+    />
+    <Dial
+      label="Weight"
+      hint="heavier is slower"
+      reading="+{@now.weight} g"
+      low={0}
+      high={8}
+      setting={@now.weight}
+      on.set={bench.retune(Tuning { ..@now, weight: value })}
+    />
+    <Dial
+      label="Collar gap"
+      hint="wider slips further"
+      reading="{(F64(@now.gap) / 10.0).to_fixed(1)} mm"
+      low={2}
+      high={16}
+      setting={@now.gap}
+      on.set={bench.retune(Tuning { ..@now, gap: value })}
+    />
+    <Places name={@name} on_pole={@on_pole}/>
+  </div>
+}
+
+view Dial(
+  label: Str,
+  hint: Str,
+  reading: Str,
+  low: Int,
+  high: Int,
+  step: Int = 1,
+  setting: Int,
+  on.set: Int,
+) {
+  <label class="dial">
+    <span><strong>{label}</strong><small>{hint}</small><output>{reading}</output></span>
+    <input
+      type="range"
+      aria-label={label}
+      aria-valuetext={reading}
+      min={low}
+      max={high}
+      step={step}
+      value={setting}
+      on.input={on.set(value)}
+    />
+  </label>
+}
+
+view Places(name: Name, on_pole: Int?) {
+  <div class="places">
+    <strong>"Hang on pole"</strong>
+    <div class="segmented" role="group" aria-label="Where {name.label} is">
+      for which in 0..pole_count {
+        <button
+          aria-label="Hang on pole {which + 1}"
+          aria-pressed={on_pole == which}
+          on.click={bench.hang(name, which, 0)}
+        >
+          "{which + 1}"
+        </button>
+      }
+      <button
+        aria-label="Put in the box"
+        aria-pressed={on_pole is none}
+        on.click={bench.put_away(name)}
+      >
+        "Box"
+      </button>
+    </div>
+  </div>
+}

@@ -1,0 +1,63 @@
+import test_tabs { css, open_tab, wait }
+import ./readings { depth }
+
+with test_tabs
+
+test "the box says where each bird is" {
+  tab = open_tab("/")
+  expect tab.texts(css(".compartment small"))
+    == ["Pole 1", "Pole 3", "Pole 2", "Pole 2", "Pole 4", "Pole 3", "In the box", "In the box"]
+}
+
+test "choosing a bird shows its tuning without flicking it, and flicking one chooses it" {
+  tab = open_tab("/")
+  tab.click("Choose Ruby")
+  expect tab.texts(css(".dial output")) == ["40 mN·m/rad", "+3 g", "0.8 mm"]
+  wait(1s)
+  expect depth(tab, "Ruby") == 0.0
+  tab.click("Flick Bruno")
+  expect tab.texts(css(".workshop h2")) == ["Bruno"]
+  expect ["Spring", "Weight", "Collar gap"].map(dial => tab.value(dial)) == ["25", "6", "6"]
+}
+
+test "a dial changes just the chosen bird, and As made changes it back" {
+  tab = open_tab("/")
+  tab.click("Choose Ruby")
+  expect tab.is_disabled("As made")
+  tab.type("Spring", "100")
+  tab.type("Weight", "8")
+  tab.type("Collar gap", "2")
+  expect tab.texts(css(".dial output")) == ["100 mN·m/rad", "+8 g", "0.2 mm"]
+  expect tab.count(css("#pole-1 .washer")) == 8
+
+  tab.click("Choose Dash")
+  expect tab.texts(css(".dial output")) == ["45 mN·m/rad", "+0 g", "1.0 mm"]
+  tab.click("Choose Ruby")
+  tab.click("As made")
+  expect tab.value("Spring") == "40" and tab.count(css("#pole-1 .washer")) == 3
+}
+
+test "a bird from the box hangs as high as there's room, and can be put back" {
+  tab = open_tab("/")
+  tab.click("Choose Ziggy")
+  expect tab.is_disabled("Flick")
+  tab.click("Hang on pole 1")
+  expect depth(tab, "Ziggy") == 88.0 and tab.attribute("Hang on pole 1", "aria-pressed") == "true"
+  tab.click("Flick")
+  wait(1s)
+  expect depth(tab, "Ziggy") > 100.0
+  tab.click("Put in the box")
+  tab.click("Put in the box")
+  expect not tab.is_visible("Flick Ziggy") and tab.has_text("Choose Ziggy", "In the box")
+}
+
+test "a seventh bird is refused with a reason, and stays where it was" {
+  tab = open_tab("/")
+  for name in ["Pip", "Bruno", "Dash", "Hush", "Ziggy", "Olive"] {
+    tab.click("Choose {name}")
+    tab.click("Hang on pole 1")
+  }
+
+  expect tab.is_visible("Pole 1 has no gap that's big enough for Olive.")
+  expect tab.count(css("#pole-1 .rider")) == 6 and tab.has_text("Choose Olive", "Pole 4")
+}
