@@ -10,6 +10,7 @@
   --brass: #dcb04e;
   --dark-brass: #8c6a1c;
   --cream: #fdf6e4;
+  --loose: #2f9bd6;
   --ink: #26201b;
   background: var(--wall);
 }
@@ -29,3 +30,8 @@ body { background: none }
 .finish-bare { --wood: #e4bf88; --gloss: 0.2 }
 .finish-waxed { --wood: #d1903f; --gloss: 0.45 }
 .finish-oiled { --wood: #8d4f26; --gloss: 0.7 }
+
+.hold-jammed { --hold: #d8402b }
+.hold-scraping { --hold: #eba71e }
+.hold-loose { --hold: var(--loose) }
+.hold-resting { --hold: #8b8578 }

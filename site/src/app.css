@@ -22,3 +22,4 @@ main {
 
 .instruments { display: grid; grid-template-columns: minmax(0, 1fr); gap: 12px }
 .panel { padding: 12px 14px; border: 1px solid var(--border); border-radius: 12px; background: var(--card) }
+.inspector { display: grid; grid-template-columns: minmax(0, 1.2fr) minmax(0, 1fr); gap: 12px 20px }

@@ -1,6 +1,7 @@
 import widgets/toasts
 import ./box { BirdBox }
 import ./controls { PoleControls, Toolbar }
+import ./magnifier { Magnifier }
 import ./stage { Stage }
 import ./workshop { Workshop }
 
@@ -17,7 +18,10 @@ view Page() {
     </section>
     <div class="instruments">
       <BirdBox/>
-      <section class="panel inspector" aria-label="The chosen bird"><Workshop/></section>
+      <section class="panel inspector" aria-label="The chosen bird">
+        <Magnifier/>
+        <Workshop/>
+      </section>
     </div>
     <toasts.ToastList/>
   </main>

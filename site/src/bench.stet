@@ -4,6 +4,7 @@ import ./bird { Name }
 import ./body { ticks_a_second }
 import ./collar { Finish }
 import ./scenes { Scene }
+import ./scope { Scope }
 import ./tuning { Tuning }
 
 // How many seconds pass for the toy in each second of ours.
@@ -15,6 +16,7 @@ pub table Pace | label: Str | spoken: Str        | rate: F64 {
 }
 
 pub var toy = Scene.chase.set_up()
+pub var scope = Scope()
 pub var chosen = Scene.chase.star
 pub var pace = Pace.half
 pub var is_paused = Window.matches_media("(prefers-reduced-motion: reduce)")
@@ -30,7 +32,11 @@ task run {
     // A hidden tab gets no frames, so a long gap counts as a short one.
     owed += min(now - last_frame, 50.0) / 1000.0 * @pace.rate * F64(ticks_a_second)
     last_frame = now
-    for _ in 0..owed.floor().to_int_clamped() { @toy.step() }
+    for _ in 0..owed.floor().to_int_clamped() {
+      @toy.step()
+      @scope.watch(@toy)
+    }
+
     owed -= owed.floor()
   }
 }

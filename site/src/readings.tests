@@ -10,3 +10,10 @@ pub fn depth(tab: BrowserTab, name: Str) -> F64 {
   is_turned = tab.count(css(".turned [aria-label='Flick {name}']")) == 1
   220.0 + (y else panic("the transform has another form")) * if is_turned { -1.0 } else { 1.0 }
 }
+
+pub fn number(tab: BrowserTab, target: Str, attribute: Str) -> F64 {
+  tab.attribute(target, attribute)?.to_float() else panic("{target} has no number for {attribute}")
+}
+
+// The word whose lamp is lit beside the magnifier.
+pub fn lit_lamp(tab: BrowserTab) -> Text { tab.texts(css("[aria-current=true] strong")).join(", ") }

@@ -83,7 +83,7 @@ view Dial(
 
 view Places(name: Name, on_pole: Int?) {
   <div class="places">
-    <strong>"Hang on pole"</strong>
+    <strong>"Pole"</strong>
     <div class="segmented" role="group" aria-label="Where {name.label} is">
       for which in 0..pole_count {
         <button

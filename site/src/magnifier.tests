@@ -1,0 +1,62 @@
+import test_tabs { css, open_tab, wait }
+import ./readings { depth, lit_lamp, number }
+
+with test_tabs
+
+// Ruby and her collar weigh 14 g, which is 0.137 N. Her moment of 0.37 g·m presses each rim on with
+// 0.363 N, so the two give 0.508 N of friction on bare wood, and 0.109 N on oil.
+test "a hanging bird's collar shows the grip and the load that statics gives" {
+  tab = open_tab("/")
+  tab.click("Choose Ruby")
+  wait(1s)
+  expect lit_lamp(tab) == "Jammed" and tab.texts(css(".force")) == ["0.51 N", "0.14 N"]
+  expect tab.attribute(css(".walls"), "transform") == "rotate(4.58)"
+  expect number(tab, css(".bore"), "width").is_near(8.8, 1e-9)
+
+  // With the bird's weight on the right, the upper left rim and the lower right one bite.
+  expect tab.count(css(".bite[cx='-4'][cy='-5'], .bite[cx='4'][cy='5']")) == 2
+}
+
+test "the magnifier follows a change that's made during a pause" {
+  tab = open_tab("/")
+  tab.click("Choose Ruby")
+  tab.click("Pause")
+  tab.type("Finish of pole 1", "Oiled")
+  expect lit_lamp(tab) == "Scraping" and tab.texts(css(".force")) == ["0.11 N", "0.14 N"]
+}
+
+test "in slow motion, the bird keeps still while it's called jammed, and bites unless it's loose" {
+  tab = open_tab("/")
+  tab.click("Choose Olive")
+  wait(1s)
+  tab.click("Very slow motion")
+  var seen = Set<Text>()
+  for _ in 0..160 {
+    (lamp, before) = (lit_lamp(tab), depth(tab, "Olive"))
+    wait(50ms)
+    if lit_lamp(tab) != lamp { continue }
+    seen.add(lamp)
+    expect tab.count(css(".bite")) == if lamp == "Loose" { 0 } else { 2 }
+    if lamp == "Jammed" { expect depth(tab, "Olive") == before }
+  }
+
+  expect seen.has("Jammed") and seen.has("Scraping") and seen.has("Loose")
+}
+
+// She leans 0.08 + 0.0907 radians, which is 0.3507 of the 0.88 that the chart's 60 units cover.
+test "the chart of a hanging bird is a level line, which ends at the right" {
+  tab = open_tab("/")
+  tab.click("Choose Ruby")
+  wait(2s)
+  expect tab.count(css(".swings polyline")) == 1
+  points = tab.attribute(css(".swings .hold-jammed"), "points") else ""
+  expect points.starts_with("0,23.9 1,23.9 ") and points.ends_with(" 199,23.9 ")
+}
+
+test "a bird in the box has a collar to see, but no pole and no forces" {
+  tab = open_tab("/")
+  expect tab.count(css(".magnifier .wood")) == 1
+  tab.click("Choose Hush")
+  expect tab.count(css(".magnifier .wood, .force, .bite")) == 0 and tab.count(css(".walls")) == 1
+  expect tab.has_text(css(".magnifier"), "Hush is in the box.")
+}

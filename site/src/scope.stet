@@ -1,0 +1,68 @@
+// What each collar has been doing over the last few swings.
+import ./bird { Name }
+import ./pole { Pole, millimeter }
+import ./toy { Toy }
+
+pub table Hold | label: Str | meaning: Str {
+  jammed       | "Jammed"   | "tilted, grip to spare"
+  scraping     | "Scraping" | "tilted, short of grip"
+  loose        | "Loose"    | "too straight to grip"
+  resting      | "Resting"  | "on a bird or the stand"
+}
+
+// What the collar at `index` is doing, in the word that the page shows for it.
+pub fn hold_of(on: Pole, index: Size) -> Hold {
+  spec seen = on.riders[index].bird.body.collar(on.finish)
+  claim (result == :jammed) == (seen.lean.abs() > seen.play and seen.load.abs() <= seen.grip())
+
+  held = on.riders[index].bird.body
+  now = held.collar(on.finish)
+  if now.is_jammed() { return :jammed }
+  if on.room_above(index + 1) < millimeter / 100 and held.motion.speed.abs() < 0.001 {
+    return :resting
+  }
+
+  if now.is_wedged() { :scraping } else { :loose }
+}
+
+const ticks_a_sample = 5
+
+// This many samples cover half a second.
+pub const samples_kept = 200
+
+pub data Sample { lean: F64, hold: Hold }
+
+pub type Scope { traces: List<List<Sample>> }
+
+pub fn Scope.new() -> Scope { Scope { traces: List.filled(Name.all.size, List<Sample>()) } }
+
+// The samples of one bird, with the oldest first.
+pub fn Scope.trace(self, name: Name) -> [Sample] { @traces[Int(name)] }
+
+// This is called after each tick.
+pub fn Scope.watch(edit self, toy: Toy) {
+  if toy.tick % ticks_a_sample != 0 { return }
+  for each in toy.poles {
+    for index, rider in each.riders {
+      edit trace = @traces[Int(rider.bird.name)]
+      if trace.size == samples_kept { _ = trace.remove(0) }
+      trace.push(Sample { lean: rider.bird.body.lean, hold: hold_of(each, index) })
+    }
+  }
+}
+
+// Samples in a row that have the same hold, from one position up to another.
+pub data Stretch { hold: Hold, from: Size, to: Size }
+
+pub fn stretches(trace: [Sample]) -> List<Stretch> {
+  var found = List<Stretch>()
+  for at, sample in trace {
+    if found.last()?.hold == sample.hold {
+      found[found.size - 1].to = at + 1
+    } else {
+      found.push(Stretch { hold: sample.hold, from: at, to: at + 1 })
+    }
+  }
+
+  found
+}

@@ -1,0 +1,41 @@
+import ./collar { Finish }
+
+// The trace of a bird that's been on the first pole for some ticks.
+fn trace_after(ticks: Int, finish: Finish, is_flicked: Bool) -> List<Sample> {
+  var watched = Toy(), scope = Scope()
+  _ = watched.hang(:ruby, 0, 0)
+  watched.refinish(0, finish)
+  if is_flicked { watched.flick(:ruby) }
+  for _ in 0..ticks {
+    watched.step()
+    scope.watch(watched)
+  }
+
+  scope.trace(:ruby)
+}
+
+fn holds(trace: [Sample]) -> List<Hold> { stretches(trace).map(stretch => stretch.hold) }
+
+test "a hanging bird is jammed throughout, and half a second of it is kept" {
+  expect stretches(trace_after(500, :bare, false)) == [Stretch { hold: :jammed, from: 0, to: 100 }]
+  expect stretches(trace_after(5000, :bare, false)) == [Stretch { hold: :jammed, from: 0, to: 200 }]
+}
+
+// As the collar gives way the spring unbends, so it's soon straight for a while too.
+test "on oil a tilted collar scrapes without ever jamming, and at last rests on the stand" {
+  expect holds(trace_after(500, :oiled, false)) == [:scraping, :loose, :scraping, :loose]
+  expect holds(trace_after(30_000, :oiled, false)).all(hold => hold is :resting | :jammed)
+}
+
+test "a pecking bird is loose just while its lean is within its collar's play" {
+  trace = trace_after(4000, :bare, true)
+  expect trace.all(sample => (sample.hold == :loose) == (sample.lean.abs() <= 0.08))
+  expect holds(trace).has(:jammed) and holds(trace).has(:scraping) and holds(trace).has(:loose)
+}
+
+test "stretches cover a trace, and neighbors differ" (trace: List<Sample>) {
+  found = stretches(trace)
+  expect found.flat_map(each => List.filled(each.to - each.from, each.hold))
+    == trace.map(sample => sample.hold)
+  for i in 1..found.size { expect found[i].hold != found[i - 1].hold }
+}
