@@ -3,6 +3,7 @@ import ./box { BirdBox }
 import ./controls { PoleControls, Toolbar }
 import ./magnifier { Magnifier }
 import ./stage { Stage }
+import ./ticker { Ticker }
 import ./workshop { Workshop }
 
 view Page() {
@@ -22,6 +23,7 @@ view Page() {
         <Magnifier/>
         <Workshop/>
       </section>
+      <section class="panel" aria-label="The tape of pecks"><Ticker/></section>
     </div>
     <toasts.ToastList/>
   </main>

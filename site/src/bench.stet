@@ -22,9 +22,13 @@ pub var pace = Pace.half
 pub var is_paused = Window.matches_media("(prefers-reduced-motion: reduce)")
 pub var keeps_turning = false
 
+// How many ticks the tape has been wound back by.
+pub var wound_back = 0
+
 task run {
   run while not @is_paused and not @toy.is_still()
 
+  @wound_back = 0
   var last_frame = await Window.next_frame(), owed = 0.0
   loop {
     now = await Window.next_frame()
@@ -85,4 +89,10 @@ pub fn hang(name: Name, which: Size, depth: Int) {
   if not @toy.hang(name, which, depth) {
     toasts.show("Pole {which + 1} has no gap that's big enough for {name.label}.")
   }
+}
+
+// The tape can't be read back while it's being marked, so this pauses a toy that's moving.
+pub fn wind_back(ticks: Int) {
+  @wound_back = ticks
+  if not @toy.is_still() { @is_paused = true }
 }

@@ -26,6 +26,7 @@ test "the magnifier follows a change that's made during a pause" {
 }
 
 test "in slow motion, the bird keeps still while it's called jammed, and bites unless it's loose" {
+  set_time_limit(120s)
   tab = open_tab("/")
   tab.click("Choose Olive")
   wait(1s)

@@ -17,3 +17,14 @@ pub fn number(tab: BrowserTab, target: Str, attribute: Str) -> F64 {
 
 // The word whose lamp is lit beside the magnifier.
 pub fn lit_lamp(tab: BrowserTab) -> Text { tab.texts(css("[aria-current=true] strong")).join(", ") }
+
+// A bird's count of pecks, their rate and the fall for each, as its lane of the tape gives them.
+pub fn figures(tab: BrowserTab, name: Str) -> List<Text> {
+  tab.texts(css(".lane.plumage-{name.lower_ascii()} .figure"))
+}
+
+// Where each of a bird's marks is, across the 800 units of its lane.
+pub fn marks(tab: BrowserTab, name: Str) -> List<F64> {
+  path = tab.attribute(css(".lane.plumage-{name.lower_ascii()} .marks"), "d") else ""
+  path.split('M').list().filter_map(stroke => stroke.trim().cut(' ').0.to_float())
+}

@@ -30,6 +30,9 @@ pub fn Tape.between(self, after: Int, until: Int) -> List<Mark> {
   @marks.filter(mark => after < mark.tick <= until)
 }
 
+// How many marks there had been by a tick in the last minute.
+pub fn Tape.total_at(self, tick: Int) -> Int { @total - @marks.count(mark => mark.tick > tick) }
+
 pub data Rhythm { pecks_a_second: F64, millimeters_a_peck: F64 }
 
 // The rhythm of the latest few pecks, as it was at a tick. It's none if the bird wasn't pecking.

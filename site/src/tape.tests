@@ -32,7 +32,7 @@ test "a rhythm is read from the latest nine pecks" {
 test "marks over a minute old are dropped, but they still count" {
   tape = tape_of([0, 1000, 61_000])
   expect tape.marks.map(mark => mark.tick) == [2000, 122_000]
-  expect tape.total == 3
+  expect tape.total == 3 and tape.total_at(122_000) == 3 and tape.total_at(121_999) == 2
 }
 
 test "a mark on the edge of two stretches of tape is in just one of them" {
