@@ -1,16 +1,22 @@
 import widgets/toasts
-import ./box { BirdBox }
+import ./box { BirdBox, Carried }
 import ./controls { PoleControls, Toolbar }
+import ./hand
 import ./magnifier { Magnifier }
 import ./stage { Stage }
 import ./ticker { Ticker }
 import ./workshop { Workshop }
 
 view Page() {
-  <main>
+  <main
+    on.pointermove={hand.move(event)}
+    on.pointerup={hand.release(event)}
+    on.pointercancel={hand.cancel()}
+    on.keydown.escape={hand.cancel()}
+  >
     <header class="masthead">
       <h1>"Woodpeckers down the pole"</h1>
-      <p>"Click a bird to flick it. Nothing drives it but its own fall."</p>
+      <p>"Click a bird to flick it. Drag it to another pole."</p>
     </header>
     <section class="theater" aria-label="The toy">
       <Toolbar/>
@@ -25,6 +31,7 @@ view Page() {
       </section>
       <section class="panel" aria-label="The tape of pecks"><Ticker/></section>
     </div>
+    <Carried/>
     <toasts.ToastList/>
   </main>
 }

@@ -19,6 +19,7 @@
   color: var(--cream);
   line-height: 1.2;
   user-select: none;
+  touch-action: none;
 }
 
 .compartment:hover { background: #583923 }
@@ -27,3 +28,13 @@
 .compartment strong { font-size: 13px }
 .compartment small { color: #dcc6a4; font-size: 11px }
 .out svg { opacity: 0.28 }
+
+.carried {
+  position: fixed;
+  z-index: 10;
+  translate: -50% -50%;
+  filter: drop-shadow(0 6px 5px rgb(0 0 0 / 0.45));
+  pointer-events: none;
+}
+
+.carried svg { display: block; width: 100%; height: auto }

@@ -3,10 +3,11 @@ import ./bench
 import ./bird { Name }
 import ./body { Body }
 import ./figure { Figure }
+import ./hand
 import ./tuning { Tuning }
 
 pub view BirdBox() {
-  <section class="box" aria-label="The box of birds">
+  <section id="box" class="box" aria-label="The box of birds">
     for name in Name.all {
       <Compartment
         name={name}
@@ -20,21 +21,37 @@ pub view BirdBox() {
 view Compartment(name: Name, tuning: Tuning, on_pole: Int?) {
   <button
     class="plain compartment"
-    class.out={on_pole is not none}
+    class.out={on_pole is not none or hand.carried?.name == name}
     aria-label="Choose {name.label}"
     aria-pressed={name == bench.chosen}
-    on.click={bench.choose(name)}
+    on.pointerdown={hand.press(name, event)}
+    on.pointermove={}
+    on.click={if hand.is_true_click(event) { bench.choose(name) }}
   >
-    <svg viewBox="-10 -42 66 82" aria-hidden="true">
-      <Figure
-        name={name}
-        tuning={tuning}
-        collar={Body { ..Body(tuning), lean: 0.0 }.collar(:bare)}
-      />
-    </svg>
+    <Portrait name={name} tuning={tuning}/>
     <strong>{name.label}</strong>
     <small>
       if on_pole is some(which) { "Pole {which + 1}" } else { "In the box" }
     </small>
   </button>
+}
+
+view Portrait(name: Name, tuning: Tuning) {
+  <svg viewBox="-10 -42 66 82" aria-hidden="true">
+    <Figure name={name} tuning={tuning} collar={Body { ..Body(tuning), lean: 0.0 }.collar(:bare)}/>
+  </svg>
+}
+
+// The bird that follows the pointer, at the size that it has on the stage.
+pub view Carried() {
+  grab = hand.carried else return
+
+  <div
+    class="carried"
+    style.left="{grab.at.x}px"
+    style.top="{grab.at.y}px"
+    style.width="{66.0 * hand.zoom}px"
+  >
+    <Portrait name={grab.name} tuning={bench.toy.bird(grab.name).body.tuning}/>
+  </div>
 }

@@ -18,3 +18,16 @@ pub fn pole_x(which: Size) -> F64 { (F64(which) + 0.5) * lane_width }
 
 // How far below the middle of its pole a collar is.
 pub fn collar_y(depth: Int) -> F64 { F64(depth - pole.travel / 2) / F64(millimeter) }
+
+// A pole, and a depth that may be beyond its ends.
+pub data Aim { pole: Size, depth: Int }
+
+// What a point of the picture is aiming at. A near miss above or below still counts.
+pub fn aim(x: F64, y: F64) -> Aim? {
+  if not (0.0 <= x < width and -fender_reach <= y <= height + fender_reach) { return none }
+  Aim {
+    pole: (x / lane_width).floor().to_int_clamped(0, pole_count - 1),
+    depth: ((y - middle) * F64(millimeter)).to_int_clamped(-pole.travel, pole.travel)
+      + pole.travel / 2,
+  }
+}

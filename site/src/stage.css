@@ -3,6 +3,7 @@ svg {
   width: 100%;
   background: linear-gradient(#14383c, #235c58 75%, #2c6a5f);
   user-select: none;
+  touch-action: none;
 }
 
 .wood { fill: var(--wood) }
@@ -17,6 +18,8 @@ svg {
 .felt { fill: #d9604c }
 
 .rider { cursor: pointer; outline: none }
+.lifted { opacity: 0.3 }
+.landing { fill: rgb(255 255 255 / 0.14); stroke: var(--cream); stroke-dasharray: 4 3 }
 .reach { fill: transparent }
 .rider:hover .reach { fill: rgb(255 255 255 / 0.07) }
 .rider:focus-visible .reach { stroke: var(--cream); stroke-width: 1.5 }

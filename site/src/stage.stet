@@ -3,6 +3,7 @@ import ./backdrop { Backdrop }
 import ./bench
 import ./collar { Finish }
 import ./figure { Figure }
+import ./hand
 import ./layout { end_size, fender_reach, half_length }
 import ./outline { pole_radius }
 import ./pole { Pole, Rider }
@@ -11,7 +12,23 @@ pub view Stage() {
   <svg id="poles" viewBox="0 0 {layout.width} {layout.height}" role="group" aria-label="The poles">
     <Backdrop/>
     for which, each in bench.toy.poles key which { <Mast which={which} shown={each}/> }
+    <Landing/>
   </svg>
+}
+
+// The place where a carried bird would go.
+view Landing() {
+  grab = hand.carried else return
+  aim = hand.aim else return
+  spot = bench.toy.landing(grab.name, aim.pole, aim.depth) else return
+
+  <g
+    class="landing"
+    transform="translate({layout.pole_x(aim.pole)} {layout.middle + layout.collar_y(spot.depth)})"
+  >
+    <rect x="-16" y={-fender_reach} width="32" height={2.0 * fender_reach} rx="8"/>
+    <rect x="-7.5" y="-5" width="15" height="10" rx="1.6"/>
+  </g>
 }
 
 // A pole is drawn as it first stood, and the style sheet swings it round when it's turned over.
@@ -65,7 +82,10 @@ view Perched(rider: Rider, finish: Finish, is_turned: Bool) {
     role="button"
     tabindex="0"
     aria-label="Flick {@name.label}"
-    on.click={flick()}
+    class.lifted={hand.carried?.name == @name}
+    on.pointerdown={hand.press(@name, event)}
+    on.pointermove={}
+    on.click={if hand.is_true_click(event) { flick() }}
     on.keydown.enter={flick()}
     on.keydown.space.prevent={flick()}
   >

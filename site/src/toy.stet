@@ -2,7 +2,7 @@
 import ./bird { Bird, Name }
 import ./body { ticks_a_second }
 import ./collar { Finish }
-import ./pole { Pole }
+import ./pole { Pole, Spot }
 import ./tuning { Tuning }
 
 pub const pole_count = 4
@@ -56,14 +56,18 @@ pub fn Toy.step(edit self) {
 
 fn Toy.wake(edit self) { @quiet_ticks = 0 }
 
+// Where a bird would end up if it were hung at a depth, or none if the pole has no room for it.
+pub fn Toy.landing(self, name: Name, on: Size, depth: Int) -> Spot? {
+  var others = copy @poles[on]
+  if @place_of(name) is some(place) and place.pole == on { _ = others.take_off(place.index) }
+  others.spot_near(depth)
+}
+
 // Hangs a bird as near as it'll go to a depth. If the pole has no room, the bird stays where it is
 // and the result is false.
 pub fn Toy.hang(edit self, name: Name, on: Size, depth: Int) -> Bool {
-  is_there_already = @place_of(name)?.pole == on
-  if not is_there_already and @poles[on].spot_near(depth) is none { return false }
-
+  spot = @landing(name, on, depth) else return false
   lifted = @lift(name)
-  spot = @poles[on].spot_near(depth) else panic("the room on the pole has gone")
   @poles[on].hang(lifted, spot)
   @wake()
   true

@@ -1,0 +1,79 @@
+// Carrying a bird with the pointer. Nothing changes in the toy until the bird is let go, so a carry
+// that's interrupted leaves it just where it was.
+import page
+import ./bench
+import ./bird { Name }
+import ./layout { Aim }
+import ./outline { Point }
+
+// A press has to move this many pixels to become a carry. Until then it's a click.
+const slack = 6.0
+
+// The points are in the window's pixels.
+pub data Grab { name: Name, pointer: Int, from: Point, at: Point }
+
+var pressed: Grab? = none
+var has_moved = false
+
+pub live carried = if @has_moved { @pressed } else { none }
+
+// Where the carried bird is over the stage, and how many pixels a millimeter takes there.
+pub var aim: Aim? = none
+pub var zoom = 1.0
+
+pub fn press(name: Name, event: PointerEvent) {
+  if event.button != 0 { return }
+  if @carried is some(grab) and grab.pointer != event.id { return }
+  at = Point { x: event.client_x, y: event.client_y }
+  @pressed = Grab { name, pointer: event.id, from: at, at }
+  @has_moved = false
+}
+
+pub fn move(event: PointerEvent) {
+  grab = @pressed else return
+  if grab.pointer != event.id { return }
+  at = Point { x: event.client_x, y: event.client_y }
+  @pressed = Grab { ..grab, at }
+  if (at.x - grab.from.x).hypot(at.y - grab.from.y) > slack { @has_moved = true }
+  if not @has_moved { return }
+
+  stage = page.rect("#poles") else return
+  @zoom = stage.width / layout.width
+  @aim = layout.aim((at.x - stage.x) / @zoom, (at.y - stage.y) / @zoom)
+}
+
+pub fn release(event: PointerEvent) {
+  if @pressed?.pointer != event.id { return }
+  if @carried is some(grab) { set_down(grab) }
+  cancel()
+}
+
+fn set_down(grab: Grab) {
+  bench.choose(grab.name)
+  if @aim is some(aimed) {
+    bench.hang(grab.name, aimed.pole, aimed.depth)
+  } else if is_over_box(grab.at) {
+    bench.put_away(grab.name)
+  }
+}
+
+fn is_over_box(at: Point) -> Bool {
+  box = page.rect("#box") else return false
+  box.x <= at.x <= box.x + box.width and box.y <= at.y <= box.y + box.height
+}
+
+pub fn cancel() {
+  @pressed = none
+  @aim = none
+}
+
+// The browser sends a click at the end of a carry too. One from the keyboard has no count.
+pub fn is_true_click(event: PointerEvent) -> Bool { event.click_count == 0 or not @has_moved }
+
+// A button that's let go in another window is never reported.
+task cancel_on_leaving {
+  loop {
+    await Window.wait_for(["blur"])
+    cancel()
+  }
+}

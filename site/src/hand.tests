@@ -1,0 +1,97 @@
+import test_tabs { BrowserTab, css, open_blank_tab, open_tab, wait }
+import ./readings { depth }
+
+with test_tabs
+
+const stage = "#poles"
+
+fn paused_tab() -> BrowserTab {
+  tab = open_tab("/")
+  tab.click("Pause")
+  tab
+}
+
+// In the stage's own units, the poles are 150 apart and a depth of 0 is 78 from the top.
+fn point(pole: Int, millimeters: F64) -> (F64, F64) {
+  (150.0 * F64(pole) - 75.0, 78.0 + millimeters)
+}
+
+fn carry(tab: BrowserTab, from: Str, pole: Int, millimeters: F64) {
+  tab.hover(from)
+  tab.pointer_down()
+  (x, y) = point(pole, millimeters)
+  tab.point_at(css(stage), x, y)
+}
+
+test "a bird that's dragged from the box hangs where it's dropped, and waits for a flick" {
+  tab = open_tab("/")
+  carry(tab, "Choose Ziggy", 1, 300.0)
+  expect tab.count(css(".carried")) == 1 and tab.count(css(".landing")) == 1
+  tab.pointer_up()
+  wait(1s)
+  expect depth(tab, "Ziggy").is_near(300.0, 1.5) and tab.has_text("Choose Ziggy", "Pole 1")
+  expect tab.count(css(".carried, .landing")) == 0 and tab.texts(css(".workshop h2")) == ["Ziggy"]
+}
+
+test "moving a bird on its own pole doesn't flick it, but the next click does" {
+  tab = open_tab("/")
+  carry(tab, "Flick Ruby", 1, 40.0)
+  tab.pointer_up()
+  wait(1s)
+  expect depth(tab, "Ruby").is_near(40.0, 1.5)
+  tab.click("Flick Ruby")
+  wait(1s)
+  expect depth(tab, "Ruby") > 55.0
+}
+
+test "a bird that's dropped on another is stacked against it, where the outline showed" {
+  tab = paused_tab()
+  carry(tab, "Flick Olive", 2, 170.0)
+  expect tab.attribute(css(".landing"), "transform") == "translate(225 326)"
+  tab.pointer_up()
+  expect depth(tab, "Olive") == 248.0 and depth(tab, "Bruno") == 160.0
+}
+
+test "a bird that's dropped in the box is put away, and one that's dropped elsewhere stays" {
+  tab = paused_tab()
+  tab.drag("Flick Ruby", "Choose Hush")
+  tab.drag("Flick Olive", css("h1"))
+  expect tab.has_text("Choose Ruby", "In the box") and tab.has_text("Choose Olive", "Pole 4")
+}
+
+test "Escape ends a carry, and letting go then does nothing" {
+  tab = open_tab("/")
+  carry(tab, "Flick Ruby", 4, 300.0)
+  tab.press("escape")
+  expect tab.count(css(".carried, .landing")) == 0
+  tab.pointer_up()
+  wait(1s)
+  expect depth(tab, "Ruby") == 0.0 and tab.has_text("Choose Ruby", "Pole 1")
+}
+
+test "a finger carries a bird too, and a touch that's interrupted leaves it where it was" {
+  is_interrupted = each(false, true)
+  tab = open_blank_tab()
+  tab.add_touch_screen()
+  tab.visit("/")
+  tab.finger_down("Choose Hush", 30.0, 30.0)
+  (x, y) = point(1, 300.0)
+  tab.finger_move(css(stage), x, y)
+  if is_interrupted { tab.cancel_touch() } else { tab.finger_up() }
+  expect tab.count(css(".carried")) == 0
+  expect tab.has_text("Choose Hush", if is_interrupted { "In the box" } else { "Pole 1" })
+}
+
+test "a second finger doesn't steal or drop the bird that the first is carrying" {
+  tab = open_blank_tab()
+  tab.add_touch_screen()
+  tab.visit("/")
+  tab.finger_down("Choose Hush", 30.0, 30.0)
+  (x, y) = point(1, 300.0)
+  tab.finger_move(css(stage), x, y)
+  tab.finger_down("Choose Ziggy", 30.0, 30.0, finger: 2)
+  tab.finger_up(finger: 2)
+  expect tab.count(css(".carried .plumage-hush")) == 1
+  tab.finger_up()
+  expect tab.has_text("Choose Hush", "Pole 1") and tab.has_text("Choose Ziggy", "In the box")
+}
