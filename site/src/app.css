@@ -8,9 +8,11 @@ main {
   padding: 12px 20px;
 }
 
-.masthead { grid-column: 1 / -1; display: flex; flex-wrap: wrap; align-items: baseline; gap: 2px 16px }
-.masthead h1 { margin: 0; font-size: 28px }
-.masthead p { margin: 0; color: var(--muted-foreground) }
+.masthead { grid-column: 1 / -1; display: grid; grid-template-columns: subgrid; align-items: center; row-gap: 3px }
+.masthead h1 { margin: 0; font-size: 30px; line-height: 1.15 }
+.masthead p { align-self: start; margin: 0; line-height: 1.3 }
+.how { color: var(--muted-foreground) }
+.story { font-family: var(--font-heading); font-size: 15px; font-style: italic }
 
 .theater {
   overflow: hidden;

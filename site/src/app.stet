@@ -1,8 +1,10 @@
 import widgets/toasts
+import ./bench
 import ./box { BirdBox, Carried }
-import ./controls { PoleControls, Toolbar }
+import ./controls { PoleControls, ScenePicker, Toolbar }
 import ./hand
 import ./magnifier { Magnifier }
+import ./scenes
 import ./stage { Stage }
 import ./ticker { Ticker }
 import ./workshop { Workshop }
@@ -16,7 +18,11 @@ view Page() {
   >
     <header class="masthead">
       <h1>"Woodpeckers down the pole"</h1>
-      <p>"Click a bird to flick it. Drag it to another pole."</p>
+      <ScenePicker/>
+      <p class="how">
+        "Click a bird to flick it, or drag it to another pole. Nothing drives it but its own fall."
+      </p>
+      <p class="story" aria-live="polite">{scenes.story(bench.scene)}</p>
     </header>
     <section class="theater" aria-label="The toy">
       <Toolbar/>

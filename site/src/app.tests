@@ -1,5 +1,5 @@
 import test_tabs { css, open_blank_tab, open_tab, wait }
-import ./readings { depth }
+import ./readings { depth, figures }
 
 with test_tabs
 
@@ -96,4 +96,35 @@ test "Keep turning turns a pole once its birds are down, and no other" {
   tab.click("Keep turning")
   wait(2s)
   expect tab.count(css(".turned")) == 1 and depth(tab, "Ruby") < 50.0
+}
+
+test "a scene sets out its own birds and poles, on a fresh tape" {
+  tab = open_tab("/")
+  tab.click("Full speed")
+  wait(5s)
+  tab.type("Wind back", "-1000")
+  tab.click("Wood, wax, oil")
+  expect tab.has_text(css(".story"), "These three are tuned alike.")
+  expect [1, 2, 3].map(which => tab.value("Finish of pole {which}")) == ["bare", "waxed", "oiled"]
+  expect tab.count(css(".rider")) == 3 and figures(tab, "Dash")[0] == "0"
+  expect tab.is_visible("Pause") and not tab.is_visible("Undo")
+}
+
+test "a scene offers back the tuning that it reset" {
+  tab = open_tab("/")
+  tab.type("Spring", "90")
+  tab.click("A race")
+  tab.click("Choose Dash")
+  expect tab.value("Spring") == "45"
+  tab.click("Undo")
+  expect tab.value("Spring") == "90" and tab.attribute("Catching up", "aria-pressed") == "true"
+}
+
+test "the offer stands while someone looks through other scenes" {
+  tab = open_tab("/")
+  tab.type("Spring", "90")
+  tab.click("A race")
+  tab.click("Sleepers")
+  tab.click("Undo")
+  expect tab.value("Spring") == "90"
 }

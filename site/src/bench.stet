@@ -5,6 +5,7 @@ import ./body { ticks_a_second }
 import ./collar { Finish }
 import ./scenes { Scene }
 import ./scope { Scope }
+import ./toy { Toy }
 import ./tuning { Tuning }
 
 // How many seconds pass for the toy in each second of ours.
@@ -15,6 +16,7 @@ pub table Pace | label: Str | spoken: Str        | rate: F64 {
   crawl        | "1/32"     | "Very slow motion" | 0.03125
 }
 
+pub var scene = Scene.chase
 pub var toy = Scene.chase.set_up()
 pub var scope = Scope()
 pub var chosen = Scene.chase.star
@@ -95,4 +97,27 @@ pub fn hang(name: Name, which: Size, depth: Int) {
 pub fn wind_back(ticks: Int) {
   @wound_back = ticks
   if not @toy.is_still() { @is_paused = true }
+}
+
+// A scene starts from birds as they're made, so anyone who has tuned theirs is offered them back.
+pub action stage(wanted: Scene) {
+  overlap if running
+
+  (old_scene, old_toy) = (@scene, @toy)
+  as_staged = old_scene.set_up()
+  show(wanted, wanted.set_up())
+  is_retuned =
+    Name.all.any(name => old_toy.bird(name).body.tuning != as_staged.bird(name).body.tuning)
+  if is_retuned and await toasts.show_with_button("Your tuning was reset.", "Undo") {
+    show(old_scene, old_toy)
+  }
+}
+
+fn show(shown: Scene, take arranged: Toy) {
+  @scene = shown
+  @toy = arranged
+  @scope = Scope()
+  @chosen = shown.star
+  @wound_back = 0
+  @is_paused = false
 }

@@ -19,3 +19,6 @@
 
 /* A pole whose birds are all down asks to be turned. */
 .plinth button.ready { background-color: var(--brass); color: var(--ink) }
+
+.scenes { display: flex; width: 100%; background: color-mix(in srgb, var(--wall), #8e5a30 14%) }
+.scenes button { flex: 1 1 auto; white-space: nowrap }

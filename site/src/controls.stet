@@ -1,7 +1,8 @@
-// The buttons above and below the stage.
+// The buttons around the stage.
 import icons { Icon }
 import ./bench { Pace }
 import ./collar { Finish }
+import ./scenes { Scene }
 
 pub view Toolbar() {
   <div class="toolbar">
@@ -42,6 +43,16 @@ view PauseButton() {
   <button class="icon" aria-label={@label} title={@label} on.click={bench.toggle_pause()}>
     <Icon name={if bench.is_paused { icons.play } else { icons.pause }}/>
   </button>
+}
+
+pub view ScenePicker() {
+  <div class="scenes segmented" role="group" aria-label="Things to try">
+    for scene in Scene.all {
+      <button aria-pressed={scene == bench.scene} on.click={bench.stage(scene)}>
+        {scene.title}
+      </button>
+    }
+  </div>
 }
 
 pub view PoleControls() {

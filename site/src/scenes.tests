@@ -1,0 +1,100 @@
+// Each scene has to do what its story says.
+import ./body { ticks_a_second }
+
+fn run(edit made: Toy, seconds: Int) {
+  for _ in 0..seconds * ticks_a_second { made.step() }
+}
+
+fn after(scene: Scene, seconds: Int) -> Toy {
+  var made = scene.set_up()
+  run(edit made, seconds)
+  made
+}
+
+fn depth(made: Toy, name: Name) -> Int {
+  place = made.place_of(name) else panic("{name.label} is in the box")
+  made.poles[place.pole].riders[place.index].depth / millimeter
+}
+
+fn pecks(made: Toy, name: Name) -> Int { made.bird(name).tape.total }
+
+test "every scene's star is on a pole, and every scene comes to rest" {
+  for scene in Scene.all {
+    var made = scene.set_up()
+    expect made.place_of(scene.star) is not none
+    while not made.is_still() and made.tick < 30 * ticks_a_second { made.step() }
+    expect made.is_still()
+  }
+}
+
+test "Dash catches Bruno, and hurries him along" {
+  var alone = Scene.chase.set_up()
+  alone.put_away(:dash)
+  run(edit alone, 6)
+  chased = after(:chase, 6)
+  expect depth(chased, :bruno) - depth(chased, :dash) < 100
+  expect depth(chased, :bruno) > depth(alone, :bruno) + 30
+}
+
+test "in the race Pip pecks fastest, Dash wins and Ziggy limps" {
+  raced = after(:race, 5)
+  runners = [Name.pip, Name.bruno, Name.dash, Name.ziggy]
+  expect runners.max_by(name => pecks(raced, name)) == :pip
+  expect runners.max_by(name => depth(raced, name)) == :dash
+  strengths = raced.bird(:ziggy).tape.marks.map(mark => mark.strength)
+  for i in 6..strengths.size { expect (strengths[i] > 500) != (strengths[i - 1] > 500) }
+}
+
+test "sleepers block the way on bare wood, and wake on wax" {
+  slept = after(:sleepers, 14)
+  expect depth(slept, :tock) < 165 and depth(slept, :bruno) < 245
+  expect depth(slept, :ruby) == depth(slept, :tock) - 88
+  expect depth(slept, :hush) >= 439 and depth(slept, :pip) >= 439
+}
+
+test "the queue behind Hush loses its beat, and finds it when the pole is turned" {
+  var queued = after(:queue, 3)
+  (hush_before, pip_before) = (pecks(queued, :hush), pecks(queued, :pip))
+  run(edit queued, 3)
+  expect pecks(queued, :hush) == hush_before and depth(queued, :hush) > 360
+  expect pecks(queued, :pip) - pip_before < 12
+
+  queued.turn_over(1)
+  pip_at_turn = pecks(queued, :pip)
+  run(edit queued, 2)
+  expect pecks(queued, :pip) - pip_at_turn >= 14
+}
+
+test "wax lengthens the slip, and oil drops a bird that nobody flicked" {
+  compared = after(:finishes, 3)
+  strides = [Name.ruby, Name.pip].filter_map(
+    name => compared.bird(name).tape.rhythm_at(compared.tick)?.millimeters_a_peck
+  )
+  expect strides[1] > 1.3 * strides[0] and depth(compared, :olive) >= 439
+}
+
+// The rhythm that a bird settles into, on a bare pole of its own.
+fn rhythm(tuning: Tuning) -> (F64, F64) {
+  var made = Toy()
+  made.retune(:ruby, tuning)
+  _ = made.hang(:ruby, 0, 0)
+  made.flick(:ruby)
+  run(edit made, 3)
+  read = made.bird(:ruby).tape.rhythm_at(made.tick) else panic("it isn't pecking")
+  (read.pecks_a_second, read.millimeters_a_peck)
+}
+
+test "the dials' hints are true: stiffer is quicker, heavier is slower, and wider slips further" {
+  plain = Name.ruby.as_made
+  for spring in 25..=60 by 5 {
+    expect rhythm(Tuning { ..plain, spring }).0 > rhythm(Tuning { ..plain, spring: spring - 5 }).0
+  }
+
+  for weight in 1..=8 {
+    expect rhythm(Tuning { ..plain, weight }).0 < rhythm(Tuning { ..plain, weight: weight - 1 }).0
+  }
+
+  for gap in 7..=10 {
+    expect rhythm(Tuning { ..plain, gap }).1 > rhythm(Tuning { ..plain, gap: gap - 1 }).1
+  }
+}
