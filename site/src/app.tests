@@ -128,3 +128,14 @@ test "the offer stands while someone looks through other scenes" {
   tab.click("Undo")
   expect tab.value("Spring") == "90"
 }
+
+test "each peck leaves a dent that stays put on the pole, until the pole is turned" {
+  tab = open_tab("/")
+  wait(2s)
+  dents = tab.bounding_boxes(css("#pole-4 .dent"))
+  expect "{dents.size}" == figures(tab, "Olive")[0] and dents.size == 3
+  wait(500ms)
+  expect tab.bounding_boxes(css("#pole-4 .dent"))[0].y.is_near(dents[0].y, 0.1)
+  tab.click("Turn pole 4 over")
+  expect tab.count(css("#pole-4 .dent")) == 0
+}

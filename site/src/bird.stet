@@ -22,6 +22,9 @@ pub type Bird {
 
   // How many nanometers it has come down, on all poles together.
   fallen: Int = 0,
+
+  // How many marks it had made when it was last picked up or turned over.
+  total_when_moved: Int = 0,
 }
 
 pub fn Bird.new(name: Name) -> Bird { Bird { name, body: Body(name.as_made), tape: Tape() } }
@@ -81,4 +84,16 @@ pub fn Bird.steady(edit self) {
   claim not @body.is_beak_on_pole() and identical(@tape, old @tape)
 
   @body = Body(@body.tuning)
+  @total_when_moved = @tape.total
+}
+
+// A peck that the bird has left behind: when it was, and how many nanometers it has fallen since.
+pub data Dent { tick: Int, above: Int }
+
+// The pecks that came after a tick, on this trip down a pole.
+pub fn Bird.dents(self, after: Int) -> List<Dent> {
+  first = max(@tape.marks.size - (@tape.total - @total_when_moved), 0)
+  @tape.marks[first..]
+    .filter(mark => mark.tick > after)
+    .map(mark => Dent { tick: mark.tick, above: @fallen - mark.fallen })
 }

@@ -6,6 +6,7 @@ import ./figure { Figure }
 import ./hand
 import ./layout { end_size, fender_reach, half_length }
 import ./outline { pole_radius }
+import ./pecks { Pecks }
 import ./pole { Pole, Rider }
 
 pub view Stage() {
@@ -37,11 +38,26 @@ view Mast(which: Size, shown: Pole) {
     <g class="mast" class.turned={shown.is_turned}>
       <Dowel finish={shown.finish}/>
       for rider in shown.riders key rider.bird.name {
+        <g transform={placement(rider, shown.is_turned)}>
+          <g class="swivel">
+            <Pecks
+              dents={rider.bird.dents(bench.toy.tick - pecks.dent_ticks)}
+              tick={bench.toy.tick}
+            />
+          </g>
+        </g>
+      }
+      for rider in shown.riders key rider.bird.name {
         <Perched rider={rider} finish={shown.finish} is_turned={shown.is_turned}/>
       }
     </g>
     <text class="numeral" y={half_length + 13.5} aria-hidden="true">"{which + 1}"</text>
   </g>
+}
+
+fn placement(rider: Rider, is_turned: Bool) -> Text {
+  y = layout.collar_y(rider.depth)
+  "translate(0 {(if is_turned { -y } else { y }).to_fixed(2)})"
 }
 
 view Dowel(finish: Finish) {
@@ -69,7 +85,6 @@ view Dowel(finish: Finish) {
 
 view Perched(rider: Rider, finish: Finish, is_turned: Bool) {
   live name = rider.bird.name
-  live y = layout.collar_y(rider.depth) * if is_turned { -1.0 } else { 1.0 }
 
   fn flick() {
     bench.choose(@name)
@@ -78,7 +93,7 @@ view Perched(rider: Rider, finish: Finish, is_turned: Bool) {
 
   <g
     class="rider"
-    transform="translate(0 {@y.to_fixed(2)})"
+    transform={placement(rider, is_turned)}
     role="button"
     tabindex="0"
     aria-label="Flick {@name.label}"
