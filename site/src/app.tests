@@ -139,3 +139,12 @@ test "each peck leaves a dent that stays put on the pole, until the pole is turn
   tab.click("Turn pole 4 over")
   expect tab.count(css("#pole-4 .dent")) == 0
 }
+
+test "the sound is off until it's asked for, and the toy runs on while it plays" {
+  tab = open_tab("/")
+  expect tab.attribute("Sound", "aria-pressed") == "false"
+  tab.click("Sound")
+  wait(2s)
+  expect tab.attribute("Sound", "aria-pressed") == "true" and figures(tab, "Olive")[0] == "3"
+  expect tab.browser_messages().is_empty()
+}

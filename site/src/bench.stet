@@ -3,8 +3,10 @@ import widgets/toasts
 import ./bird { Name }
 import ./body { ticks_a_second }
 import ./collar { Finish }
+import ./knocks
 import ./scenes { Scene }
 import ./scope { Scope }
+import ./sound
 import ./toy { Toy }
 import ./tuning { Tuning }
 
@@ -38,13 +40,19 @@ task run {
     // A hidden tab gets no frames, so a long gap counts as a short one.
     owed += min(now - last_frame, 50.0) / 1000.0 * @pace.rate * F64(ticks_a_second)
     last_frame = now
-    for _ in 0..owed.floor().to_int_clamped() {
-      @toy.step()
-      @scope.watch(@toy)
-    }
-
+    run_for(owed.floor().to_int_clamped())
     owed -= owed.floor()
   }
+}
+
+fn run_for(ticks: Int) {
+  before = @toy.tick
+  for _ in 0..ticks {
+    @toy.step()
+    @scope.watch(@toy)
+  }
+
+  sound.play(knocks.since(@toy, before), @pace.rate)
 }
 
 task turn_poles_that_have_run_down {

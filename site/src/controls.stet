@@ -3,6 +3,7 @@ import icons { Icon }
 import ./bench { Pace }
 import ./collar { Finish }
 import ./scenes { Scene }
+import ./sound
 
 pub view Toolbar() {
   <div class="toolbar">
@@ -20,6 +21,7 @@ pub view Toolbar() {
       "Keep turning"
     </label>
     <div class="clock">
+      <SoundButton/>
       <PauseButton/>
       <div class="segmented" role="group" aria-label="Pace">
         for pace in Pace.all {
@@ -35,6 +37,18 @@ pub view Toolbar() {
       </div>
     </div>
   </div>
+}
+
+view SoundButton() {
+  <button
+    class="icon"
+    aria-label="Sound"
+    title="Sound"
+    aria-pressed={sound.is_on}
+    on.click={sound.toggle()}
+  >
+    <Icon name={if sound.is_on { icons.volume_2 } else { icons.volume_x }}/>
+  </button>
 }
 
 view PauseButton() {
