@@ -148,3 +148,34 @@ test "the sound is off until it's asked for, and the toy runs on while it plays"
   expect tab.attribute("Sound", "aria-pressed") == "true" and figures(tab, "Olive")[0] == "3"
   expect tab.browser_messages().is_empty()
 }
+
+test "a sleeping bird asks for a flick, but not once it has nowhere to go" {
+  tab = open_tab("/")
+  tab.set_frame_rate(20)
+  expect tab.texts(css(".invitation")) == ["Flick me"] and tab.count(css("#pole-1 .eyelid")) == 1
+  tab.click("Flick Ruby")
+  expect tab.count(css(".invitation, .eyelid")) == 0
+  tab.click("Full speed")
+  wait(25s)
+  expect tab.count(css(".invitation")) == 0 and tab.count(css("#pole-1 .eyelid")) == 1
+}
+
+test "the stage says what to do when every bird is down, or when there are none" {
+  tab = open_tab("/")
+  tab.set_frame_rate(20)
+  tab.click("Full speed")
+  tab.click("Wood, wax, oil")
+  wait(5s)
+  expect not tab.has_text(css(".stage"), "All down.")
+  wait(7s)
+  expect tab.has_text(css(".stage"), "All down.")
+  for name in ["Ruby", "Pip", "Olive"] {
+    tab.click("Choose {name}")
+    tab.click("Put in the box")
+  }
+
+  expect tab.is_visible("Drag a bird from the box onto a pole.")
+  tab.click("Flick all")
+  tab.click("Turn all")
+  expect tab.count(css(".rider")) == 0
+}

@@ -48,6 +48,9 @@ pub fn Body.is_beak_on_pole(self) -> Bool { @lean <= beak_lean }
 // Whether it's moving too slowly to see.
 pub fn Body.is_quiet(self) -> Bool { @motion.speed.abs() < 0.0001 and @motion.swing.abs() < 0.05 }
 
+// Whether it hangs at rest, and isn't only pausing at the end of a swing.
+pub fn Body.is_asleep(self) -> Bool { @is_quiet() and (@lean - Body(@tuning).lean).abs() < 0.01 }
+
 pub fn Body.flick(edit self) {
   @motion.swing = flick_reach * (@tuning.stiffness() / @tuning.masses().inertia).sqrt()
 }

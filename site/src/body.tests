@@ -67,3 +67,13 @@ test "flicking twice is no harder than flicking once" {
   twice.flick()
   expect twice == once
 }
+
+test "a pecking bird is never taken to be asleep, even at the end of a swing" {
+  var body = Body(plain)
+  expect body.is_asleep()
+  body.flick()
+  for _ in 0..2 * ticks_a_second {
+    _ = run(edit body, :bare, 1)
+    expect not body.is_asleep()
+  }
+}

@@ -5,7 +5,7 @@ import ./outline { beak_tip, tail_tip }
 import ./tuning { Tuning, Weight }
 
 // A bird with its spring and collar, which is at the origin.
-pub view Figure(name: Name, tuning: Tuning, collar: Collar) {
+pub view Figure(name: Name, tuning: Tuning, collar: Collar, is_asleep: Bool = false) {
   <g class="plumage-{name.name}">
     <path
       class="coil"
@@ -14,6 +14,7 @@ pub view Figure(name: Name, tuning: Tuning, collar: Collar) {
     />
     <g class="carving" transform={outline.leaning(collar.lean)}>
       <Carving/>
+      <Eye is_shut={is_asleep}/>
       <Washers count={tuning.weight}/>
     </g>
     <g class="collar" transform="rotate({collar.tilt().to_degrees().to_fixed(2)})">
@@ -37,8 +38,15 @@ view Carving() {
   />
   <path class="wing" d="M 35 -14 C 44 -13 47.5 2 42.5 24 C 32 14 26.5 -8 35 -14 Z"/>
   <path class="bars" d="M 35.5 9 l 8.4 -1.6 M 37.6 13.5 l 5.7 -1 M 40 17.8 l 2.7 -0.5"/>
-  <circle class="eye" cx="27.5" cy="-28.6" r="2.9"/>
-  <circle class="pupil" cx="26.9" cy="-28.6" r="1.6"/>
+}
+
+view Eye(is_shut: Bool) {
+  if is_shut {
+    <path class="eyelid" d="M 24.8 -29.2 q 2.7 3 5.4 0"/>
+  } else {
+    <circle class="eye" cx="27.5" cy="-28.6" r="2.9"/>
+    <circle class="pupil" cx="26.9" cy="-28.6" r="1.6"/>
+  }
 }
 
 // The washers are threaded on a pin through the wing.

@@ -1,3 +1,23 @@
+.stage { position: relative }
+
+.notice {
+  position: absolute;
+  top: 14%;
+  left: 50%;
+  width: max-content;
+  max-width: 90%;
+  margin: 0;
+  padding: 8px 18px;
+  translate: -50%;
+  border-radius: 20px;
+  background: var(--cream);
+  color: var(--ink);
+  font: italic 16px var(--font-heading);
+  pointer-events: none;
+}
+
+.notice:empty { padding: 0 }
+
 svg {
   display: block;
   width: 100%;
@@ -14,6 +34,10 @@ svg {
 .numeral { fill: #35200f; font: bold 14px var(--font-heading); text-anchor: middle }
 
 .lens { fill: rgb(255 255 255 / 0.12); stroke: var(--cream); stroke-width: 1.1 }
+.tag { text-anchor: middle }
+.name { fill: color-mix(in srgb, var(--coat) 55%, white); font: italic 13px var(--font-heading) }
+.invitation rect { fill: var(--cream) }
+.invitation text { fill: var(--ink); font-size: 10px; font-weight: 700 }
 .wire { fill: none; stroke: var(--brass); stroke-width: 0.7; opacity: 0.75 }
 .felt { fill: #d9604c }
 

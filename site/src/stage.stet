@@ -1,20 +1,42 @@
 // The poles, and the birds that are on them.
 import ./backdrop { Backdrop }
 import ./bench
+import ./bird { Name }
 import ./collar { Finish }
 import ./figure { Figure }
 import ./hand
 import ./layout { end_size, fender_reach, half_length }
 import ./outline { pole_radius }
 import ./pecks { Pecks }
-import ./pole { Pole, Rider }
+import ./pole { Pole, Rider, millimeter }
+
+// What to do next, when there's nothing left to watch.
+live notice: Text? = {
+  poles = bench.toy.poles
+  if poles.all(each => each.riders.is_empty()) {
+    "Drag a bird from the box onto a pole."
+  } else if poles.all(each => each.riders.is_empty() or each.has_run_down())
+      and not bench.keeps_turning {
+    "All down. Turn the poles over to go again."
+  } else {
+    none
+  }
+}
 
 pub view Stage() {
-  <svg id="poles" viewBox="0 0 {layout.width} {layout.height}" role="group" aria-label="The poles">
-    <Backdrop/>
-    for which, each in bench.toy.poles key which { <Mast which={which} shown={each}/> }
-    <Landing/>
-  </svg>
+  <div class="stage">
+    <svg
+      id="poles"
+      viewBox="0 0 {layout.width} {layout.height}"
+      role="group"
+      aria-label="The poles"
+    >
+      <Backdrop/>
+      for which, each in bench.toy.poles key which { <Mast which={which} shown={each}/> }
+      <Landing/>
+    </svg>
+    <p class="notice" role="status">{@notice else ""}</p>
+  </div>
 }
 
 // The place where a carried bird would go.
@@ -47,8 +69,13 @@ view Mast(which: Size, shown: Pole) {
           </g>
         </g>
       }
-      for rider in shown.riders key rider.bird.name {
-        <Perched rider={rider} finish={shown.finish} is_turned={shown.is_turned}/>
+      for index, rider in shown.riders key rider.bird.name {
+        <Perched
+          rider={rider}
+          finish={shown.finish}
+          is_turned={shown.is_turned}
+          has_room={shown.room_above(index + 1) > millimeter}
+        />
       }
     </g>
     <text class="numeral" y={half_length + 13.5} aria-hidden="true">"{which + 1}"</text>
@@ -83,8 +110,9 @@ view Dowel(finish: Finish) {
   </g>
 }
 
-view Perched(rider: Rider, finish: Finish, is_turned: Bool) {
+view Perched(rider: Rider, finish: Finish, is_turned: Bool, has_room: Bool) {
   live name = rider.bird.name
+  live body = rider.bird.body
 
   fn flick() {
     bench.choose(@name)
@@ -104,12 +132,34 @@ view Perched(rider: Rider, finish: Finish, is_turned: Bool) {
     on.keydown.enter={flick()}
     on.keydown.space.prevent={flick()}
   >
-    <rect class="reach" x="-14" y={-fender_reach} width="74" height={2.0 * fender_reach} rx="10"/>
+    <rect class="reach" x="-60" y={-fender_reach} width="120" height={2.0 * fender_reach} rx="10"/>
     <Fender/>
     if @name == bench.chosen { <circle class="lens" r="14"/> }
     <g class="swivel">
-      <Figure name={@name} tuning={rider.bird.body.tuning} collar={rider.bird.body.collar(finish)}/>
+      <Figure
+        name={@name}
+        tuning={@body.tuning}
+        collar={@body.collar(finish)}
+        is_asleep={@body.is_asleep()}
+      />
+      <Tag name={@name} wants_flick={@body.is_asleep() and has_room} is_mirrored={is_turned}/>
     </g>
+  </g>
+}
+
+// The bird's name, across the pole from it. On a turned pole it's flipped back, so that it reads.
+view Tag(name: Name, wants_flick: Bool, is_mirrored: Bool) {
+  <g
+    class="tag plumage-{name.name}"
+    transform="translate(-37 0) scale({if is_mirrored { -1 } else { 1 }} 1)"
+  >
+    <text class="name" y="4">{name.label}</text>
+    if wants_flick {
+      <g class="invitation">
+        <rect x="-24" y="-29" width="48" height="17" rx="8.5"/>
+        <text y="-17">"Flick me"</text>
+      </g>
+    }
   </g>
 }
 
