@@ -5,7 +5,7 @@
 :root {
   --font-heading: "Iowan Old Style", "Palatino Linotype", Palatino, Georgia, serif;
   --font-size: 14px;
-  --wall: light-dark(#f4ecdc, #1b1815);
+  --wall: light-dark(#f4ecdc, #110f0d);
   --baize: #14383c;
   --brass: #dcb04e;
   --dark-brass: #8c6a1c;
@@ -16,6 +16,7 @@
 }
 
 body { background: none }
+h2 { font-family: var(--font-heading) }
 
 /* Each bird's paint. Its coat is also its color on the tape. */
 .plumage-ruby { --coat: #de4535; --wing: #8e1f22; --crest: #fbc94a }

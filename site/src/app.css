@@ -1,7 +1,7 @@
 /* The stage is as large as the window's height allows, and the instruments have the rest. */
 main {
   display: grid;
-  grid-template-columns: clamp(540px, min(100dvh - 215px, 50vw), 900px) minmax(0, 760px);
+  grid-template-columns: clamp(570px, min(100dvh - 215px, 50vw), 900px) minmax(0, 760px);
   justify-content: center;
   align-items: start;
   gap: 12px 16px;
@@ -25,3 +25,17 @@ main {
 .instruments { display: grid; grid-template-columns: minmax(0, 1fr); gap: 12px }
 .panel { padding: 12px 14px; border: 1px solid var(--border); border-radius: 12px; background: var(--card) }
 .inspector { display: grid; grid-template-columns: minmax(0, 1.2fr) minmax(0, 1fr); gap: 12px 20px }
+
+@media (max-width: 1180px) {
+  .inspector { grid-template-columns: minmax(0, 1fr) }
+}
+
+@media (max-width: 1060px) {
+  main { grid-template-columns: minmax(0, 660px); padding-inline: 10px }
+  .how { grid-row: 2; padding-bottom: 6px }
+  .story { min-height: 2.6em }
+}
+
+@media (620px < width <= 1060px) {
+  .inspector { grid-template-columns: minmax(0, 1.2fr) minmax(0, 1fr) }
+}

@@ -4,6 +4,7 @@ import ./box { BirdBox, Carried }
 import ./controls { PoleControls, ScenePicker, Toolbar }
 import ./hand
 import ./magnifier { Magnifier }
+import ./primer { Primer }
 import ./scenes
 import ./stage { Stage }
 import ./ticker { Ticker }
@@ -37,6 +38,7 @@ view Page() {
       </section>
       <section class="panel" aria-label="The tape of pecks"><Ticker/></section>
     </div>
+    <Primer/>
     <Carried/>
     <toasts.ToastList/>
   </main>

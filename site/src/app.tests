@@ -179,3 +179,18 @@ test "the stage says what to do when every bird is down, or when there are none"
   tab.click("Turn all")
   expect tab.count(css(".rider")) == 0
 }
+
+test "the page fits a phone, a tablet and a small laptop" {
+  tab = open_tab("/")
+  for width in [340, 390, 768, 1030, 1070, 1280] {
+    tab.resize(width, 800)
+    expect not tab.overflows_horizontally(css("html"))
+  }
+}
+
+test "random use breaks nothing" {
+  set_time_limit(120s)
+  tab = open_tab("/")
+  tab.set_frame_rate(10)
+  tab.run_random_steps(120)
+}

@@ -24,9 +24,9 @@
 
 .compartment:hover { background: #583923 }
 .compartment[aria-pressed="true"] { background: var(--baize); box-shadow: 0 0 0 2px var(--cream) }
-.compartment svg { width: auto; height: 56px }
+.compartment svg { width: auto; max-width: 100%; height: clamp(56px, 7vh, 80px) }
 .compartment strong { font-size: 13px }
-.compartment small { color: #dcc6a4; font-size: 11px }
+.compartment small { color: #dcc6a4; font-size: 11px; white-space: nowrap }
 .out svg { opacity: 0.28 }
 
 .carried {
@@ -38,3 +38,8 @@
 }
 
 .carried svg { display: block; width: 100%; height: auto }
+
+@media (max-width: 620px) {
+  .box { grid-template-columns: repeat(4, minmax(0, 1fr)) }
+  .compartment svg { height: 44px }
+}

@@ -20,5 +20,13 @@
 /* A pole whose birds are all down asks to be turned. */
 .plinth button.ready { background-color: var(--brass); color: var(--ink) }
 
-.scenes { display: flex; width: 100%; background: color-mix(in srgb, var(--wall), #8e5a30 14%) }
-.scenes button { flex: 1 1 auto; white-space: nowrap }
+.scenes { display: flex; flex-wrap: wrap; width: 100%; height: auto; background: color-mix(in srgb, var(--wall), #8e5a30 14%) }
+.scenes button { flex: 1 1 auto; padding-inline: 6px; white-space: nowrap }
+
+@media (max-width: 620px) {
+  .toolbar { justify-content: space-between }
+  .clock { width: 100% }
+  .clock .segmented { flex: 1; display: flex }
+  .clock .segmented button { flex: 1 }
+  .plinth button { width: 80px; max-width: 100% }
+}

@@ -36,7 +36,7 @@
 .force { text-align: end; white-space: nowrap; font-variant-numeric: tabular-nums }
 
 .swings { grid-column: 1 / -1; margin: 0 }
-.swings svg { display: block; width: 100%; height: 62px }
+.swings svg { display: block; width: 100%; height: clamp(62px, 22vh - 114px, 130px) }
 .swings figcaption { margin: 0; color: var(--muted-foreground); font-size: 11.5px }
 .play { fill: var(--loose); opacity: 0.16 }
 .beak-line { stroke: var(--muted-foreground); stroke-dasharray: 3 3; vector-effect: non-scaling-stroke }

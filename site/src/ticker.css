@@ -19,7 +19,7 @@ p { margin: 0; color: var(--muted-foreground); font-size: 12.5px }
 
 /* The paper is the same color in the dark. */
 svg, .ruler { display: block; width: 100%; background-color: #f8efd5 }
-svg { height: clamp(20px, 2.6vh, 32px); border-top: 1px solid #e9dcb8 }
+svg { height: clamp(21px, 6.5vh - 31px, 38px); border-top: 1px solid #e9dcb8 }
 .chosen svg { background-color: color-mix(in srgb, var(--coat) 20%, #f8efd5) }
 
 .marks {
@@ -39,4 +39,15 @@ svg { height: clamp(20px, 2.6vh, 32px); border-top: 1px solid #e9dcb8 }
   font-size: 10.5px;
   line-height: 14px;
   white-space: nowrap;
+}
+
+/* On a phone the figures are given just for the chosen bird, on a line below its lane. */
+@media (max-width: 620px) {
+  .lane { grid-template-columns: 4.6em repeat(3, 1fr) }
+  .lane > svg, .ruler { grid-column: 2 / -1 }
+  .lane > span { display: none }
+  .heads > span:first-child, .lane.chosen > span { display: block }
+  .lane.chosen > svg + span { grid-column: 2 }
+  .lane.chosen > span { padding-block: 2px; font-weight: normal; text-align: center; white-space: nowrap }
+  .lane .unit { position: static; width: auto; height: auto; margin: 0; clip: auto; clip-path: none }
 }

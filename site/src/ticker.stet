@@ -75,10 +75,10 @@ view Lane(name: Name, tape: Tape, until: Int) {
     </svg>
     <Reading text="{tape.total_at(until)}" unit="pecks"/>
     <Reading text={@rhythm?.pecks_a_second.to_fixed(1) else "–"} unit="a second"/>
-    <Reading text={@rhythm?.millimeters_a_peck.to_fixed(1) else "–"} unit="millimeters each"/>
+    <Reading text={@rhythm?.millimeters_a_peck.to_fixed(1) else "–"} unit="mm each"/>
   </div>
 }
 
 view Reading(text: Str, unit: Str) {
-  <span><span class="figure">{text}</span><span class="sr-only">" {unit}"</span></span>
+  <span><span class="figure">{text}</span><span class="unit sr-only">" {unit}"</span></span>
 }
