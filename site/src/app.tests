@@ -1,4 +1,4 @@
-import test_tabs { css, open_blank_tab, open_tab, wait }
+import test_tabs { becomes_true, css, open_blank_tab, open_tab, wait }
 import ./readings { depth, figures }
 
 with test_tabs
@@ -138,6 +138,18 @@ test "each peck leaves a dent that stays put on the pole, until the pole is turn
   expect tab.bounding_boxes(css("#pole-4 .dent"))[0].y.is_near(dents[0].y, 0.1)
   tab.click("Turn pole 4 over")
   expect tab.count(css("#pole-4 .dent")) == 0
+}
+
+test "a new dent is level with the beak, whichever way up the pole is" {
+  tab = open_tab("/")
+  tab.click("A race")
+  wait(2s)
+  if each(false, true) { tab.click("Turn pole 2 over") }
+  wait(1s)
+  expect becomes_true(1s, () => tab.count(css("#pole-2 .burst")) == 1)
+  beak = tab.bounding_box(css("#pole-2 .beak"))
+  dent = tab.bounding_boxes(css("#pole-2 .dent")).last() else panic("there's no dent")
+  expect (dent.y - beak.y).abs() < 10.0 and (dent.x - beak.x).abs() < 25.0
 }
 
 test "the sound is off until it's asked for, and the toy runs on while it plays" {

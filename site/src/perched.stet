@@ -5,27 +5,12 @@ import ./collar { Finish }
 import ./figure { Figure }
 import ./hand
 import ./layout { fender_reach }
-import ./pecks { Pecks, dent_ticks }
 import ./pole { Rider }
-
-fn placement(rider: Rider, is_turned: Bool) -> Text {
-  y = layout.collar_y(rider.depth)
-  "translate(0 {(if is_turned { -y } else { y }).to_fixed(2)})"
-}
-
-pub view Trail(rider: Rider, is_turned: Bool) {
-  live tick = bench.toy.tick
-
-  <g transform={placement(rider, is_turned)}>
-    <g class="swivel" class.righted={is_turned}>
-      <Pecks dents={rider.bird.dents(@tick - dent_ticks)} tick={@tick}/>
-    </g>
-  </g>
-}
 
 pub view Perched(rider: Rider, finish: Finish, is_turned: Bool, has_room: Bool) {
   live name = rider.bird.name
   live body = rider.bird.body
+  live y = layout.collar_y(rider.depth)
 
   fn flick() {
     bench.choose(@name)
@@ -34,7 +19,7 @@ pub view Perched(rider: Rider, finish: Finish, is_turned: Bool, has_room: Bool) 
 
   <g
     class="rider"
-    transform={placement(rider, is_turned)}
+    transform="translate(0 {(if is_turned { -@y } else { @y }).to_fixed(2)})"
     role="button"
     tabindex="0"
     aria-label="Flick {@name.label}"

@@ -5,7 +5,8 @@ import ./collar { Finish }
 import ./hand
 import ./layout { end_size, fender_reach, half_length }
 import ./outline { pole_radius }
-import ./perched { Perched, Trail }
+import ./pecks { Pecks }
+import ./perched { Perched }
 import ./pole { Pole, millimeter }
 
 // What to do next, when there's nothing left to watch.
@@ -58,9 +59,11 @@ view Mast(which: Size, shown: Pole) {
     <g class="mast" class.turned={shown.is_turned}>
       <Dowel finish={shown.finish}/>
       // The dents come first, so that a bird that passes over them hides them.
-      for rider in shown.riders key rider.bird.name {
-        <Trail rider={rider} is_turned={shown.is_turned}/>
-      }
+      <g transform="scale(1 {if shown.is_turned { -1 } else { 1 }})">
+        for rider in shown.riders key rider.bird.name {
+          <Pecks rider={rider} tick={bench.toy.tick}/>
+        }
+      </g>
       for index, rider in shown.riders key rider.bird.name {
         <Perched
           rider={rider}
