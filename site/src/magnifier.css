@@ -41,3 +41,4 @@
 .play { fill: var(--loose); opacity: 0.16 }
 .beak-line { stroke: var(--muted-foreground); stroke-dasharray: 3 3; vector-effect: non-scaling-stroke }
 polyline { fill: none; stroke: var(--hold); stroke-width: 2.5; stroke-linecap: round; stroke-linejoin: round; vector-effect: non-scaling-stroke }
+.pecks { stroke: var(--foreground); stroke-width: 7; stroke-linecap: round; vector-effect: non-scaling-stroke }

@@ -78,10 +78,20 @@ fn line(trace: [Sample], from: Size, to: Size) -> Text {
   points
 }
 
+// A dot at each peck tells it apart from a near miss.
+fn dots(trace: [Sample]) -> Text {
+  var path = ""
+  for at, sample in trace {
+    if sample.has_pecked { path.add("M {samples_kept - trace.size + at} 0 h 0.01 ") }
+  }
+
+  path
+}
+
 view Swings(trace: [Sample], play: F64) {
   <figure class="swings">
     <svg
-      viewBox="0 -2 {samples_kept} {chart_height + 4.0}"
+      viewBox="0 -4 {samples_kept} {chart_height + 6.0}"
       preserveAspectRatio="none"
       role="img"
       aria-label="The bird's lean"
@@ -96,7 +106,8 @@ view Swings(trace: [Sample], play: F64) {
       for i, stretch in scope.stretches(trace) key i {
         <polyline class="hold-{stretch.hold.name}" points={line(trace, stretch.from, stretch.to)}/>
       }
+      <path class="pecks" d={dots(trace)}/>
     </svg>
-    <figcaption>"Its lean for the last half second. At the top, beak meets pole."</figcaption>
+    <figcaption>"Its lean for the last half second. Each dot is a peck."</figcaption>
   </figure>
 }

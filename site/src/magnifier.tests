@@ -1,5 +1,5 @@
 import test_tabs { css, open_tab, wait }
-import ./readings { depth, lit_lamp, number }
+import ./readings { depth, lit_lamp, number, places_in }
 
 with test_tabs
 
@@ -60,4 +60,17 @@ test "a bird in the box has a collar to see, but no pole and no forces" {
   tab.click("Choose Hush")
   expect tab.count(css(".magnifier .wood, .force, .bite")) == 0 and tab.count(css(".walls")) == 1
   expect tab.has_text(css(".magnifier"), "Hush is in the box.")
+}
+
+// Olive pecks every 218.5 ms, which is 87.4 of the chart's 200 units.
+test "the chart has a dot for each peck, and none for Hush's near misses" {
+  tab = open_tab("/")
+  tab.click("Choose Olive")
+  wait(3s)
+  dots = places_in(tab.attribute(css(".swings .pecks"), "d") else "")
+  expect dots.size >= 2 and (dots[1] - dots[0]).is_near(87.4, 1.0)
+  tab.click("Traffic jam")
+  tab.click("Choose Hush")
+  wait(2s)
+  expect tab.count(css(".swings polyline")) > 8 and tab.attribute(css(".swings .pecks"), "d") == ""
 }

@@ -25,6 +25,10 @@ pub fn figures(tab: BrowserTab, name: Str) -> List<Text> {
 
 // Where each of a bird's marks is, across the 800 units of its lane.
 pub fn marks(tab: BrowserTab, name: Str) -> List<F64> {
-  path = tab.attribute(css(".lane.plumage-{name.lower_ascii()} .marks"), "d") else ""
+  places_in(tab.attribute(css(".lane.plumage-{name.lower_ascii()} .marks"), "d") else "")
+}
+
+// The x at which each stroke of a path starts.
+pub fn places_in(path: Str) -> List<F64> {
   path.split('M').list().filter_map(stroke => stroke.trim().cut(' ').0.to_float())
 }

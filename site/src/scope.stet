@@ -30,7 +30,8 @@ const ticks_a_sample = 5
 // This many samples cover half a second.
 pub const samples_kept = 200
 
-pub data Sample { lean: F64, hold: Hold }
+// `has_pecked` is whether the beak has met the pole since the sample before.
+pub data Sample { lean: F64, hold: Hold, has_pecked: Bool }
 
 pub type Scope { traces: List<List<Sample>> }
 
@@ -42,12 +43,25 @@ pub fn Scope.trace(self, name: Name) -> [Sample] { @traces[Int(name)] }
 // This is called after each tick.
 pub fn Scope.watch(edit self, toy: Toy) {
   if toy.tick % ticks_a_sample != 0 { return }
-  for each in toy.poles {
-    for index, rider in each.riders {
-      edit trace = @traces[Int(rider.bird.name)]
+  for name in Name.all {
+    edit trace = @traces[Int(name)]
+    if sample_of(toy, name) is some(sample) {
       if trace.size == samples_kept { _ = trace.remove(0) }
-      trace.push(Sample { lean: rider.bird.body.lean, hold: hold_of(each, index) })
+      trace.push(sample)
+    } else {
+      trace.clear()
     }
+  }
+}
+
+fn sample_of(toy: Toy, name: Name) -> Sample? {
+  place = try toy.place_of(name)
+  on = toy.poles[place.pole]
+  seen = on.riders[place.index].bird
+  Sample {
+    lean: seen.body.lean,
+    hold: hold_of(on, place.index),
+    has_pecked: seen.tape.marks.last() is some(mark) and toy.tick - mark.tick < ticks_a_sample,
   }
 }
 

@@ -39,3 +39,20 @@ test "stretches cover a trace, and neighbors differ" (trace: List<Sample>) {
     == trace.map(sample => sample.hold)
   for i in 1..found.size { expect found[i].hold != found[i - 1].hold }
 }
+
+test "a trace shows each peck once, and starts afresh when its bird has been in the box" {
+  var watched = Toy(), scope = Scope()
+  _ = watched.hang(:ruby, 0, 0)
+  watched.flick(:ruby)
+  for _ in 0..1000 {
+    watched.step()
+    scope.watch(watched)
+  }
+
+  expect scope.trace(:ruby).count(sample => sample.has_pecked) == 3
+  expect watched.bird(:ruby).tape.total == 3
+  watched.put_away(:ruby)
+  for _ in 0..5 { watched.step() }
+  scope.watch(watched)
+  expect scope.trace(:ruby).is_empty()
+}
