@@ -8,7 +8,8 @@ import ./collar
 // A collar as its neighbors feel it: its load and grip, and the speed it gains from a newton.
 pub data Slider { load: F64, grip: F64, give: F64 }
 
-const most_passes = 40
+// This is enough to settle a full pole of collars that have no grip.
+const most_passes = 100
 const settled_force = 1e-7
 
 // Returns the downward push on each slider. They're listed from the top down, and `closing` has the

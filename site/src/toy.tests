@@ -41,6 +41,14 @@ test "oiling a pole sets a still toy going" {
   expect not toy.is_still() and toy.poles[0].riders[0].depth > millimeter
 }
 
+test "a full pile on an oiled pole comes to rest" {
+  var toy = Toy()
+  toy.refinish(0, :oiled)
+  for name in Name.all[..6] { _ = toy.hang(name, 0, 0) }
+  while not toy.is_still() and toy.tick < 20 * ticks_a_second { toy.step() }
+  expect toy.is_still()
+}
+
 // Two poles are enough, and they bring the birds together more often.
 type Which = Int where 0 <= it <= 1
 
