@@ -20,7 +20,7 @@ test "the marks are at just the ticks when the beak reached the pole" (tuning: T
 
   var arrivals = List<Int>()
   for i in 1..leans.size {
-    if leans[i] == -0.18 and leans[i - 1] > -0.18 { arrivals.push(i + 1) }
+    if leans[i] <= -0.178 and leans[i - 1] > -0.178 { arrivals.push(i + 1) }
   }
 
   expect bird.tape.marks.map(mark => mark.tick) == arrivals
@@ -29,7 +29,7 @@ test "the marks are at just the ticks when the beak reached the pole" (tuning: T
 
 test "a beak that stays on the pole is marked once" {
   var bird = Bird(:ruby)
-  bird.body = Body { ..bird.body, lean: -0.179, motion: Motion { swing: -5.0 } }
+  bird.body = Body { ..bird.body, lean: -0.177, motion: Motion { swing: -5.0 } }
   for tick in 1..=10 { bird.advance(tick, 0) }
   expect bird.body.is_beak_on_pole() and bird.tape.total == 1
 }

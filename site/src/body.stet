@@ -11,8 +11,12 @@ pub const tick_seconds = 1.0 / F64(ticks_a_second)
 pub const gravity = 9.81
 
 // The leans at which the beak and the tail meet the pole.
-pub const beak_lean = -0.18
+pub const beak_lean = -0.178
 pub const tail_lean = 0.7
+
+// The beak can sink a twentieth of a millimeter into the wood. When another bird smothers its
+// bounce, it trembles there without coming clear, so that's still the one contact.
+const deepest_lean = -0.18
 
 // Wood comes back off the pole with this share of its speed, unless it arrives very slowly.
 const bounce = 0.75
@@ -57,7 +61,7 @@ pub fn Body.flick(edit self) {
 
 // Leans on for one tick, as far as the pole allows.
 pub fn Body.rock(edit self) {
-  @lean = (@lean + @motion.swing * tick_seconds).clamp(beak_lean, tail_lean)
+  @lean = (@lean + @motion.swing * tick_seconds).clamp(deepest_lean, tail_lean)
 }
 
 // The speed that the collar gains in a tick from each newton that's left to move it.
@@ -110,7 +114,7 @@ fn Body.coasting(self, finish: Finish) -> Motion {
   falling = Motion { ..@motion, speed: @motion.speed + gravity * tick_seconds }
   free = falling.twisted(-torque * tick_seconds / masses.free_inertia(), masses)
 
-  is_striking = if free.swing < 0.0 { @is_beak_on_pole() } else { @lean >= tail_lean }
+  is_striking = if free.swing < 0.0 { @lean <= deepest_lean } else { @lean >= tail_lean }
   if not is_striking { return free }
   rebound = if free.swing.abs() > slowest_bounce { bounce } else { 0.0 }
   free.twisted(-(1.0 + rebound) * free.swing, masses)

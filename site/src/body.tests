@@ -56,7 +56,7 @@ test "all of a bird's energy comes from the flick and the fall" (tuning: Tuning,
   for _ in 0..10 {
     fallen += run(edit body, finish, 200)
     expect energy(body, fallen) < at_start
-    expect beak_lean <= body.lean <= tail_lean
+    expect deepest_lean <= body.lean <= tail_lean
   }
 }
 

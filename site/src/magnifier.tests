@@ -44,14 +44,14 @@ test "in slow motion, the bird keeps still while it's called jammed, and bites u
   expect seen.has("Jammed") and seen.has("Scraping") and seen.has("Loose")
 }
 
-// She leans 0.08 + 0.0907 radians, which is 0.3507 of the 0.88 that the chart's 60 units cover.
+// She leans 0.08 + 0.0907 radians, which is 0.3487 of the 0.878 that the chart's 60 units cover.
 test "the chart of a hanging bird is a level line, which ends at the right" {
   tab = open_tab("/")
   tab.click("Choose Ruby")
   wait(2s)
   expect tab.count(css(".swings polyline")) == 1
   points = tab.attribute(css(".swings .hold-jammed"), "points") else ""
-  expect points.starts_with("0,23.9 1,23.9 ") and points.ends_with(" 199,23.9 ")
+  expect points.starts_with("0,23.8 1,23.8 ") and points.ends_with(" 199,23.8 ")
 }
 
 test "a bird in the box has a collar to see, but no pole and no forces" {

@@ -1,5 +1,5 @@
 test "the beak and the tail are drawn on the pole at just the leans where they stop the bird" {
-  expect beak_tip.rotated(-0.18, about: pivot).x.is_near(4.0, 1e-9)
+  expect beak_tip.rotated(-0.178, about: pivot).x.is_near(4.0, 1e-9)
   expect beak_tip.rotated(-0.17, about: pivot).x > 4.2
   expect tail_tip.rotated(0.7, about: pivot).x.is_near(4.0, 1e-9)
 }

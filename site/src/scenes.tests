@@ -36,6 +36,12 @@ test "Dash catches Bruno, and hurries him along" {
   expect depth(chased, :bruno) > depth(alone, :bruno) + 30
 }
 
+// Pip lands on Tock just as Tock pecks, which once left two marks a millisecond apart.
+test "a peck whose bounce is smothered by another bird is marked once" {
+  marks = after(:chase, 8).bird(:tock).tape.marks
+  for i in 1..marks.size { expect marks[i].tick - marks[i - 1].tick > 20 }
+}
+
 test "in the race Pip pecks fastest, Dash wins and Ziggy limps" {
   raced = after(:race, 5)
   runners = [Name.pip, Name.bruno, Name.dash, Name.ziggy]

@@ -3,7 +3,7 @@ import ./readings { depth, figures, marks }
 
 with test_tabs
 
-// How many degrees Olive is drawn leaning. Her beak is on the pole at -10.31.
+// How many degrees Olive is drawn leaning. Her beak is on the pole at -10.2.
 fn olives_lean(tab: BrowserTab) -> F64 {
   transform = tab.attribute(css("#pole-4 .carving"), "transform") else ""
   (transform.strip_prefix("rotate(") else "").cut(' ').0.to_float() else panic("Olive has no lean")

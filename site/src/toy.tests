@@ -84,7 +84,7 @@ test "whatever is done, no bird is lost or doubled, and each tape counts the con
       leans = Name.all.map(name => toy.bird(name).body.lean)
       toy.step()
       for i, name in Name.all {
-        if leans[i] > -0.18 and toy.bird(name).body.lean <= -0.18 { contacts[i] += 1 }
+        if leans[i] > -0.178 and toy.bird(name).body.lean <= -0.178 { contacts[i] += 1 }
       }
     }
 
