@@ -60,11 +60,18 @@ pub fn Pole.spot_near(self, wanted: Int) -> Spot? {
 pub fn Pole.hang(edit self, take bird: Bird, spot: Spot) {
   require spot.index <= @riders.size, @ceiling(spot.index) <= spot.depth <= @floor(spot.index)
 
+  // The other birds stay as they were, in the same order.
+  claim identical(@riders[..spot.index] + @riders[spot.index + 1..], old @riders)
+
   bird.steady()
   @riders.insert(spot.index, Rider { bird, depth: spot.depth })
 }
 
-pub fn Pole.take_off(edit self, index: Size) -> Bird { @riders.remove(index).bird }
+pub fn Pole.take_off(edit self, index: Size) -> Bird {
+  claim identical(@riders, (old @riders)[..index] + (old @riders)[index + 1..])
+
+  @riders.remove(index).bird
+}
 
 pub fn Pole.flick(edit self, index: Size) { @riders[index].bird.flick() }
 
