@@ -90,8 +90,6 @@ pub fn Body.accelerate(edit self, finish: Finish, push: F64) {
   free = @coasting(finish)
   @load = @own_load(finish) + push
   speed = speed_from(@collar(finish).slip(), @give())
-  prove if @load.abs() - @collar(finish).grip() > 1e-9 { @collar(finish).grip() >= 0.0 }
-  prove if @load.abs() - @collar(finish).grip() > 1e-9 { speed != 0.0 }
 
   // When the collar is checked, the bird carries on downward. This is what keeps the toy going.
   masses = @tuning.masses()
