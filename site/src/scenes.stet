@@ -18,8 +18,8 @@ pub table story(scene: Scene) -> Str {
   :chase    => "Dash is quick and Bruno is slow, but there's no passing. Watch Bruno get hurried along."
   :race     => "Pip pecks fastest, but the winner has a longer stride. On the tape, Ziggy limps: hard, soft, hard, soft."
   :sleepers => "On bare wood, a sleeping bird stops the one that lands on it. On wax, a well-timed knock wakes it up."
-  :queue    => "Hush's collar is so tight that he creeps down in silence, and the queue loses its beat. Turn the pole over to free them."
-  :finishes => "These three are tuned alike. Wax lengthens each slip, and oil can't even hold a bird that's hanging still."
+  :queue    => "Hush creeps down in silence, and the queue loses its beat. Turn the pole over to free them."
+  :finishes => "These three are tuned alike. Wax lengthens each slip, and oil can't even hold a bird at rest."
 }
 
 // A bird in a scene: its pole, counted from 0, and how many millimeters down it starts.

@@ -7,7 +7,7 @@ import ./layout { end_size, fender_reach, half_length }
 import ./outline { pole_radius }
 import ./pecks { Pecks }
 import ./perched { Perched }
-import ./pole { Pole, millimeter }
+import ./pole { Pole, Rider, millimeter }
 
 // What to do next, when there's nothing left to watch.
 live notice: Text? = {
@@ -55,6 +55,9 @@ view Landing() {
 
 // A pole is drawn as it first stood, and the style sheet swings it round when it's turned over.
 view Mast(which: Size, shown: Pole) {
+  // The birds' elements keep their order through a turn, since moving one cuts its animation short.
+  live in_order = if shown.is_turned { shown.riders.reversed() } else { shown.riders }
+
   <g id="pole-{which + 1}" transform="translate({layout.pole_x(which)} {layout.middle})">
     <g class="mast" class.turned={shown.is_turned}>
       <Dowel finish={shown.finish}/>
@@ -64,17 +67,21 @@ view Mast(which: Size, shown: Pole) {
           <Pecks rider={rider} tick={bench.toy.tick}/>
         }
       </g>
-      for index, rider in shown.riders key rider.bird.name {
+      for rider in @in_order key rider.bird.name {
         <Perched
           rider={rider}
           finish={shown.finish}
           is_turned={shown.is_turned}
-          has_room={shown.room_above(index + 1) > millimeter}
+          has_room={has_room_below(shown, rider)}
         />
       }
     </g>
     <text class="numeral" y={half_length + 13.5} aria-hidden="true">"{which + 1}"</text>
   </g>
+}
+
+fn has_room_below(shown: Pole, rider: Rider) -> Bool {
+  shown.room_above(shown.riders.count(other => other.depth <= rider.depth)) > millimeter
 }
 
 view Dowel(finish: Finish) {
