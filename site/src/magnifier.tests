@@ -1,4 +1,4 @@
-import test_tabs { css, open_tab, wait }
+import test_tabs { BrowserTab, css, open_tab, wait }
 import ./readings { depth, lit_lamp, number, places_in }
 
 with test_tabs
@@ -11,6 +11,7 @@ test "a hanging bird's collar shows the grip and the load that statics gives" {
   wait(1s)
   expect lit_lamp(tab) == "Jammed" and tab.texts(css(".force")) == ["0.51 N", "0.14 N"]
   expect tab.attribute(css(".walls"), "transform") == "rotate(4.58)"
+  expect tab.attribute(css("#pole-1 .collar"), "transform") == "rotate(4.58)"
   expect number(tab, css(".bore"), "width").is_near(8.8, 1e-9)
 
   // With the bird's weight on the right, the upper left rim and the lower right one bite.
@@ -23,6 +24,21 @@ test "the magnifier follows a change that's made during a pause" {
   tab.click("Pause")
   tab.type("Finish of pole 1", "Oiled")
   expect lit_lamp(tab) == "Scraping" and tab.texts(css(".force")) == ["0.11 N", "0.14 N"]
+}
+
+// The right rim bites at the bottom when the collar is tilted clockwise, and otherwise at the top.
+fn bites_match_tilt(tab: BrowserTab) -> Bool {
+  is_clockwise = not (tab.attribute(css(".walls"), "transform") else "").has('-')
+  number(tab, css(".bite[cx='4']"), "cy") == if is_clockwise { 5.0 } else { -5.0 }
+}
+
+test "the grain in the lens goes up by as much as the collar has come down" {
+  tab = open_tab("/")
+  tab.click("Flick Ruby")
+  wait(600ms)
+  fallen = depth(tab, "Ruby")
+  expect 5.0 < fallen < 24.0
+  expect tab.attribute(css(".grain"), "transform") == "translate(0 -{fallen.to_fixed(2)})"
 }
 
 test "in slow motion, the bird keeps still while it's called jammed, and bites unless it's loose" {
@@ -38,7 +54,9 @@ test "in slow motion, the bird keeps still while it's called jammed, and bites u
     if lit_lamp(tab) != lamp { continue }
     seen.add(lamp)
     expect tab.count(css(".bite")) == if lamp == "Loose" { 0 } else { 2 }
-    if lamp == "Jammed" { expect depth(tab, "Olive") == before }
+    if lamp == "Jammed" {
+      expect depth(tab, "Olive") == before and bites_match_tilt(tab)
+    }
   }
 
   expect seen.has("Jammed") and seen.has("Scraping") and seen.has("Loose")

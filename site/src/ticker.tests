@@ -71,16 +71,20 @@ test "winding back pauses the toy and shows the tape as it was, until Play" {
   tab.type("Wind back", "-4400")
   wait(1s)
   expect tab.texts(css(".ruler span")) == ["1 s", "2 s", "3 s", "4 s"]
-  expect figures(tab, "Olive")[0] == "{now - 10}"
+  expect figures(tab, "Olive") == ["{now - 10}", "4.6", "10.2"]
+
   tab.click("Play")
   wait(200ms)
   expect tab.value("Wind back") == "0" and tab.texts(css(".ruler span")).last() == "7 s"
 }
 
-test "the last marks stay in view when every bird is down" {
+test "the last marks stay in view when every bird is down, and winding back finds their rhythm" {
   tab = open_tab("/")
   tab.set_frame_rate(20)
   tab.click("Full speed")
   wait(25s)
   expect depth(tab, "Tock") > 439.0 and marks(tab, "Tock").size > 10
+  expect figures(tab, "Tock")[1] == "–"
+  tab.type("Wind back", "-6000")
+  expect figures(tab, "Tock")[1] == "6.7"
 }
