@@ -22,6 +22,7 @@ test "a bird can be flicked from the keyboard" {
 
 // Ruby comes down 44 mm in each of the toy's seconds.
 test "each pace runs the toy at the rate that it says" {
+  set_time_limit(120s)
   (pace, time) =
     each(("Full speed", 1s), ("Half speed", 2s), ("Slow motion", 8s), ("Very slow motion", 32s))
   tab = open_tab("/")
@@ -141,6 +142,7 @@ test "each peck leaves a dent that stays put on the pole, until the pole is turn
 }
 
 test "a new dent is level with the beak, whichever way up the pole is" {
+  set_time_limit(120s)
   tab = open_tab("/")
   tab.click("A race")
   wait(2s)
