@@ -1,5 +1,5 @@
 import test_tabs { BrowserTab, css, open_blank_tab, open_tab, wait }
-import ./readings { depth }
+import ./readings { depth, figures }
 
 with test_tabs
 
@@ -8,6 +8,12 @@ const stage = "#poles"
 fn paused_tab() -> BrowserTab {
   tab = open_tab("/")
   tab.click("Pause")
+  tab
+}
+
+fn full_speed_tab() -> BrowserTab {
+  tab = open_tab("/")
+  tab.click("Full speed")
   tab
 }
 
@@ -94,4 +100,23 @@ test "a second finger doesn't steal or drop the bird that the first is carrying"
   expect tab.count(css(".carried .plumage-hush")) == 1
   tab.finger_up()
   expect tab.has_text("Choose Hush", "Pole 1") and tab.has_text("Choose Ziggy", "In the box")
+}
+
+test "a held bird is off its pole and makes no mark, while the others peck on" {
+  tab = full_speed_tab()
+  wait(500ms)
+  expect tab.count(css("#pole-4 .dent")) == 1
+  carry(tab, "Flick Olive", 1, 300.0)
+  pecks_of_pip = figures(tab, "Pip")[0].to_int() else panic("a count is a number")
+  wait(2s)
+  expect figures(tab, "Olive")[0] == "1" and tab.count(css("#pole-4 .rider, #pole-4 .dent")) == 0
+  expect figures(tab, "Pip")[0].to_int() is some(pecks) and pecks > pecks_of_pip
+}
+
+test "a held bird doesn't stop the one that was above it" {
+  tab = full_speed_tab()
+  tab.click("Sleepers")
+  carry(tab, "Flick Tock", 2, 400.0)
+  wait(5s)
+  expect depth(tab, "Ruby").is_near(226.0, 2.0)
 }
