@@ -1,5 +1,7 @@
 import test_tabs { BrowserTab, css, open_blank_tab, open_tab, wait }
+import ./bird { Name }
 import ./readings { depth, figures }
+import ./scenes { Scene }
 
 with test_tabs
 
@@ -119,4 +121,62 @@ test "a held bird doesn't stop the one that was above it" {
   carry(tab, "Flick Tock", 2, 400.0)
   wait(5s)
   expect depth(tab, "Ruby").is_near(226.0, 2.0)
+}
+
+// A pole, as the page numbers them.
+type Numeral = Int where 1 <= it <= 4
+
+// What the keyboard can do to the toy while the pointer is busy.
+type Meddling = nothing | flick_all | turn_over(Numeral) | oil(Numeral) | stiffen
+
+fn meddle(tab: BrowserTab, meddling: Meddling) {
+  match meddling {
+    :nothing => {}
+    :flick_all => tab.press_in("Flick all", "enter")
+    :turn_over(pole) => tab.press_in("Turn pole {pole} over", "enter")
+    :oil(pole) => tab.type("Finish of pole {pole}", "Oiled")
+    :stiffen => tab.type("Spring", "100")
+  }
+}
+
+// Which birds are on each pole and where, their dents, and all that the tape says.
+fn goings_on(tab: BrowserTab) -> List<Text> {
+  var seen = tab.texts(css(".lane .figure"))
+  for pole in 1..=4 {
+    seen.push("{tab.count(css("#pole-{pole} .dent"))} dents on pole {pole}")
+    for name in tab.texts(css("#pole-{pole} .name")) { seen.push("{name} at {depth(tab, name)}") }
+  }
+
+  seen
+}
+
+test "whatever is done while a bird is held, the toy goes on as it does with that bird in the box" (
+  scene: Scene,
+  name: Name,
+  meddlings: (Meddling, Meddling),
+) {
+  set_time_limit(120s)
+  (holding, boxing) = (open_tab("/"), open_tab("/"))
+  for tab in [holding, boxing] {
+    tab.set_frame_rate(20)
+    tab.click("Full speed")
+    tab.click(scene.title)
+    tab.click("Choose {name.label}")
+  }
+
+  wait(300ms)
+  on_pole = "Flick {name.label}"
+  carry(
+    holding,
+    if holding.is_visible(on_pole) { on_pole } else { "Choose {name.label}" },
+    1,
+    480.0,
+  )
+  boxing.click("Put in the box")
+  for meddling in [meddlings.0, meddlings.1] {
+    for tab in [holding, boxing] { meddle(tab, meddling) }
+    wait(400ms)
+    expect goings_on(holding) == goings_on(boxing)
+    expect holding.count(css(".carried .plumage-{name.name}")) == 1
+  }
 }
