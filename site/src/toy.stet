@@ -1,4 +1,4 @@
-// The whole toy: its poles, its box of birds and its clock.
+// The whole toy: its poles, its box of birds, the hand that moves them and its clock.
 import ./bird { Bird, Name }
 import ./body { ticks_a_second }
 import ./collar { Finish }
@@ -10,10 +10,17 @@ pub const pole_count = 4
 // The clock stops once nothing has stirred for this long, which is more than half of any swing.
 const settling_ticks = ticks_a_second / 5
 
-// Every bird is in just one place: on a pole, or in the box.
+// A pole, and a depth below whichever of its ends is uppermost.
+data Perch { pole: Size, depth: Int }
+
+// A bird in the hand, and where it was taken from. That's none if it came from the box.
+data Held { bird: Bird, from: Perch? }
+
+// Every bird is in just one place: on a pole, in the box or in the hand.
 pub type Toy {
   pub readonly poles: List<Pole>,
   box: List<Bird>,
+  hand: Held? = none,
   pub readonly tick: Int = 0,
   quiet_ticks: Int = settling_ticks,
 }
@@ -21,11 +28,13 @@ pub type Toy {
 // Which pole a bird is on, and how many birds are above it.
 pub data Place { pole: Size, index: Size }
 
+pub type Whereabouts = on_pole(Size) | in_box | in_hand
+
 pub fn Toy.new() -> Toy {
   Toy { poles: List.filled(pole_count, Pole()), box: Name.all.map(name => Bird(name)) }
 }
 
-// It's none for a bird that's in the box.
+// It's none for a bird that's in the box or the hand.
 pub fn Toy.place_of(self, name: Name) -> Place? {
   for at, each in @poles {
     if each.riders.find_where(rider => rider.bird.name == name) is some(index) {
@@ -36,11 +45,20 @@ pub fn Toy.place_of(self, name: Name) -> Place? {
   none
 }
 
+pub fn Toy.held(self) -> Name? { @hand?.bird.name }
+
+pub fn Toy.whereabouts(self, name: Name) -> Whereabouts {
+  if @held() == name { return :in_hand }
+  place = @place_of(name) else return :in_box
+  :on_pole(place.pole)
+}
+
 fn Toy.box_index(self, name: Name) -> Size {
   @box.find_where(each => each.name == name) else panic("a bird has gone missing")
 }
 
 pub fn Toy.bird(self, name: Name) -> read Bird {
+  if @hand is some(held) and held.bird.name == name { return held.bird }
   place = @place_of(name) else return @box[@box_index(name)]
   @poles[place.pole].riders[place.index].bird
 }
@@ -79,7 +97,29 @@ pub fn Toy.put_away(edit self, name: Name) {
   @box.push(lifted)
 }
 
+// Takes a bird into the hand, which has to be empty.
+pub fn Toy.pick_up(edit self, name: Name) {
+  require @held() is none
+
+  from = @place_of(name)
+    .map(place => Perch { pole: place.pole, depth: @poles[place.pole].riders[place.index].depth })
+  var lifted = @lift(name)
+  lifted.steady()
+  @hand = Held { bird: lifted, from }
+}
+
+// Returns any bird in the hand to where it came from, or as near as it'll go. If its pole has no
+// room, it goes in the box, and the result is that pole.
+pub fn Toy.put_back(edit self) -> Size? {
+  name = try @held()
+  from = @hand?.from
+  if from is some(perch) and @hang(name, perch.pole, perch.depth) { return none }
+  @put_away(name)
+  from?.pole
+}
+
 fn Toy.lift(edit self, name: Name) -> Bird {
+  if @held() == name and @hand.take() is some(held) { return held.bird }
   place = @place_of(name) else return @box.remove(@box_index(name))
 
   // Another bird may have been resting on this one.
@@ -97,6 +137,9 @@ pub fn Toy.retune(edit self, name: Name, tuning: Tuning) {
   if @place_of(name) is some(place) {
     @poles[place.pole].retune(place.index, tuning)
     @wake()
+  } else if edit @hand is some(held) and held.bird.name == name {
+    held.bird.retune(tuning)
+    held.bird.steady()
   } else {
     edit boxed = @box[@box_index(name)]
     boxed.retune(tuning)

@@ -49,12 +49,65 @@ test "a full pile on an oiled pole comes to rest" {
   expect toy.is_still()
 }
 
+fn depths(toy: Toy, which: Size) -> List<Int> {
+  toy.poles[which].riders.map(rider => rider.depth / millimeter)
+}
+
+test "a bird in the hand keeps its marks, can be tuned, and goes back at rest" {
+  var toy = Toy()
+  _ = toy.hang(:olive, 3, 0)
+  toy.flick(:olive)
+  run(edit toy, ticks_a_second)
+  (marked, taken_at) = (toy.bird(:olive).tape, toy.poles[3].riders[0].depth)
+  toy.pick_up(:olive)
+  expect toy.whereabouts(:olive) == :in_hand and toy.poles[3].riders.is_empty()
+
+  tuning = Tuning { spring: 90, weight: 2, gap: 5 }
+  toy.retune(:olive, tuning)
+  toy.flick(:olive)
+  run(edit toy, ticks_a_second)
+  expect toy.put_back() is none and toy.poles[3].riders[0].depth == taken_at
+  expect marked.total > 0 and toy.bird(:olive).tape == marked
+  expect toy.bird(:olive).body == body.Body(tuning) and toy.held() is none
+}
+
+test "a bird goes back to the height that it was taken from, though its pole has been turned" {
+  var toy = Toy()
+  _ = toy.hang(:ruby, 0, 100 * millimeter)
+  toy.pick_up(:ruby)
+  toy.turn_over(0)
+  expect toy.put_back() is none and depths(toy, 0) == [100]
+}
+
+test "a bird whose place has been taken goes back on the nearer side" {
+  (intruder, expected) = each((150, [150, 238]), (170, [82, 170]))
+  var toy = Toy()
+  _ = toy.hang(:bruno, 1, 160 * millimeter)
+  toy.pick_up(:bruno)
+  _ = toy.hang(:dash, 1, intruder * millimeter)
+  expect toy.put_back() is none and depths(toy, 1) == expected
+}
+
+test "a bird goes back in the box if it came from there, or if its pole has no room" {
+  var toy = Toy()
+  toy.pick_up(:ziggy)
+  expect toy.put_back() is none and toy.whereabouts(:ziggy) == :in_box
+
+  _ = toy.hang(:ziggy, 2, 0)
+  toy.pick_up(:ziggy)
+  for name in Name.all[..6] { _ = toy.hang(name, 2, 0) }
+  expect toy.put_back() == 2 and toy.whereabouts(:ziggy) == :in_box
+  expect toy.put_back() is none
+}
+
 // Two poles are enough, and they bring the birds together more often.
 type Which = Int where 0 <= it <= 1
 
 type Move =
   | hang(Name, Which, u8)
   | put_away(Name)
+  | pick_up(Name)
+  | put_back
   | flick(Name)
   | retune(Name, Tuning)
   | refinish(Which, Finish)
@@ -65,6 +118,8 @@ fn make(edit toy: Toy, move: Move) {
   match move {
     :hang(name, on, depth) => _ = toy.hang(name, on, 2 * Int(depth) * millimeter)
     :put_away(name) => toy.put_away(name)
+    :pick_up(name) => if toy.held() is none { toy.pick_up(name) }
+    :put_back => _ = toy.put_back()
     :flick(name) => toy.flick(name)
     :retune(name, tuning) => toy.retune(name, tuning)
     :refinish(which, finish) => toy.refinish(which, finish)
@@ -89,7 +144,9 @@ test "whatever is done, no bird is lost or doubled, and each tape counts the con
     }
 
     riding = toy.poles.flat_map(each => each.riders.map(rider => rider.bird.name))
-    expect (riding + toy.box.map(each => each.name)).sorted_by(name => Int(name)) == Name.all
+    var found = riding + toy.box.map(each => each.name)
+    if toy.held() is some(name) { found.push(name) }
+    expect found.sorted_by(name => Int(name)) == Name.all
     expect Name.all.map(name => toy.bird(name).tape.total) == contacts
   }
 }
