@@ -101,6 +101,19 @@ pub fn hang(name: Name, which: Size, depth: Int) {
   }
 }
 
+// The bird in the hand is the one under the magnifier.
+pub fn pick_up(name: Name) {
+  @toy.pick_up(name)
+  @chosen = name
+}
+
+pub fn put_back() {
+  name = @toy.held() else return
+  if @toy.put_back() is some(full) {
+    toasts.show("Pole {full + 1} has no free place now, so {name.label} has gone in the box.")
+  }
+}
+
 // The tape can't be read back while it's being marked, so this pauses a toy that's moving.
 pub fn wind_back(ticks: Int) {
   @wound_back = ticks
@@ -118,6 +131,9 @@ pub action stage(wanted: Scene) {
     Name.all.any(name => old_toy.bird(name).body.tuning != as_staged.bird(name).body.tuning)
   if is_retuned and await toasts.show_with_button("Your tuning was reset.", "Undo") {
     show(old_scene, old_toy)
+
+    // Choosing the scene ended any carry, so nobody is holding that bird now.
+    put_back()
   }
 }
 

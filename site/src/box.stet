@@ -1,9 +1,10 @@
-// The box, with a compartment for each bird. A bird that's out on a pole leaves a faint outline.
+// The box, with a compartment for each bird. A bird that's out of it leaves a faint outline.
 import ./bench
 import ./bird { Name }
 import ./body { Body }
 import ./figure { Figure }
 import ./hand
+import ./toy { Whereabouts }
 import ./tuning { Tuning }
 
 pub view BirdBox() {
@@ -12,16 +13,16 @@ pub view BirdBox() {
       <Compartment
         name={name}
         tuning={bench.toy.bird(name).body.tuning}
-        on_pole={bench.toy.place_of(name)?.pole}
+        whereabouts={bench.toy.whereabouts(name)}
       />
     }
   </section>
 }
 
-view Compartment(name: Name, tuning: Tuning, on_pole: Int?) {
+view Compartment(name: Name, tuning: Tuning, whereabouts: Whereabouts) {
   <button
     class="plain compartment"
-    class.out={on_pole is not none or hand.carried?.name == name}
+    class.out={whereabouts != :in_box}
     aria-label="Choose {name.label}"
     aria-pressed={name == bench.chosen}
     on.pointerdown={hand.press(name, event)}
@@ -31,7 +32,11 @@ view Compartment(name: Name, tuning: Tuning, on_pole: Int?) {
     <Portrait name={name} tuning={tuning}/>
     <strong>{name.label}</strong>
     <small>
-      if on_pole is some(which) { "Pole {which + 1}" } else { "In the box" }
+      match whereabouts {
+        :on_pole(which) => "Pole {which + 1}"
+        :in_box => "In the box"
+        :in_hand => "In hand"
+      }
     </small>
   </button>
 }

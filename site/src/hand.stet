@@ -1,5 +1,6 @@
-// Carrying a bird with the pointer. Nothing changes in the toy until the bird is let go, so a carry
-// that's interrupted leaves it just where it was.
+// Carrying a bird with the pointer. From the moment that a press becomes a carry, the bird is in
+// the toy's hand, and a carry that comes to nothing puts it back.
+import browser
 import page
 import ./bench
 import ./bird { Name }
@@ -15,7 +16,8 @@ pub data Grab { name: Name, pointer: Int, from: Point, at: Point }
 var pressed: Grab? = none
 var has_moved = false
 
-pub live carried = if @has_moved { @pressed } else { none }
+// The toy says what's held, so a carry is over once a scene or a Pole button has emptied the hand.
+pub live carried = if @pressed?.name == bench.toy.held() { @pressed } else { none }
 
 // Where the carried bird is over the stage, and how many pixels a millimeter takes there.
 pub var aim: Aim? = none
@@ -24,6 +26,9 @@ pub var zoom = 1.0
 pub fn press(name: Name, event: PointerEvent) {
   if event.button != 0 { return }
   if @carried is some(grab) and grab.pointer != event.id { return }
+
+  // This pointer's last release may never have been reported.
+  cancel()
   at = Point { x: event.client_x, y: event.client_y }
   @pressed = Grab { name, pointer: event.id, from: at, at }
   @has_moved = false
@@ -34,12 +39,21 @@ pub fn move(event: PointerEvent) {
   if grab.pointer != event.id { return }
   at = Point { x: event.client_x, y: event.client_y }
   @pressed = Grab { ..grab, at }
-  if (at.x - grab.from.x).hypot(at.y - grab.from.y) > slack { @has_moved = true }
-  if not @has_moved { return }
+  if not @has_moved and (at.x - grab.from.x).hypot(at.y - grab.from.y) > slack { pick_up(grab) }
+  if @carried is none { return }
 
   stage = page.rect("#poles") else return
   @zoom = stage.width / layout.width
   @aim = layout.aim((at.x - stage.x) / @zoom, (at.y - stage.y) / @zoom)
+}
+
+fn pick_up(grab: Grab) {
+  @has_moved = true
+  bench.pick_up(grab.name)
+
+  // The bird's element is about to go, so the stage takes over following the pointer. Otherwise a
+  // release beyond the page's edge would go unheard.
+  if document.query_selector("#poles") is some(stage) { stage.set_pointer_capture(grab.pointer) }
 }
 
 pub fn release(event: PointerEvent) {
@@ -63,6 +77,7 @@ fn is_over_box(at: Point) -> Bool {
 }
 
 pub fn cancel() {
+  bench.put_back()
   @pressed = none
   @aim = none
 }

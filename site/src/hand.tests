@@ -123,19 +123,16 @@ test "a held bird doesn't stop the one that was above it" {
   expect depth(tab, "Ruby").is_near(226.0, 2.0)
 }
 
-// A pole, as the page numbers them.
-type Numeral = Int where 1 <= it <= 4
-
 // What the keyboard can do to the toy while the pointer is busy.
-type Meddling = nothing | flick_all | turn_over(Numeral) | oil(Numeral) | stiffen
+type Meddling = nothing | flick_all | stiffen | turn_over | oil
 
 fn meddle(tab: BrowserTab, meddling: Meddling) {
   match meddling {
     :nothing => {}
     :flick_all => tab.press_in("Flick all", "enter")
-    :turn_over(pole) => tab.press_in("Turn pole {pole} over", "enter")
-    :oil(pole) => tab.type("Finish of pole {pole}", "Oiled")
     :stiffen => tab.type("Spring", "100")
+    :turn_over => tab.press_in("Turn all", "enter")
+    :oil => for pole in 1..=4 { tab.type("Finish of pole {pole}", "Oiled") }
   }
 }
 
@@ -150,12 +147,11 @@ fn goings_on(tab: BrowserTab) -> List<Text> {
   seen
 }
 
-test "whatever is done while a bird is held, the toy goes on as it does with that bird in the box" (
-  scene: Scene,
-  name: Name,
-  meddlings: (Meddling, Meddling),
-) {
+// toy.tests tries this on drawn moves, which are too slow in a browser.
+test "whatever is done while a bird is held, the page goes on as it does with that bird in the box" {
   set_time_limit(120s)
+  name = Name.all[each(0..Name.all.size)]
+  scene = Scene.all[Int(name) % Scene.all.size]
   (holding, boxing) = (open_tab("/"), open_tab("/"))
   for tab in [holding, boxing] {
     tab.set_frame_rate(20)
@@ -166,17 +162,166 @@ test "whatever is done while a bird is held, the toy goes on as it does with tha
 
   wait(300ms)
   on_pole = "Flick {name.label}"
-  carry(
-    holding,
-    if holding.is_visible(on_pole) { on_pole } else { "Choose {name.label}" },
-    1,
-    480.0,
-  )
+  handle = if holding.is_visible(on_pole) { on_pole } else { "Choose {name.label}" }
+  carry(holding, handle, 1, 480.0)
   boxing.click("Put in the box")
-  for meddling in [meddlings.0, meddlings.1] {
+  for meddling in Meddling.all {
     for tab in [holding, boxing] { meddle(tab, meddling) }
-    wait(400ms)
+    wait(250ms)
     expect goings_on(holding) == goings_on(boxing)
     expect holding.count(css(".carried .plumage-{name.name}")) == 1
   }
+}
+
+test "the box and the magnifier say that a held bird is in your hand" {
+  (name, handle, home) =
+    each(("Olive", "Flick Olive", "Pole 4"), ("Hush", "Choose Hush", "In the box"))
+  tab = paused_tab()
+  carry(tab, handle, 1, 300.0)
+  expect tab.has_text("Choose {name}", "In hand")
+  expect tab.has_text(css(".magnifier"), "{name} is in your hand.")
+  expect tab.count(css(".places [aria-pressed=true]")) == 0 and tab.is_disabled("Flick")
+  tab.press("escape")
+  expect tab.has_text("Choose {name}", home) and not tab.has_text(css(".magnifier"), "your hand")
+  expect tab.count(css(".places [aria-pressed=true]")) == 1
+}
+
+test "a bird goes back to where it was, at rest, however its carry comes to nothing" {
+  ending = each("escape", "blur", "elsewhere", "beyond the page")
+  tab = paused_tab()
+  carry(tab, "Flick Bruno", 4, 300.0)
+  expect not tab.is_visible("Flick Bruno")
+  match ending {
+    "escape" => tab.press("escape")
+    "blur" => tab.hide()
+    "elsewhere" => {
+      tab.hover(css("h1"))
+      tab.pointer_up()
+    }
+    else => {
+      tab.resize(1280, 1600)
+      tab.point_at(css("main"), 100.0, tab.bounding_box(css("main")).height + 50.0)
+      tab.pointer_up()
+    }
+  }
+
+  expect tab.has_text("Choose Bruno", "Pole 2") and tab.count(css(".carried")) == 0
+  expect (depth(tab, "Dash"), depth(tab, "Bruno")) == (0.0, 160.0)
+  expect figures(tab, "Bruno")[0] == "0" and is_asleep(tab, "Bruno")
+}
+
+fn is_asleep(tab: BrowserTab, name: Str) -> Bool {
+  tab.count(css("[aria-label='Flick {name}'] .eyelid")) == 1
+}
+
+test "a bird whose place has been taken goes back to the nearest free one" {
+  tab = full_speed_tab()
+  carry(tab, "Flick Bruno", 4, 300.0)
+  while depth(tab, "Dash") < 150.0 { wait(50ms) }
+  tab.press("escape")
+  expect depth(tab, "Dash") < 156.0 and is_asleep(tab, "Bruno")
+  expect (depth(tab, "Bruno") - depth(tab, "Dash")).is_near(88.0, 0.02)
+}
+
+// Ruby is at the top of pole 1 already, so Ziggy ends up lowest.
+fn fill_first_pole(tab: BrowserTab) {
+  for name in ["Pip", "Bruno", "Dash", "Hush", "Ziggy"] {
+    tab.click("Choose {name}")
+    tab.click("Hang on pole 1")
+  }
+}
+
+const gone_in_the_box = "Pole 1 has no free place now, so Ziggy has gone in the box."
+
+test "a bird whose pole has no free place goes in the box, with a reason" {
+  tab = full_speed_tab()
+  fill_first_pole(tab)
+  tab.type("Finish of pole 1", "Oiled")
+  carry(tab, "Flick Ziggy", 4, 300.0)
+  wait(130ms)
+  expect 10.0 < depth(tab, "Ruby") < 70.0
+  tab.press("escape")
+  expect tab.has_text("Choose Ziggy", "In the box") and tab.is_visible(gone_in_the_box)
+}
+
+test "a bird goes back to the top of its pole once the others are piled on the stand" {
+  tab = full_speed_tab()
+  fill_first_pole(tab)
+  tab.type("Finish of pole 1", "Oiled")
+  carry(tab, "Flick Ziggy", 4, 300.0)
+  wait(2s)
+  tab.press("escape")
+  expect (depth(tab, "Ziggy"), depth(tab, "Ruby")) == (0.0, 88.0)
+  expect tab.has_text("Choose Ziggy", "Pole 1") and not tab.is_visible(gone_in_the_box)
+}
+
+test "a bird that's dropped on a full pole goes back to its own" {
+  tab = paused_tab()
+  fill_first_pole(tab)
+  carry(tab, "Flick Tock", 1, 300.0)
+  tab.pointer_up()
+  expect tab.is_visible("Pole 1 has no gap that's big enough for Tock.")
+  expect tab.has_text("Choose Tock", "Pole 3") and depth(tab, "Tock") == 140.0
+}
+
+test "a press that keeps still leaves the bird on its pole, and flicks it" {
+  tab = full_speed_tab()
+  tab.hover("Flick Ruby")
+  tab.pointer_down()
+  for _ in 0..4 {
+    wait(250ms)
+    expect tab.has_text("Choose Ruby", "Pole 1") and depth(tab, "Ruby") == 0.0
+  }
+
+  tab.pointer_up()
+  wait(500ms)
+  expect depth(tab, "Ruby") > 10.0
+}
+
+test "choosing a scene ends a carry, and letting go then does nothing" {
+  tab = full_speed_tab()
+  carry(tab, "Flick Olive", 3, 300.0)
+  tab.press_in("A race", "enter")
+  expect tab.count(css(".carried, .landing")) == 0
+  (x, y) = point(1, 300.0)
+  tab.point_at(css(stage), x, y)
+  tab.pointer_up()
+  expect tab.texts(css(".rider .name")) == ["Pip", "Bruno", "Dash", "Ziggy"]
+  expect tab.has_text("Choose Olive", "In the box") and tab.texts(css(".workshop h2")) == ["Ziggy"]
+}
+
+test "undoing a scene that ended a carry puts the bird back, with the tuning that it got in the hand" {
+  tab = paused_tab()
+  carry(tab, "Flick Bruno", 4, 300.0)
+  tab.type("Spring", "90")
+  tab.press_in("A race", "enter")
+  tab.pointer_up()
+  tab.click("Undo")
+  tab.click("Choose Bruno")
+  expect tab.has_text("Choose Bruno", "Pole 2") and depth(tab, "Bruno") == 160.0
+  expect tab.value("Spring") == "90"
+}
+
+test "a Pole button takes a bird out of the hand, and letting go then does nothing" {
+  (button, place) = each(("Hang on pole 3", "Pole 3"), ("Put in the box", "In the box"))
+  tab = paused_tab()
+  carry(tab, "Flick Olive", 1, 300.0)
+  tab.press_in(button, "enter")
+  expect tab.count(css(".carried, .landing")) == 0
+  tab.pointer_up()
+  expect tab.has_text("Choose Olive", place)
+}
+
+test "a finger carries a bird off a pole, and a touch that's interrupted puts it back" {
+  is_interrupted = each(false, true)
+  tab = open_blank_tab()
+  tab.add_touch_screen()
+  tab.visit("/")
+  (from, to) = (point(1, 0.0), point(4, 300.0))
+  tab.finger_down(css(stage), from.0, from.1)
+  tab.finger_move(css(stage), to.0, to.1)
+  expect tab.has_text("Choose Ruby", "In hand")
+  if is_interrupted { tab.cancel_touch() } else { tab.finger_up() }
+  expect tab.has_text("Choose Ruby", if is_interrupted { "Pole 1" } else { "Pole 4" })
+  expect depth(tab, "Ruby").is_near(if is_interrupted { 0.0 } else { 300.0 }, 1.5)
 }

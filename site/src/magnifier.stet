@@ -19,6 +19,7 @@ fn chosen_seat() -> Seat? {
 pub view Magnifier() {
   live seat = chosen_seat()
   live chosen = bench.toy.bird(bench.chosen)
+  live container = if bench.toy.held() == bench.chosen { "your hand" } else { "the box" }
 
   <div class="magnifier">
     <div class="glass"><Lens bird={@chosen} seat={@seat}/></div>
@@ -35,7 +36,7 @@ pub view Magnifier() {
       <Swings trace={bench.scope.trace(bench.chosen)} play={seat.collar.play}/>
     } else {
       <p class="boxed">
-        "{@chosen.name.label} is in the box. Hang it on a pole to see its collar at work."
+        "{@chosen.name.label} is in {@container}. Hang it on a pole to see its collar at work."
       </p>
     }
   </div>

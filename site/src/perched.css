@@ -7,7 +7,6 @@
 .felt { fill: #d9604c }
 
 .rider { cursor: pointer; outline: none }
-.lifted { opacity: 0.3 }
 .reach { fill: transparent }
 .rider:hover .reach { fill: rgb(255 255 255 / 0.07) }
 .rider:focus-visible .reach { stroke: var(--cream); stroke-width: 1.5 }

@@ -23,7 +23,6 @@ pub view Perched(rider: Rider, finish: Finish, is_turned: Bool, has_room: Bool) 
     role="button"
     tabindex="0"
     aria-label="Flick {@name.label}"
-    class.lifted={hand.carried?.name == @name}
     on.pointerdown={hand.press(@name, event)}
     on.pointermove={}
     on.click={if hand.is_true_click(event) { flick() }}

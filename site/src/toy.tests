@@ -150,3 +150,30 @@ test "whatever is done, no bird is lost or doubled, and each tape counts the con
     expect Name.all.map(name => toy.bird(name).tape.total) == contacts
   }
 }
+
+test "whatever is done while a bird is held, the poles go on as they do with that bird in the box" (
+  name: Name,
+  moves: List<Move>,
+) {
+  var holding = Toy()
+  for each_name in Name.all[..5] {
+    _ = holding.hang(each_name, Int(each_name) % 2, 0)
+    holding.flick(each_name)
+  }
+
+  run(edit holding, 500)
+  var boxing = copy holding
+  marked = holding.bird(name).tape
+  holding.pick_up(name)
+  boxing.put_away(name)
+  for move in moves {
+    if move is :pick_up(_) | :put_back { continue }
+    make(edit holding, move)
+    make(edit boxing, move)
+    if holding.held() is none { break }
+    ticks = if move is :wait(waited) { 3 * Int(waited) } else { 40 }
+    run(edit holding, ticks)
+    run(edit boxing, ticks)
+    expect holding.poles == boxing.poles and holding.bird(name).tape == marked
+  }
+}

@@ -2,13 +2,13 @@
 import icons { Icon }
 import ./bench
 import ./bird { Name }
-import ./toy { pole_count }
+import ./toy { Whereabouts, pole_count }
 import ./tuning { Tuning }
 
 pub view Workshop() {
   live name = bench.chosen
   live now = bench.toy.bird(@name).body.tuning
-  live on_pole = bench.toy.place_of(@name)?.pole
+  live whereabouts = bench.toy.whereabouts(@name)
 
   <div class="workshop plumage-{@name.name}">
     <header>
@@ -20,7 +20,11 @@ pub view Workshop() {
       >
         <Icon name={icons.undo_2}/>"As made"
       </button>
-      <button class="small" disabled={@on_pole is none} on.click={bench.flick(@name)}>
+      <button
+        class="small"
+        disabled={@whereabouts is not :on_pole(_)}
+        on.click={bench.flick(@name)}
+      >
         <Icon name={icons.pointer}/>"Flick"
       </button>
     </header>
@@ -52,7 +56,7 @@ pub view Workshop() {
       setting={@now.gap}
       on.set={bench.retune(Tuning { ..@now, gap: value })}
     />
-    <Places name={@name} on_pole={@on_pole}/>
+    <Places name={@name} whereabouts={@whereabouts}/>
   </div>
 }
 
@@ -81,14 +85,14 @@ view Dial(
   </label>
 }
 
-view Places(name: Name, on_pole: Int?) {
+view Places(name: Name, whereabouts: Whereabouts) {
   <div class="places">
     <strong>"Pole"</strong>
     <div class="segmented" role="group" aria-label="Where {name.label} is">
       for which in 0..pole_count {
         <button
           aria-label="Hang on pole {which + 1}"
-          aria-pressed={on_pole == which}
+          aria-pressed={whereabouts == :on_pole(which)}
           on.click={bench.hang(name, which, 0)}
         >
           "{which + 1}"
@@ -96,7 +100,7 @@ view Places(name: Name, on_pole: Int?) {
       }
       <button
         aria-label="Put in the box"
-        aria-pressed={on_pole is none}
+        aria-pressed={whereabouts == :in_box}
         on.click={bench.put_away(name)}
       >
         "Box"
