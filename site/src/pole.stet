@@ -1,6 +1,6 @@
 // A pole and the birds that ride it. Depths are whole nanometers, measured down from the highest
 // place that a collar can be, so that no rounding can let one bird through another.
-import ./bird { Bird, is_marked_truly }
+import ./bird { Bird, Name, is_marked_truly }
 import ./body { tick_seconds }
 import ./collar { Finish }
 import ./crowd { Slider }
@@ -29,6 +29,9 @@ pub type Pole {
   claim every i in 1..@riders.size { @riders[i - 1].depth + spacing <= @riders[i].depth }
 
 pub fn Pole.new() -> Pole { Pole {} }
+
+// How many of its riders have a name.
+pub spec fn Pole.count_of(self, name: Name) -> Int { @riders.count(rider => rider.bird.name == name) }
 
 // The least depth that's free below the first `count` riders.
 pub fn Pole.ceiling(self, count: Size) -> Int {
@@ -81,6 +84,7 @@ pub fn Pole.retune(edit self, index: Size, tuning: Tuning) { @riders[index].bird
 pub fn Pole.turn_over(edit self) {
   // Each bird stays where it was on the wood, so it has the same neighbors.
   claim @riders.size == old @riders.size
+  claim every name: Name { @count_of(name) == (old self).count_of(name) }
   claim every i, rider in @riders {
     was = (old @riders)[@riders.size - 1 - i]
     rider.bird.name == was.bird.name

@@ -16,13 +16,20 @@ data Perch { pole: Size, depth: Int }
 // A bird in the hand, and where it was taken from. That's none if it came from the box.
 data Held { bird: Bird, from: Perch? }
 
-// Every bird is in just one place: on a pole, in the box or in the hand.
 pub type Toy {
   pub readonly poles: List<Pole>,
   box: List<Bird>,
   hand: Held? = none,
   pub readonly tick: Int = 0,
   quiet_ticks: Int = settling_ticks,
+}
+  // Every bird is in just one place: on a pole, in the box or in the hand.
+  claim every name: Name { places(@poles, @box, @hand, name) == 1 }
+
+spec fn places(poles: [Pole], box: [Bird], hand: Held?, name: Name) -> Int {
+  poles.sum(each => each.count_of(name))
+    + box.count(each => each.name == name)
+    + (if hand?.bird.name == name { 1 } else { 0 })
 }
 
 // Which pole a bird is on, and how many birds are above it.
@@ -85,16 +92,25 @@ pub fn Toy.landing(self, name: Name, on: Size, depth: Int) -> Spot? {
 // and the result is false.
 pub fn Toy.hang(edit self, name: Name, on: Size, depth: Int) -> Bool {
   spot = @landing(name, on, depth) else return false
-  lifted = @lift(name)
+  @put_away(name)
+  lifted = @box.remove(@box_index(name))
   @poles[on].hang(lifted, spot)
   @wake()
   true
 }
 
+// Every move goes by way of the box, so this is the only way that a bird leaves a pole or the hand.
 pub fn Toy.put_away(edit self, name: Name) {
-  var lifted = @lift(name)
-  lifted.steady()
-  @box.push(lifted)
+  if @held() == name and @hand.take() is some(held) {
+    @box.push(held.bird)
+  } else if @place_of(name) is some(place) {
+    var lifted = @poles[place.pole].take_off(place.index)
+    lifted.steady()
+    @box.push(lifted)
+
+    // Another bird may have been resting on this one.
+    @wake()
+  }
 }
 
 // Takes a bird into the hand, which has to be empty.
@@ -103,9 +119,8 @@ pub fn Toy.pick_up(edit self, name: Name) {
 
   from = @place_of(name)
     .map(place => Perch { pole: place.pole, depth: @poles[place.pole].riders[place.index].depth })
-  var lifted = @lift(name)
-  lifted.steady()
-  @hand = Held { bird: lifted, from }
+  @put_away(name)
+  @hand = Held { bird: @box.remove(@box_index(name)), from }
 }
 
 // Returns any bird in the hand to where it came from, or as near as it'll go. If its pole has no
@@ -116,15 +131,6 @@ pub fn Toy.put_back(edit self) -> Size? {
   if from is some(perch) and @hang(name, perch.pole, perch.depth) { return none }
   @put_away(name)
   from?.pole
-}
-
-fn Toy.lift(edit self, name: Name) -> Bird {
-  if @held() == name and @hand.take() is some(held) { return held.bird }
-  place = @place_of(name) else return @box.remove(@box_index(name))
-
-  // Another bird may have been resting on this one.
-  @wake()
-  @poles[place.pole].take_off(place.index)
 }
 
 pub fn Toy.flick(edit self, name: Name) {
