@@ -31,7 +31,9 @@ pub type Pole {
 pub fn Pole.new() -> Pole { Pole {} }
 
 // How many of its riders have a name.
-pub spec fn Pole.count_of(self, name: Name) -> Int { @riders.count(rider => rider.bird.name == name) }
+pub spec fn Pole.count_of(self, name: Name) -> Int {
+  @riders.count(rider => rider.bird.name == name)
+}
 
 // The least depth that's free below the first `count` riders.
 pub fn Pole.ceiling(self, count: Size) -> Int {

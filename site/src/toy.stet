@@ -73,10 +73,23 @@ pub fn Toy.bird(self, name: Name) -> read Bird {
 pub fn Toy.is_still(self) -> Bool { @quiet_ticks >= settling_ticks }
 
 pub fn Toy.step(edit self) {
+  // Time does nothing to a bird in the hand, so it gains no mark.
+  claim identical(@hand, old @hand)
+
+  // Each pole goes on by itself, so a bird that's on none has no effect on any other.
+  claim @poles.size == old @poles.size
+  claim every i, now in @poles { identical(now, stepped((old @poles)[i], @tick)) }
+
   @tick += 1
   for edit each in @poles { each.step(@tick) }
   is_quiet = @poles.all(each => each.riders.all(rider => rider.bird.body.is_quiet()))
   @quiet_ticks = if is_quiet { @quiet_ticks + 1 } else { 0 }
+}
+
+// This is only for the claim above.
+fn stepped(take alone: Pole, tick: Int) -> Pole {
+  alone.step(tick)
+  alone
 }
 
 fn Toy.wake(edit self) { @quiet_ticks = 0 }
@@ -101,6 +114,10 @@ pub fn Toy.hang(edit self, name: Name, on: Size, depth: Int) -> Bool {
 
 // Every move goes by way of the box, so this is the only way that a bird leaves a pole or the hand.
 pub fn Toy.put_away(edit self, name: Name) {
+  claim every now in @box {
+    if now.name == name { is_kept((old self).bird(name), now) }
+  }
+
   if @held() == name and @hand.take() is some(held) {
     @box.push(held.bird)
   } else if @place_of(name) is some(place) {
@@ -113,14 +130,29 @@ pub fn Toy.put_away(edit self, name: Name) {
   }
 }
 
+spec fn is_kept(before: Bird, after: Bird) -> Bool {
+  identical(after.tape, before.tape) and after.body.tuning == before.body.tuning
+}
+
 // Takes a bird into the hand, which has to be empty.
 pub fn Toy.pick_up(edit self, name: Name) {
   require @held() is none
+
+  claim @held() == name and is_kept((old self).bird(name), @bird(name))
+
+  // The other birds are left just as they'd be if this one were put in the box.
+  claim identical(@poles, after_boxing(old self, name).poles)
 
   from = @place_of(name)
     .map(place => Perch { pole: place.pole, depth: @poles[place.pole].riders[place.index].depth })
   @put_away(name)
   @hand = Held { bird: @box.remove(@box_index(name)), from }
+}
+
+// This is only for the claim above.
+fn after_boxing(take toy: Toy, name: Name) -> Toy {
+  toy.put_away(name)
+  toy
 }
 
 // Returns any bird in the hand to where it came from, or as near as it'll go. If its pole has no
@@ -140,6 +172,8 @@ pub fn Toy.flick(edit self, name: Name) {
 }
 
 pub fn Toy.retune(edit self, name: Name, tuning: Tuning) {
+  claim identical(@hand?.bird.tape, (old @hand)?.bird.tape)
+
   if @place_of(name) is some(place) {
     @poles[place.pole].retune(place.index, tuning)
     @wake()
