@@ -18,7 +18,21 @@ It's written in Stet, whose pages are experimental. It has only been tried in Ch
 - **The tape** has a lane for each bird, with its rate and how far it falls for each peck. It winds back through the last minute. Turn the sound on to hear it.
 - **Five scenes** along the top set out things to try.
 
-Some things were decided here, since the brief leaves them open:
+### A bird in your hand
+
+From the moment that a press becomes a drag, the bird is off its pole. It isn't drawn there, makes no mark, dent or sound, and neither stops nor pushes another bird. The others carry on as if it had been put in the box. It keeps its tuning and its earlier marks. It becomes the chosen bird, and the box and the magnifier say that it's in your hand.
+
+A drag comes to nothing if you press Escape, are interrupted, or drop the bird on a pole with no room or anywhere but a pole or the box. Then:
+
+- A bird from a pole goes back to that pole, and hangs at rest in the free place nearest to the height that you took it from. It's the same height above the table, even if the pole has since been turned.
+- If that pole has no free place at that instant, the bird goes in the box, and a message says why. Five birds leave room for a sixth only when all the spare length is in one gap, which it isn't while their pile is still hopping.
+- A bird from the box goes back there.
+
+Choosing a scene ends a drag, and sets the scene out as usual. If you undo that, the bird is put back as above. A Pole or Box button that moves the held bird ends the drag too.
+
+### What the brief leaves open
+
+These were decided here:
 
 - Each collar carries a wire fender as tall as its bird, with felt at its ends. Birds meet fender to fender, so a pole takes six at most.
 - When a pole is turned over, its birds swivel upright, and the jolt sets them off.
@@ -48,9 +62,21 @@ The physics is a simplified model. It treats the swing as small, the collar tilt
 
 **Only tested:** how hard they push each other, and that they're drawn where they are.
 
+### A held bird gains no mark, and has no effect on any other
+
+**Proved.** Picking a bird up keeps its marks and its tuning, and leaves the poles just as putting it in the box would. A step of the toy leaves the bird in the hand exactly as it was, and tuning it leaves its marks. What a pole does in a step depends only on that pole and the time.
+
+**Only tested:** that a drag picks the bird up and every end of a drag lets it go, that flicking, turning and refinishing leave it alone, where it goes back to, and what the page shows meanwhile.
+
+### Each of the eight birds is always in exactly one place
+
+**Proved,** whatever is done to the toy: each bird is there once, on a pole, in the box or in the hand.
+
+**Only tested:** that the page draws and names that place.
+
 ### Everything else
 
-The rest is only tested: that no bird is lost or doubled, that each scene does what its story says, and the page's controls, dragging and layout. Nobody has listened to the sound.
+The rest is only tested: that each scene does what its story says, and the page's controls, dragging and layout. Nobody has listened to the sound.
 
 ## The code
 
