@@ -37,7 +37,7 @@ These were decided here:
 - Each collar carries a wire fender as tall as its bird, with felt at its ends. Birds meet fender to fender, so a pole takes six at most.
 - When a pole is turned over, its birds swivel upright, and the jolt sets them off.
 - A bird that's lifted off can be hung anywhere that there's room, including below one that it was above.
-- A contact lasts until the beak is clear of the wood, into which it can sink by 0.05 mm.
+- A beak can sink 0.05 mm into the wood, and can rattle there when another bird lands on its own. So a contact lasts until the beak has been off the pole for 10 ms of the toy's time.
 - The toy starts at half speed, or paused if the device asks for less motion. A flick, a turn or a scene ends a pause. Nothing is saved over a reload.
 
 The physics is a simplified model. It treats the swing as small, the collar tilts without inertia, and a beak has no friction. Its numbers are plausible, and weren't measured from a real toy.
@@ -52,7 +52,7 @@ The physics is a simplified model. It treats the swing as small, the collar tilt
 
 ### Every mark on the tape is exactly one contact between beak and pole
 
-**Proved.** In each step of a pole, a bird gains one mark, with that step's time, if its beak has come onto the pole. Otherwise its tape is unchanged. A mark is dropped only when it's over a minute older than a new one. Flicking or tuning a bird, picking it up and turning its pole leave its tape as it was.
+**Proved.** In each step of a pole, a bird gains one mark, with that step's time, if its beak has come onto the pole after 10 ms away. Otherwise its marks are unchanged. Any two marks in a lane are over 10 ms apart. A mark is dropped only when it's over a minute older than a new one. Flicking or tuning a bird, picking it up and turning its pole leave its tape as it was.
 
 **Only tested:** that the drawn beak is on the drawn pole at that lean, that the marks are drawn and sounded at the right times, and the figures beside them.
 

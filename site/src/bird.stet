@@ -30,17 +30,21 @@ pub type Bird {
 pub fn Bird.new(name: Name) -> Bird { Bird { name, body: Body(name.as_made), tape: Tape() } }
 
 // The rule of the tape: from one tick to the next, a bird gains one mark if its beak has come onto
-// the pole, and otherwise its tape is as it was. So a beak that rests there is marked only once.
+// the pole after more than 10 ms away, and otherwise its marks are as they were. So a beak that
+// rests there, or rattles, is marked only once.
 pub spec fn is_marked_truly(before: Bird, after: Bird, tick: Int) -> Bool {
-  if after.body.is_beak_on_pole() and not before.body.is_beak_on_pole() {
-    mark = after.tape.marks.last() else return false
-    kept = before.tape.marks.filter(earlier => earlier.tick >= tick - tape.kept_ticks)
-    mark.tick == tick
-      and after.tape.marks == kept + [mark]
-      and after.tape.total == before.tape.total + 1
-  } else {
-    identical(after.tape, before.tape)
+  if not after.body.is_beak_on_pole() { return identical(after.tape, before.tape) }
+  if after.tape.last_touch != max(before.tape.last_touch else tick, tick) { return false }
+  is_rattle = before.tape.last_touch is some(touch) and tick - touch <= 20
+  if before.body.is_beak_on_pole() or is_rattle {
+    return after.tape.marks == before.tape.marks and after.tape.total == before.tape.total
   }
+
+  mark = after.tape.marks.last() else return false
+  kept = before.tape.marks.filter(earlier => earlier.tick >= tick - tape.kept_ticks)
+  mark.tick == tick
+    and after.tape.marks == kept + [mark]
+    and after.tape.total == before.tape.total + 1
 }
 
 // Rocks on to the given tick, having dropped by some nanometers.
@@ -50,7 +54,10 @@ pub fn Bird.advance(edit self, tick: Int, drop: Int) {
   was_on_pole = @body.is_beak_on_pole()
   @body.rock()
   @fallen += drop
-  if @body.is_beak_on_pole() and not was_on_pole {
+  if not @body.is_beak_on_pole() { return }
+  if was_on_pole or @tape.is_in_contact(tick) {
+    @tape.prolong(tick)
+  } else {
     strength = (-@body.motion.swing).to_degrees().to_int_clamped()
     @tape.punch(Mark { tick, strength, fallen: @fallen })
   }

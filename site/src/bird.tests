@@ -34,6 +34,27 @@ test "a beak that stays on the pole is marked once" {
   expect bird.body.is_beak_on_pole() and bird.tape.total == 1
 }
 
+// The ticks that are marked if the beak is on the pole at just these, and well clear at all others.
+fn marks_for(touches: [Int]) -> List<Int> {
+  var bird = Bird(:ruby)
+  for tick in 1..=300 {
+    bird.body = Body {
+      ..bird.body,
+      lean: 0.0,
+      motion: Motion { swing: if touches.has(tick) { -400.0 } else { 0.0 } },
+    }
+
+    bird.advance(tick, 0)
+  }
+
+  bird.tape.marks.map(mark => mark.tick)
+}
+
+test "a touch is a new contact only if it's over 10 ms since the last touch, marked or not" {
+  expect marks_for([1, 3]) == [1] and marks_for([1, 21]) == [1] and marks_for([1, 22]) == [1, 22]
+  expect marks_for([100, 115, 130, 145, 166]) == [100, 166]
+}
+
 test "every bird keeps pecking as it's made, except Hush, who needs a flick for each peck" {
   for name in Name.all {
     var bird = Bird(name)

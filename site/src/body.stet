@@ -15,7 +15,7 @@ pub const beak_lean = -0.178
 pub const tail_lean = 0.7
 
 // The beak can sink a twentieth of a millimeter into the wood. When another bird smothers its
-// bounce, it trembles there without coming clear, so that's still the one contact.
+// bounce, it mostly trembles there without coming clear. The tape allows for when it does.
 const deepest_lean = -0.18
 
 // Wood comes back off the pole with this share of its speed, unless it arrives very slowly.

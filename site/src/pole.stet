@@ -136,6 +136,13 @@ fn Pole.slide(edit self, tick: Int) {
   claim every i, now in @riders { is_moved_truly((old @riders)[i], now, @floor(i + 1)) }
 
   for i in reverse 0..@riders.size {
+    // The riders from `i` on have moved, and those above them haven't.
+    invariant @riders.size == old @riders.size
+    invariant every j in 0..i { identical(@riders[j], (old @riders)[j]) }
+    invariant every j in i..@riders.size {
+      is_moved_truly((old @riders)[j], @riders[j], @floor(j + 1))
+    }
+
     from = @riders[i].depth
     to = (from + @riders[i].wanted_drop()).clamp(@ceiling(i), @floor(i + 1))
     @riders[i].depth = to

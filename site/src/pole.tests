@@ -82,6 +82,39 @@ test "a bird that hangs still holds up the one that lands on it" {
   expect layout(pole) == [(:ruby, 62), (:tock, 150)]
 }
 
+// The ticks of the lower bird's marks, when two are flicked and the upper one catches up.
+fn marks_when_struck(
+  upper: Name,
+  lower: Name,
+  depth: Int,
+  finish: Finish,
+  seconds: Int,
+) -> List<Int> {
+  var pole = pole_with([(upper, 0), (lower, depth)])
+  pole.finish = finish
+  pole.flick(0)
+  pole.flick(1)
+  run(edit pole, seconds)
+  pole.riders[1].bird.tape.marks.map(mark => mark.tick)
+}
+
+// Each of these beaks comes off the wood by 0.003 to 0.4 mm, and is back on it at the given tick.
+test "a peck that rattles as another bird lands is marked once" {
+  (upper, lower, depth, finish, again) = each(
+    (Name.ziggy, Name.tock, 110, Finish.bare, 1089),
+    (Name.ziggy, Name.bruno, 210, Finish.bare, 7740),
+    (Name.ruby, Name.tock, 90, Finish.waxed, 3499),
+    (Name.ziggy, Name.dash, 220, Finish.oiled, 1214),
+  )
+  near = marks_when_struck(upper, lower, depth, finish, 4).filter(tick => (tick - again).abs() < 60)
+  expect near.size == 1 and near[0] < again
+}
+
+test "a beak that bounces 1.6 mm clear and is knocked back 22 ms later is marked twice" {
+  near = marks_when_struck(:ziggy, :ruby, 330, :oiled, 1).filter(tick => (tick - 1387).abs() < 60)
+  expect near.size == 2 and near[1] == 1387
+}
+
 test "on an oiled pole, birds that nobody flicked slide into a pile on the stand" {
   var pole = pole_with([(:ruby, 0), (:pip, 100), (:bruno, 250)])
   pole.finish = :oiled

@@ -132,14 +132,16 @@ test "whatever is done, no bird is lost or doubled, and each tape counts the con
   moves: List<Move>,
 ) {
   var toy = Toy(), contacts = List.filled(Name.all.size, 0)
+  var ticks_away = List.filled(Name.all.size, 1000)
   for name in Name.all[..5] { _ = toy.hang(name, Int(name) % 2, 0) }
   for move in moves {
     make(edit toy, move)
     for _ in 0..(if move is :wait(ticks) { 3 * Int(ticks) } else { 40 }) {
-      leans = Name.all.map(name => toy.bird(name).body.lean)
       toy.step()
       for i, name in Name.all {
-        if leans[i] > -0.178 and toy.bird(name).body.lean <= -0.178 { contacts[i] += 1 }
+        is_touching = toy.bird(name).body.lean <= -0.178
+        if is_touching and ticks_away[i] >= 20 { contacts[i] += 1 }
+        ticks_away[i] = if is_touching { 0 } else { ticks_away[i] + 1 }
       }
     }
 
