@@ -64,7 +64,7 @@ pub fn Bird.advance(edit self, tick: Int, drop: Int) {
 }
 
 // Nothing else that's done to a bird brings its beak to the pole or touches its tape.
-spec fn is_unmarked(before: Bird, after: Bird) -> Bool {
+pub spec fn is_unmarked(before: Bird, after: Bird) -> Bool {
   identical(after.body.lean, before.body.lean) and identical(after.tape, before.tape)
 }
 

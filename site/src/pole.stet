@@ -1,7 +1,7 @@
 // A pole and the birds that ride it. Depths are whole nanometers, measured down from the highest
 // place that a collar can be, so that no rounding can let one bird through another.
 import ./bird { Bird, Name, is_marked_truly }
-import ./body { tick_seconds }
+import ./body { Body, tick_seconds }
 import ./collar { Finish }
 import ./crowd { Slider }
 import ./tuning { Tuning }
@@ -113,11 +113,82 @@ pub fn Pole.step(edit self, tick: Int) {
   claim every i, now in @riders { is_marked_truly((old @riders)[i].bird, now.bird, tick) }
   claim every i, now in @riders { is_moved_truly((old @riders)[i], now, @floor(i + 1)) }
   claim every now in @riders { now.bird.body.is_held_truly(@finish) }
+  claim every i, now in @riders {
+    @is_loaded_truly(i, Body { ..(old @riders)[i].bird.body, lean: now.bird.body.lean })
+  }
 
   if @riders.is_empty() { return }
   @slide(tick)
-  pushes = crowd.pushes(@riders.map(rider => rider.slider(@finish)), @closing_speeds())
-  for i in 0..@riders.size { @riders[i].bird.accelerate(@finish, pushes[i]) }
+  @accelerate()
+}
+
+// A collar bears just the load that it would `alone`, unless it's meeting something. Only what's
+// below can take from that load, and only what's above can add to it.
+spec fn Pole.is_loaded_truly(self, index: Size, alone: Body) -> Bool {
+  (load, own) = (@riders[index].bird.body.load, alone.own_load(@finish))
+  (if load < own { @is_meeting(index + 1) }) and (if load > own { @is_meeting(index) })
+}
+
+// Whether the gap above the rider at `index` is shut, or will be in the next tick, to within a
+// micrometer. Past the last rider, it's the gap above the stand.
+spec fn Pole.is_meeting(self, index: Size) -> Bool {
+  top = if index > 0 { @riders[index - 1].depth + spacing } else { 0 }
+  bottom = if index < @riders.size { @riders[index].depth } else { travel + spacing }
+  @speed_of(index - 1) - @speed_of(index) >= F64(bottom - top) / 1e9 / tick_seconds - 0.002
+}
+
+// The ends of the pole don't move.
+spec fn Pole.speed_of(self, index: Int) -> F64 {
+  if 0 <= index < @riders.size { @riders[index].bird.body.motion.speed } else { 0.0 }
+}
+
+// Works out each bird's motion for the next tick.
+fn Pole.accelerate(edit self) {
+  claim @riders.size == old @riders.size and @finish == old @finish
+  claim every i, now in @riders { is_in_place((old @riders)[i], now) }
+  claim every now in @riders { now.bird.body.is_held_truly(@finish) }
+  claim every i in 0..@riders.size { @is_loaded_truly(i, (old @riders)[i].bird.body) }
+
+  (sliders, closing) = (@riders.map(rider => rider.slider(@finish)), @closing_speeds())
+  presses = crowd.settle(sliders, closing)
+  for i in 0..@riders.size {
+    invariant @riders.size == old @riders.size and @finish == old @finish
+    invariant every j in i..@riders.size { identical(@riders[j], (old @riders)[j]) }
+    invariant every j in 0..@riders.size { @riders[j].depth == (old @riders)[j].depth }
+    invariant every j in 0..i {
+      identical(@riders[j].bird.body.motion.speed, crowd.speed(sliders, presses, j))
+    }
+
+    invariant every j in 0..i {
+      identical(@riders[j].bird.body.load, sliders[j].load + (presses[j] - presses[j + 1]))
+    }
+
+    @riders[i].bird.accelerate(@finish, presses[i] - presses[i + 1])
+  }
+
+  prove every j in -1..=@riders.size { identical(@speed_of(j), crowd.speed(sliders, presses, j)) }
+  prove every gap in 0..=@riders.size { presses[gap] >= 0.0 }
+  prove every gap in 0..=@riders.size { presses[gap] == 0.0 or @is_meeting(gap) }
+  prove every j in 0..@riders.size {
+    identical(sliders[j].load, (old @riders)[j].bird.body.own_load(@finish))
+  }
+
+  prove every j in 0..@riders.size { @is_loaded_truly(j, (old @riders)[j].bird.body) } by {
+    presses_only_push(sliders[j].load, presses[j], presses[j + 1])
+  }
+}
+
+proof fn presses_only_push(own: F64, above: F64, below: F64) {
+  require above >= 0.0, below >= 0.0
+
+  claim if own + (above - below) < own { below != 0.0 }
+  claim if own + (above - below) > own { above != 0.0 }
+}
+
+spec fn is_in_place(before: Rider, after: Rider) -> Bool {
+  after.depth == before.depth
+    and after.bird.name == before.bird.name
+    and bird.is_unmarked(before.bird, after.bird)
 }
 
 // A collar that has stopped stays put. One that's slipping does go down, unless it's hard against
@@ -134,6 +205,9 @@ fn Pole.slide(edit self, tick: Int) {
   claim every i, now in @riders { now.bird.name == (old @riders)[i].bird.name }
   claim every i, now in @riders { is_marked_truly((old @riders)[i].bird, now.bird, tick) }
   claim every i, now in @riders { is_moved_truly((old @riders)[i], now, @floor(i + 1)) }
+  claim every i, now in @riders {
+    identical(now.bird.body, Body { ..(old @riders)[i].bird.body, lean: now.bird.body.lean })
+  }
 
   for i in reverse 0..@riders.size {
     // The riders from `i` on have moved, and those above them haven't.
