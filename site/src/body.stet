@@ -6,6 +6,8 @@
 import ./collar { Collar, Finish }
 import ./tuning { Masses, Tuning }
 
+part proofs/body
+
 pub const ticks_a_second = 2000
 pub const tick_seconds = 1.0 / F64(ticks_a_second)
 pub const gravity = 9.81
@@ -83,13 +85,28 @@ pub spec fn Body.is_held_truly(self, finish: Finish) -> Bool {
     and (if @motion.speed == 0.0 { not (@load.abs() - grip > 1e-9) })
 }
 
+// Whether the collar is too straight to touch the pole. The bounds on the motion keep rounding
+// small, and are over four times what any bird has been seen to reach.
+pub spec fn Body.is_loose(self) -> Bool {
+  @lean.abs() <= @tuning.play() and @motion.speed.abs() <= 100.0 and @motion.swing.abs() <= 200.0
+}
+
+// Whether it has sped up downward, over one tick, at 7 m/s² or more. The drag on a fast swing can
+// take the rest of gravity.
+pub spec fn Body.has_fallen_from(self, before: Body) -> Bool {
+  @motion.speed >= before.motion.speed + 0.0035
+}
+
 // Works out the motion for the next tick, given how hard the birds around it `push` it down.
 pub fn Body.accelerate(edit self, finish: Finish, push: F64) {
   claim @is_held_truly(finish)
+  claim if (old self).is_loose() and push >= 0.0 { @has_fallen_from(old self) }
 
   free = @coasting(finish)
   @load = @own_load(finish) + push
   speed = speed_from(@collar(finish).slip(), @give())
+  proof loose_collar_keeps_its_speed(@collar(finish), free.speed, @give(), push)
+  proof rounding_is_small(@motion.speed, free.speed, speed)
 
   // When the collar is checked, the bird carries on downward. This is what keeps the toy going.
   masses = @tuning.masses()
@@ -107,10 +124,14 @@ fn speed_from(force: F64, give: F64) -> F64 {
 
 // The motion that one tick of gravity and the spring would leave, on a pole with no friction.
 fn Body.coasting(self, finish: Finish) -> Motion {
+  claim if @is_loose() { @motion.speed + 0.00351 <= result.speed <= 101.0 }
+
   masses = @tuning.masses()
   torque = @collar(finish).spring_torque() + drag(@motion.swing)
   falling = Motion { ..@motion, speed: @motion.speed + gravity * tick_seconds }
   free = falling.twisted(-torque * tick_seconds / masses.free_inertia(), masses)
+  proof loose_spring_is_slack(self, finish)
+  proof drag_takes_little(@tuning, @motion.speed, torque)
 
   is_striking = if free.swing < 0.0 { @lean <= deepest_lean } else { @lean >= tail_lean }
   if not is_striking { return free }
@@ -125,5 +146,7 @@ fn Motion.twisted(self, change: F64, masses: Masses) -> Motion {
 
 // The rubbing fades out near rest, so that it can't reverse a swing.
 fn drag(swing: F64) -> F64 {
+  claim if swing.abs() <= 200.0 { result.abs() <= 0.00127 }
+
   air_drag * swing + rubbing_torque * swing / (swing.abs() + 0.1)
 }

@@ -6,6 +6,8 @@ import ./collar { Finish }
 import ./crowd { Slider }
 import ./tuning { Tuning }
 
+part proofs/pole
+
 pub const millimeter = 1_000_000
 
 // How far a collar can go, from the stand at one end to the stand at the other.
@@ -117,6 +119,10 @@ pub fn Pole.step(edit self, tick: Int) {
     @is_loaded_truly(i, Body { ..(old @riders)[i].bird.body, lean: now.bird.body.lean })
   }
 
+  claim every i, now in @riders {
+    @is_falling_truly(i, Body { ..(old @riders)[i].bird.body, lean: now.bird.body.lean })
+  }
+
   if @riders.is_empty() { return }
   @slide(tick)
   @accelerate()
@@ -127,6 +133,13 @@ pub fn Pole.step(edit self, tick: Int) {
 spec fn Pole.is_loaded_truly(self, index: Size, alone: Body) -> Bool {
   (load, own) = (@riders[index].bird.body.load, alone.own_load(@finish))
   (if load < own { @is_meeting(index + 1) }) and (if load > own { @is_meeting(index) })
+}
+
+// Nothing holds a straight collar in mid-pole. It falls unless it's meeting what's below it.
+spec fn Pole.is_falling_truly(self, index: Size, before: Body) -> Bool {
+  if before.is_loose() and not @is_meeting(index + 1) {
+    @riders[index].bird.body.has_fallen_from(before)
+  }
 }
 
 // Whether the gap above the rider at `index` is shut, or will be in the next tick, to within a
@@ -148,6 +161,7 @@ fn Pole.accelerate(edit self) {
   claim every i, now in @riders { is_in_place((old @riders)[i], now) }
   claim every now in @riders { now.bird.body.is_held_truly(@finish) }
   claim every i in 0..@riders.size { @is_loaded_truly(i, (old @riders)[i].bird.body) }
+  claim every i in 0..@riders.size { @is_falling_truly(i, (old @riders)[i].bird.body) }
 
   (sliders, closing) = (@riders.map(rider => rider.slider(@finish)), @closing_speeds())
   presses = crowd.settle(sliders, closing)
@@ -163,6 +177,13 @@ fn Pole.accelerate(edit self) {
       identical(@riders[j].bird.body.load, sliders[j].load + (presses[j] - presses[j + 1]))
     }
 
+    invariant every j in 0..i {
+      was = (old @riders)[j].bird.body
+      if was.is_loose() and presses[j] - presses[j + 1] >= 0.0 {
+        @riders[j].bird.body.has_fallen_from(was)
+      }
+    }
+
     @riders[i].bird.accelerate(@finish, presses[i] - presses[i + 1])
   }
 
@@ -176,13 +197,10 @@ fn Pole.accelerate(edit self) {
   prove every j in 0..@riders.size { @is_loaded_truly(j, (old @riders)[j].bird.body) } by {
     presses_only_push(sliders[j].load, presses[j], presses[j + 1])
   }
-}
 
-proof fn presses_only_push(own: F64, above: F64, below: F64) {
-  require above >= 0.0, below >= 0.0
-
-  claim if own + (above - below) < own { below != 0.0 }
-  claim if own + (above - below) > own { above != 0.0 }
+  prove every j in 0..@riders.size { @is_falling_truly(j, (old @riders)[j].bird.body) } by {
+    presses_only_push(sliders[j].load, presses[j], presses[j + 1])
+  }
 }
 
 spec fn is_in_place(before: Rider, after: Rider) -> Bool {

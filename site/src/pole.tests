@@ -142,6 +142,25 @@ test "no collar stands still for 10 ms unless it jams or rests on something" (
       is_stuck = rider.depth == depths[i] and not rider.bird.body.collar(finish).is_jammed()
       unexplained[i] = if is_stuck and not is_propped { unexplained[i] + 1 } else { 0 }
       expect unexplained[i] < 20 and rider.bird.body.load.is_finite()
+
+      // The proof that a straight collar falls covers speeds to 100 and swings to 200.
+      expect rider.bird.body.motion.speed.abs() < 10.0
+        and rider.bird.body.motion.swing.abs() < 100.0
     }
   }
+}
+
+test "each time that a pecking bird's collar is straight, it falls almost as a stone does" {
+  var pole = pole_with([(:ruby, 0), (:tock, 300)]), straight_ticks = 0
+  pole.flick(0)
+  for tick in 1..=2000 {
+    speed_before = pole.riders[0].bird.body.motion.speed
+    pole.step(tick)
+    now = pole.riders[0].bird.body
+    if now.lean.abs() > 0.08 { continue }
+    straight_ticks += 1
+    expect ((now.motion.speed - speed_before) * 2000.0).is_near(9.81, 0.4)
+  }
+
+  expect straight_ticks > 200
 }

@@ -15,7 +15,12 @@ pub data Tuning { spring: Spring, weight: Weight, gap: Gap }
 pub fn Tuning.stiffness(self) -> F64 { F64(@spring) / 1000.0 }
 
 // The tilt at which the collar's rims meet the pole.
-pub fn Tuning.play(self) -> F64 { F64(@gap) / 10_000.0 / collar.height }
+pub fn Tuning.play(self) -> F64 {
+  // Each tenth of a millimeter, across a collar that's 10 mm tall, is a hundredth of a radian.
+  claim (result - F64(@gap) / 100.0).abs() <= 1e-12
+
+  F64(@gap) / 10_000.0 / collar.height
+}
 
 const collar_mass = 0.001
 const wood_mass = 0.010
