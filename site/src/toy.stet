@@ -73,8 +73,11 @@ pub fn Toy.bird(self, name: Name) -> read Bird {
 pub fn Toy.is_still(self) -> Bool { @quiet_ticks >= settling_ticks }
 
 pub fn Toy.step(edit self) {
-  // Time does nothing to a bird in the hand, so it gains no mark.
-  claim identical(@hand, old @hand)
+  // Every mark's time and every rate rests on this. Nothing else moves the clock.
+  claim @tick == old @tick + 1
+
+  // Time does nothing to a bird in the hand or the box, so it gains no mark.
+  claim identical(@hand, old @hand) and identical(@box, old @box)
 
   // Each pole goes on by itself, so a bird that's on none has no effect on any other.
   claim @poles.size == old @poles.size
@@ -104,6 +107,9 @@ pub fn Toy.landing(self, name: Name, on: Size, depth: Int) -> Spot? {
 // Hangs a bird as near as it'll go to a depth. If the pole has no room, the bird stays where it is
 // and the result is false.
 pub fn Toy.hang(edit self, name: Name, on: Size, depth: Int) -> Bool {
+  claim @tick == old @tick and is_hand_left_alone(old self, self, name)
+  claim if not result { identical(self, old self) }
+
   spot = @landing(name, on, depth) else return false
   @put_away(name)
   lifted = @box.remove(@box_index(name))
@@ -114,6 +120,7 @@ pub fn Toy.hang(edit self, name: Name, on: Size, depth: Int) -> Bool {
 
 // Every move goes by way of the box, so this is the only way that a bird leaves a pole or the hand.
 pub fn Toy.put_away(edit self, name: Name) {
+  claim @tick == old @tick and is_hand_left_alone(old self, self, name)
   claim every now in @box {
     if now.name == name { is_kept((old self).bird(name), now) }
   }
@@ -130,6 +137,11 @@ pub fn Toy.put_away(edit self, name: Name) {
   }
 }
 
+// What's done to one bird does nothing to another that's in the hand.
+spec fn is_hand_left_alone(before: Toy, after: Toy, name: Name) -> Bool {
+  if before.held() != name { identical(after.hand, before.hand) }
+}
+
 spec fn is_kept(before: Bird, after: Bird) -> Bool {
   identical(after.tape, before.tape) and after.body.tuning == before.body.tuning
 }
@@ -138,6 +150,7 @@ spec fn is_kept(before: Bird, after: Bird) -> Bool {
 pub fn Toy.pick_up(edit self, name: Name) {
   require @held() is none
 
+  claim @tick == old @tick
   claim @held() == name and is_kept((old self).bird(name), @bird(name))
 
   // The other birds are left just as they'd be if this one were put in the box.
@@ -158,6 +171,8 @@ fn after_boxing(take toy: Toy, name: Name) -> Toy {
 // Returns any bird in the hand to where it came from, or as near as it'll go. If its pole has no
 // room, it goes in the box, and the result is that pole.
 pub fn Toy.put_back(edit self) -> Size? {
+  claim @tick == old @tick and @held() is none
+
   name = try @held()
   from = @hand?.from
   if from is some(perch) and @hang(name, perch.pole, perch.depth) { return none }
@@ -166,13 +181,21 @@ pub fn Toy.put_back(edit self) -> Size? {
 }
 
 pub fn Toy.flick(edit self, name: Name) {
+  claim @tick == old @tick and identical(@hand, old @hand)
+  claim if @held() == name { identical(self, old self) }
+
   place = @place_of(name) else return
   @poles[place.pole].flick(place.index)
   @wake()
 }
 
 pub fn Toy.retune(edit self, name: Name, tuning: Tuning) {
+  claim @tick == old @tick and is_hand_left_alone(old self, self, name)
   claim identical(@hand?.bird.tape, (old @hand)?.bird.tape)
+
+  // A held bird stays in the hand with the same place to go back to, and no pole feels the change.
+  claim @held() == old @held() and @hand?.from == (old @hand)?.from
+  claim if @held() == name { identical(@poles, old @poles) }
 
   if @place_of(name) is some(place) {
     @poles[place.pole].retune(place.index, tuning)
@@ -188,11 +211,15 @@ pub fn Toy.retune(edit self, name: Name, tuning: Tuning) {
 }
 
 pub fn Toy.refinish(edit self, which: Size, finish: Finish) {
+  claim @tick == old @tick and identical(@hand, old @hand)
+
   @poles[which].finish = finish
   @wake()
 }
 
 pub fn Toy.turn_over(edit self, which: Size) {
+  claim @tick == old @tick and identical(@hand, old @hand)
+
   @poles[which].turn_over()
   @wake()
 }
