@@ -68,6 +68,13 @@ pub spec fn is_unmarked(before: Bird, after: Bird) -> Bool {
   identical(after.body.lean, before.body.lean) and identical(after.tape, before.tape)
 }
 
+// Whether it's the same bird, with the same marks and the same tuning.
+pub spec fn is_kept(before: Bird, after: Bird) -> Bool {
+  after.name == before.name
+    and identical(after.tape, before.tape)
+    and after.body.tuning == before.body.tuning
+}
+
 pub fn Bird.accelerate(edit self, finish: Finish, push: F64) {
   claim is_unmarked(old self, self) and @body.is_held_truly(finish)
 

@@ -1,6 +1,6 @@
 // A pole and the birds that ride it. Depths are whole nanometers, measured down from the highest
 // place that a collar can be, so that no rounding can let one bird through another.
-import ./bird { Bird, Name, is_marked_truly }
+import ./bird { Bird, Name, is_kept, is_marked_truly }
 import ./body { Body, tick_seconds }
 import ./collar { Finish }
 import ./crowd { Slider }
@@ -69,6 +69,7 @@ pub fn Pole.hang(edit self, take bird: Bird, spot: Spot) {
 
   // The other birds stay as they were, in the same order.
   claim identical(@riders[..spot.index] + @riders[spot.index + 1..], old @riders)
+  claim @riders[spot.index].depth == spot.depth and is_kept(old bird, @riders[spot.index].bird)
 
   bird.steady()
   @riders.insert(spot.index, Rider { bird, depth: spot.depth })
@@ -91,9 +92,7 @@ pub fn Pole.turn_over(edit self) {
   claim every name: Name { @count_of(name) == (old self).count_of(name) }
   claim every i, rider in @riders {
     was = (old @riders)[@riders.size - 1 - i]
-    rider.bird.name == was.bird.name
-      and rider.depth == travel - was.depth
-      and identical(rider.bird.tape, was.bird.tape)
+    rider.depth == travel - was.depth and is_kept(was.bird, rider.bird)
   }
 
   @riders = @riders.reversed().map(turned)

@@ -63,6 +63,22 @@ test "a bird keeps its marks when it's put away, and gains none" {
   expect marks(tab, "Olive").size == 3 and figures(tab, "Olive") == ["3", "–", "–"]
 }
 
+test "a bird keeps its marks when it's flicked, tuned, moved, refinished or turned over" {
+  tab = open_tab("/")
+  wait(2s)
+  tab.click("Pause")
+  tab.click("Inspect Olive")
+  marked = marks(tab, "Olive")
+  expect marked.size == 3
+
+  tab.type("Spring", "90")
+  tab.type("Finish of pole 4", "Waxed")
+  for button in ["Hang on pole 1", "Put in the box", "Hang on pole 4", "Flick", "Turn all"] {
+    tab.click(button)
+    expect marks(tab, "Olive") == marked and figures(tab, "Olive")[0] == "3"
+  }
+}
+
 test "winding back pauses the toy and shows the tape as it was, until Play" {
   tab = open_tab("/")
   tab.click("Full speed")

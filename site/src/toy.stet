@@ -1,9 +1,11 @@
 // The whole toy: its poles, its box of birds, the hand that moves them and its clock.
-import ./bird { Bird, Name }
+import ./bird { Bird, Name, is_kept }
 import ./body { ticks_a_second }
 import ./collar { Finish }
 import ./pole { Pole, Spot }
 import ./tuning { Tuning }
+
+part proofs/toy
 
 pub const pole_count = 4
 
@@ -43,6 +45,16 @@ pub fn Toy.new() -> Toy {
 
 // It's none for a bird that's in the box or the hand.
 pub fn Toy.place_of(self, name: Name) -> Place? {
+  claim if result is some(place) {
+    place.pole < @poles.size
+      and place.index < @poles[place.pole].riders.size
+      and @poles[place.pole].riders[place.index].bird.name == name
+  }
+
+  claim if result is none {
+    every each in @poles { each.count_of(name) == 0 }
+  }
+
   for at, each in @poles {
     if each.riders.find_where(rider => rider.bird.name == name) is some(index) {
       return Place { pole: at, index }
@@ -65,7 +77,11 @@ fn Toy.box_index(self, name: Name) -> Size {
 }
 
 pub fn Toy.bird(self, name: Name) -> read Bird {
+  claim never panics
+  claim result.name == name
+
   if @hand is some(held) and held.bird.name == name { return held.bird }
+  proof is_somewhere(self, name)
   place = @place_of(name) else return @box[@box_index(name)]
   @poles[place.pole].riders[place.index].bird
 }
@@ -108,22 +124,24 @@ pub fn Toy.landing(self, name: Name, on: Size, depth: Int) -> Spot? {
 // and the result is false.
 pub fn Toy.hang(edit self, name: Name, on: Size, depth: Int) -> Bool {
   claim @tick == old @tick and is_hand_left_alone(old self, self, name)
+  claim are_all_kept(old self, self)
   claim if not result { identical(self, old self) }
 
   spot = @landing(name, on, depth) else return false
   @put_away(name)
+  spec boxed = self
   lifted = @box.remove(@box_index(name))
   @poles[on].hang(lifted, spot)
   @wake()
+  proof each_is_found(boxed)
+  proof all_are_kept(boxed, self)
   true
 }
 
 // Every move goes by way of the box, so this is the only way that a bird leaves a pole or the hand.
 pub fn Toy.put_away(edit self, name: Name) {
   claim @tick == old @tick and is_hand_left_alone(old self, self, name)
-  claim every now in @box {
-    if now.name == name { is_kept((old self).bird(name), now) }
-  }
+  claim are_all_kept(old self, self)
 
   if @held() == name and @hand.take() is some(held) {
     @box.push(held.bird)
@@ -135,6 +153,9 @@ pub fn Toy.put_away(edit self, name: Name) {
     // Another bird may have been resting on this one.
     @wake()
   }
+
+  proof each_is_found(old self)
+  proof all_are_kept(old self, self)
 }
 
 // What's done to one bird does nothing to another that's in the hand.
@@ -142,8 +163,9 @@ spec fn is_hand_left_alone(before: Toy, after: Toy, name: Name) -> Bool {
   if before.held() != name { identical(after.hand, before.hand) }
 }
 
-spec fn is_kept(before: Bird, after: Bird) -> Bool {
-  identical(after.tape, before.tape) and after.body.tuning == before.body.tuning
+// Every bird has the marks and the tuning that it had, wherever it is now.
+spec fn are_all_kept(before: Toy, after: Toy) -> Bool {
+  every name: Name { is_kept(before.bird(name), after.bird(name)) }
 }
 
 // Takes a bird into the hand, which has to be empty.
@@ -151,7 +173,7 @@ pub fn Toy.pick_up(edit self, name: Name) {
   require @held() is none
 
   claim @tick == old @tick
-  claim @held() == name and is_kept((old self).bird(name), @bird(name))
+  claim @held() == name and are_all_kept(old self, self)
 
   // The other birds are left just as they'd be if this one were put in the box.
   claim identical(@poles, after_boxing(old self, name).poles)
@@ -159,7 +181,10 @@ pub fn Toy.pick_up(edit self, name: Name) {
   from = @place_of(name)
     .map(place => Perch { pole: place.pole, depth: @poles[place.pole].riders[place.index].depth })
   @put_away(name)
+  spec boxed = self
   @hand = Held { bird: @box.remove(@box_index(name)), from }
+  proof each_is_found(boxed)
+  proof all_are_kept(boxed, self)
 }
 
 // This is only for the claim above.
@@ -172,6 +197,7 @@ fn after_boxing(take toy: Toy, name: Name) -> Toy {
 // room, it goes in the box, and the result is that pole.
 pub fn Toy.put_back(edit self) -> Size? {
   claim @tick == old @tick and @held() is none
+  claim are_all_kept(old self, self)
 
   name = try @held()
   from = @hand?.from
@@ -182,16 +208,23 @@ pub fn Toy.put_back(edit self) -> Size? {
 
 pub fn Toy.flick(edit self, name: Name) {
   claim @tick == old @tick and identical(@hand, old @hand)
+  claim are_all_kept(old self, self)
   claim if @held() == name { identical(self, old self) }
 
   place = @place_of(name) else return
   @poles[place.pole].flick(place.index)
   @wake()
+  proof each_is_found(old self)
+  proof all_are_kept(old self, self)
 }
 
 pub fn Toy.retune(edit self, name: Name, tuning: Tuning) {
   claim @tick == old @tick and is_hand_left_alone(old self, self, name)
-  claim identical(@hand?.bird.tape, (old @hand)?.bird.tape)
+  claim identical(@bird(name).tape, (old self).bird(name).tape)
+    and @bird(name).body.tuning == tuning
+  claim every other: Name {
+    other == name or identical(@bird(other), (old self).bird(other))
+  }
 
   // A held bird stays in the hand with the same place to go back to, and no pole feels the change.
   claim @held() == old @held() and @hand?.from == (old @hand)?.from
@@ -208,18 +241,27 @@ pub fn Toy.retune(edit self, name: Name, tuning: Tuning) {
     boxed.retune(tuning)
     boxed.steady()
   }
+
+  proof each_is_found(old self)
+  proof each_is_found(self)
 }
 
 pub fn Toy.refinish(edit self, which: Size, finish: Finish) {
   claim @tick == old @tick and identical(@hand, old @hand)
+  claim are_all_kept(old self, self)
 
   @poles[which].finish = finish
   @wake()
+  proof each_is_found(old self)
+  proof all_are_kept(old self, self)
 }
 
 pub fn Toy.turn_over(edit self, which: Size) {
   claim @tick == old @tick and identical(@hand, old @hand)
+  claim are_all_kept(old self, self)
 
   @poles[which].turn_over()
   @wake()
+  proof each_is_found(old self)
+  proof all_are_kept(old self, self)
 }

@@ -1,0 +1,86 @@
+// Lemmas for the claims in toy.stet.
+part of toy
+
+proof fn is_somewhere(toy: Toy, name: Name) {
+  claim if toy.place_of(name) is none and toy.held() != name {
+    any boxed in toy.box { boxed.name == name }
+  }
+
+  if toy.place_of(name) is none { prove toy.poles.sum(each => each.count_of(name)) == 0 }
+}
+
+proof fn rider_is_found(toy: Toy, on: Size, index: Size) {
+  require on < toy.poles.size, index < toy.poles[on].riders.size
+
+  spec name = toy.poles[on].riders[index].bird.name
+  claim toy.place_of(name) == Place { pole: on, index } and toy.held() != name
+  claim identical(toy.bird(name), toy.poles[on].riders[index].bird)
+
+  prove places(toy.poles, toy.box, toy.hand, name) == 1
+  prove toy.poles[on].count_of(name) >= 1
+  sum_without(toy.poles, on, each => each.count_of(name))
+  prove toy.poles.without(on).sum(each => each.count_of(name)) == 0
+  prove toy.poles[on].count_of(name) == 1
+  prove every each in toy.poles.without(on) { each.count_of(name) == 0 }
+  prove toy.poles[on].riders.without(index).count(rider => rider.bird.name == name) == 0
+  if toy.place_of(name) is some(place) {
+    prove toy.poles[place.pole].count_of(name) >= 1
+    prove place.pole == on
+    prove place.index == index
+  }
+}
+
+proof fn boxed_is_found(toy: Toy, index: Size) {
+  require index < toy.box.size
+
+  spec name = toy.box[index].name
+  claim toy.place_of(name) is none and toy.held() != name
+  claim identical(toy.bird(name), toy.box[index])
+
+  prove places(toy.poles, toy.box, toy.hand, name) == 1
+  prove toy.box.count(each => each.name == name) == 1
+  prove toy.box.without(index).count(each => each.name == name) == 0
+  if toy.place_of(name) is some(place) {
+    rider_is_found(toy, place.pole, place.index)
+    prove toy.poles[place.pole].count_of(name) >= 1
+  }
+}
+
+// No two birds have one name, so each is the one that its name finds.
+proof fn each_is_found(toy: Toy) {
+  claim every each in toy.poles {
+    every rider in each.riders { identical(toy.bird(rider.bird.name), rider.bird) }
+  }
+
+  claim every boxed in toy.box { identical(toy.bird(boxed.name), boxed) }
+  claim if toy.hand is some(held) { identical(toy.bird(held.bird.name), held.bird) }
+
+  prove every on in 0..toy.poles.size {
+    every index in 0..toy.poles[on].riders.size {
+      identical(toy.bird(toy.poles[on].riders[index].bird.name), toy.poles[on].riders[index].bird)
+    }
+  } by {
+    rider_is_found(toy, on, index)
+  }
+
+  prove every index in 0..toy.box.size {
+    identical(toy.bird(toy.box[index].name), toy.box[index])
+  } by {
+    boxed_is_found(toy, index)
+  }
+}
+
+// Whether each bird that's anywhere in `after` is as the one of its name was in `before`.
+spec fn is_each_kept(before: Toy, after: Toy) -> Bool {
+  (every each in after.poles {
+    every rider in each.riders { is_kept(before.bird(rider.bird.name), rider.bird) }
+  })
+    and (every boxed in after.box { is_kept(before.bird(boxed.name), boxed) })
+    and (if after.hand is some(held) { is_kept(before.bird(held.bird.name), held.bird) })
+}
+
+proof fn all_are_kept(before: Toy, after: Toy) {
+  require is_each_kept(before, after)
+
+  claim are_all_kept(before, after)
+}
