@@ -50,14 +50,48 @@ pub fn Pole.floor(self, index: Size) -> Int {
 // A place for one more bird: its depth, and how many riders would be above it.
 pub data Spot { index: Size, depth: Int }
 
+// Whether a collar could be at a depth without its fender overlapping any of these riders'.
+pub spec fn is_free(riders: [Rider], depth: Int) -> Bool {
+  0 <= depth <= travel and every rider in riders { (rider.depth - depth).abs() >= spacing }
+}
+
+pub spec fn has_room(riders: [Rider]) -> Bool {
+  any depth: Int { is_free(riders, depth) }
+}
+
+pub spec fn is_nearest_free(riders: [Rider], depth: Int, wanted: Int) -> Bool {
+  is_free(riders, depth) and every other: Int {
+    if is_free(riders, other) { (depth - wanted).abs() <= (other - wanted).abs() }
+  }
+}
+
 // The free place that's nearest to a depth, or none if no gap is large enough.
 pub fn Pole.spot_near(self, wanted: Int) -> Spot? {
+  claim (result is not none) == has_room(@riders)
+  claim if result is some(spot) { is_nearest_free(@riders, spot.depth, wanted) }
+
   var spots = List<Spot>()
-  for index in 0..=@riders.size {
+  for index in 0..@riders.size + 1 {
+    invariant every spot in spots { is_free(@riders, spot.depth) }
+    invariant every done in 0..index {
+      if @ceiling(done) <= @floor(done) {
+        spots.has(Spot { index: done, depth: wanted.clamp(@ceiling(done), @floor(done)) })
+      }
+    }
+
     (ceiling, floor) = (@ceiling(index), @floor(index))
     if ceiling <= floor {
+      proof gap_is_free(self, index, wanted.clamp(ceiling, floor))
       spots.push(Spot { index, depth: wanted.clamp(ceiling, floor) })
     }
+  }
+
+  prove every depth: Int {
+    if is_free(@riders, depth) {
+      any spot in spots { (spot.depth - wanted).abs() <= (depth - wanted).abs() }
+    }
+  } by {
+    free_is_in_a_gap(self, depth)
   }
 
   spots.min_by(spot => (spot.depth - wanted).abs())

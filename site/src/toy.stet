@@ -1,8 +1,8 @@
 // The whole toy: its poles, its box of birds, the hand that moves them and its clock.
 import ./bird { Bird, Name, is_kept }
-import ./body { ticks_a_second }
+import ./body { Body, ticks_a_second }
 import ./collar { Finish }
-import ./pole { Pole, Spot }
+import ./pole { Pole, Rider, Spot }
 import ./tuning { Tuning }
 
 part proofs/toy
@@ -27,6 +27,8 @@ pub type Toy {
 }
   // Every bird is in just one place: on a pole, in the box or in the hand.
   claim every name: Name { places(@poles, @box, @hand, name) == 1 }
+  claim @poles.size == pole_count
+  claim if @hand?.from is some(perch) { perch.pole < pole_count }
 
 spec fn places(poles: [Pole], box: [Bird], hand: Held?, name: Name) -> Int {
   poles.sum(each => each.count_of(name))
@@ -115,9 +117,15 @@ fn Toy.wake(edit self) { @quiet_ticks = 0 }
 
 // Where a bird would end up if it were hung at a depth, or none if the pole has no room for it.
 pub fn Toy.landing(self, name: Name, on: Size, depth: Int) -> Spot? {
-  var others = copy @poles[on]
-  if @place_of(name) is some(place) and place.pole == on { _ = others.take_off(place.index) }
-  others.spot_near(depth)
+  spec others = @poles[on].riders.filter(rider => rider.bird.name != name)
+  claim (result is not none) == pole.has_room(others)
+  claim if result is some(spot) { pole.is_nearest_free(others, spot.depth, depth) }
+
+  var rest = copy @poles[on]
+  if @place_of(name) is some(place) and place.pole == on { _ = rest.take_off(place.index) }
+  proof only_one_is_left_out(self, name, on)
+  prove identical(rest.riders, others)
+  rest.spot_near(depth)
 }
 
 // Hangs a bird as near as it'll go to a depth. If the pole has no room, the bird stays where it is
@@ -125,7 +133,9 @@ pub fn Toy.landing(self, name: Name, on: Size, depth: Int) -> Spot? {
 pub fn Toy.hang(edit self, name: Name, on: Size, depth: Int) -> Bool {
   claim @tick == old @tick and is_hand_left_alone(old self, self, name)
   claim are_all_kept(old self, self)
-  claim if not result { identical(self, old self) }
+  spec others = (old @poles)[on].riders.filter(rider => rider.bird.name != name)
+  claim result == pole.has_room(others)
+  claim if result { @is_hung_near(name, on, others, depth) } else { identical(self, old self) }
 
   spot = @landing(name, on, depth) else return false
   @put_away(name)
@@ -135,16 +145,27 @@ pub fn Toy.hang(edit self, name: Name, on: Size, depth: Int) -> Bool {
   @wake()
   proof each_is_found(boxed)
   proof all_are_kept(boxed, self)
+  proof rider_is_found(self, on, spot.index)
   true
+}
+
+// Whether a bird is on a pole, at rest, in the place among `others` that's nearest to a depth.
+spec fn Toy.is_hung_near(self, name: Name, on: Size, others: [Rider], depth: Int) -> Bool {
+  place = @place_of(name) else return false
+  rider = @poles[place.pole].riders[place.index]
+  place.pole == on
+    and pole.is_nearest_free(others, rider.depth, depth)
+    and identical(rider.bird.body, Body(rider.bird.body.tuning))
 }
 
 // Every move goes by way of the box, so this is the only way that a bird leaves a pole or the hand.
 pub fn Toy.put_away(edit self, name: Name) {
   claim @tick == old @tick and is_hand_left_alone(old self, self, name)
-  claim are_all_kept(old self, self)
+  claim are_all_kept(old self, self) and @whereabouts(name) == :in_box
 
   if @held() == name and @hand.take() is some(held) {
     @box.push(held.bird)
+    proof boxed_is_found(self, @box.size - 1)
   } else if @place_of(name) is some(place) {
     var lifted = @poles[place.pole].take_off(place.index)
     lifted.steady()
@@ -152,6 +173,7 @@ pub fn Toy.put_away(edit self, name: Name) {
 
     // Another bird may have been resting on this one.
     @wake()
+    proof boxed_is_found(self, @box.size - 1)
   }
 
   proof each_is_found(old self)
@@ -174,6 +196,12 @@ pub fn Toy.pick_up(edit self, name: Name) {
 
   claim @tick == old @tick
   claim @held() == name and are_all_kept(old self, self)
+
+  // The hand remembers where the bird was.
+  claim @hand?.from == (old self).place_of(name).map(place => Perch {
+    pole: place.pole,
+    depth: (old @poles)[place.pole].riders[place.index].depth,
+  })
 
   // The other birds are left just as they'd be if this one were put in the box.
   claim identical(@poles, after_boxing(old self, name).poles)
@@ -198,12 +226,32 @@ fn after_boxing(take toy: Toy, name: Name) -> Toy {
 pub fn Toy.put_back(edit self) -> Size? {
   claim @tick == old @tick and @held() is none
   claim are_all_kept(old self, self)
+  claim if old @hand is some(held) {
+    is_put_back(held, old self, self, result)
+  } else {
+    result is none and identical(self, old self)
+  }
 
   name = try @held()
   from = @hand?.from
+  proof held_is_on_no_pole(self)
   if from is some(perch) and @hang(name, perch.pole, perch.depth) { return none }
   @put_away(name)
   from?.pole
+}
+
+// A bird goes back to the free place nearest to where it was taken from. It goes in the box only if
+// it came from there, or if its pole is `full`.
+spec fn is_put_back(held: Held, before: Toy, after: Toy, full: Size?) -> Bool {
+  name = held.bird.name
+  if held.from is some(perch) and pole.has_room(before.poles[perch.pole].riders) {
+    full is none
+      and after.is_hung_near(name, perch.pole, before.poles[perch.pole].riders, perch.depth)
+  } else {
+    full == held.from?.pole
+      and after.whereabouts(name) == :in_box
+      and identical(after.poles, before.poles)
+  }
 }
 
 pub fn Toy.flick(edit self, name: Name) {

@@ -84,3 +84,34 @@ proof fn all_are_kept(before: Toy, after: Toy) {
 
   claim are_all_kept(before, after)
 }
+
+// Leaving a name out of a pole's riders removes the one at that bird's place, if it's on this pole.
+proof fn only_one_is_left_out(toy: Toy, name: Name, on: Size) {
+  require on < toy.poles.size
+
+  spec riders = toy.poles[on].riders
+  spec others = riders.filter(rider => rider.bird.name != name)
+  claim if toy.place_of(name) is some(place) and place.pole == on {
+    identical(others, riders[..place.index] + riders[place.index + 1..])
+  } else {
+    identical(others, riders)
+  }
+
+  prove every index in 0..riders.size {
+    if riders[index].bird.name == name { toy.place_of(name) == Place { pole: on, index } }
+  } by {
+    rider_is_found(toy, on, index)
+  }
+}
+
+proof fn held_is_on_no_pole(toy: Toy) {
+  claim if toy.held() is some(name) {
+    toy.place_of(name) is none and every each in toy.poles {
+      identical(each.riders.filter(rider => rider.bird.name != name), each.riders)
+    }
+  }
+
+  if toy.held() is some(name) {
+    if toy.place_of(name) is some(place) { rider_is_found(toy, place.pole, place.index) }
+  }
+}
