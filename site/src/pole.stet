@@ -37,6 +37,23 @@ pub spec fn Pole.count_of(self, name: Name) -> Int {
   @riders.count(rider => rider.bird.name == name)
 }
 
+// Whether two poles differ in nothing but the bird with this name.
+pub spec fn is_same_but_for(name: Name, before: Pole, after: Pole) -> Bool {
+  identical(
+    after.riders.filter(rider => rider.bird.name != name),
+    before.riders.filter(rider => rider.bird.name != name),
+  )
+    and after.finish == before.finish
+    and after.is_turned == before.is_turned
+}
+
+// Whether two poles have the same birds at the same depths.
+pub spec fn has_same_layout(before: Pole, after: Pole) -> Bool {
+  after.riders.size == before.riders.size and every i, now in after.riders {
+    now.bird.name == before.riders[i].bird.name and now.depth == before.riders[i].depth
+  }
+}
+
 // The least depth that's free below the first `count` riders.
 pub fn Pole.ceiling(self, count: Size) -> Int {
   if count == 0 { 0 } else { @riders[count - 1].depth + spacing }
@@ -104,6 +121,8 @@ pub fn Pole.hang(edit self, take bird: Bird, spot: Spot) {
   // The other birds stay as they were, in the same order.
   claim identical(@riders[..spot.index] + @riders[spot.index + 1..], old @riders)
   claim @riders[spot.index].depth == spot.depth and is_kept(old bird, @riders[spot.index].bird)
+  claim identical(@riders[spot.index].bird.body, Body((old bird).body.tuning))
+  claim is_same_but_for((old bird).name, old self, self)
 
   bird.steady()
   @riders.insert(spot.index, Rider { bird, depth: spot.depth })
@@ -111,6 +130,7 @@ pub fn Pole.hang(edit self, take bird: Bird, spot: Spot) {
 
 pub fn Pole.take_off(edit self, index: Size) -> Bird {
   claim identical(@riders, (old @riders)[..index] + (old @riders)[index + 1..])
+  claim is_same_but_for(result.name, old self, self)
 
   @riders.remove(index).bird
 }
@@ -121,16 +141,21 @@ pub fn Pole.retune(edit self, index: Size, tuning: Tuning) { @riders[index].bird
 
 // Turns the pole end for end. Each bird swivels upright on its spring, and the jolt sets it off.
 pub fn Pole.turn_over(edit self) {
-  // Each bird stays where it was on the wood, so it has the same neighbors.
-  claim @riders.size == old @riders.size
+  claim is_end_for_end(old self, self)
   claim every name: Name { @count_of(name) == (old self).count_of(name) }
-  claim every i, rider in @riders {
-    was = (old @riders)[@riders.size - 1 - i]
-    rider.depth == travel - was.depth and is_kept(was.bird, rider.bird)
-  }
 
   @riders = @riders.reversed().map(turned)
   @is_turned = not @is_turned
+}
+
+// Each bird is where it was on the wood, so it has the same neighbors.
+pub spec fn is_end_for_end(before: Pole, after: Pole) -> Bool {
+  after.is_turned != before.is_turned
+    and after.riders.size == before.riders.size
+    and every i, rider in after.riders {
+      was = before.riders[after.riders.size - 1 - i]
+      rider.depth == travel - was.depth and is_kept(was.bird, rider.bird)
+    }
 }
 
 fn turned(rider: Rider) -> Rider {

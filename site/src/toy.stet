@@ -132,7 +132,7 @@ pub fn Toy.landing(self, name: Name, on: Size, depth: Int) -> Spot? {
 // and the result is false.
 pub fn Toy.hang(edit self, name: Name, on: Size, depth: Int) -> Bool {
   claim @tick == old @tick and is_hand_left_alone(old self, self, name)
-  claim are_all_kept(old self, self)
+  claim are_all_kept(old self, self) and are_others_left_alone(old self, self, name)
   spec others = (old @poles)[on].riders.filter(rider => rider.bird.name != name)
   claim result == pole.has_room(others)
   claim if result { @is_hung_near(name, on, others, depth) } else { identical(self, old self) }
@@ -146,6 +146,10 @@ pub fn Toy.hang(edit self, name: Name, on: Size, depth: Int) -> Bool {
   proof each_is_found(boxed)
   proof all_are_kept(boxed, self)
   proof rider_is_found(self, on, spot.index)
+  prove @place_of(name) == Place { pole: on, index: spot.index }
+  prove @is_hung_near(name, on, others, depth)
+  prove are_others_left_alone(boxed, self, name)
+  proof left_alone_twice(old self, boxed, self, name)
   true
 }
 
@@ -161,7 +165,8 @@ spec fn Toy.is_hung_near(self, name: Name, on: Size, others: [Rider], depth: Int
 // Every move goes by way of the box, so this is the only way that a bird leaves a pole or the hand.
 pub fn Toy.put_away(edit self, name: Name) {
   claim @tick == old @tick and is_hand_left_alone(old self, self, name)
-  claim are_all_kept(old self, self) and @whereabouts(name) == :in_box
+  claim are_all_kept(old self, self) and are_others_left_alone(old self, self, name)
+  claim @whereabouts(name) == :in_box
 
   if @held() == name and @hand.take() is some(held) {
     @box.push(held.bird)
@@ -183,6 +188,16 @@ pub fn Toy.put_away(edit self, name: Name) {
 // What's done to one bird does nothing to another that's in the hand.
 spec fn is_hand_left_alone(before: Toy, after: Toy, name: Name) -> Bool {
   if before.held() != name { identical(after.hand, before.hand) }
+}
+
+// On every pole, the birds other than this one are exactly as they were, and in the same order.
+spec fn are_others_left_alone(before: Toy, after: Toy, name: Name) -> Bool {
+  every i in 0..pole_count { pole.is_same_but_for(name, before.poles[i], after.poles[i]) }
+}
+
+// No bird has moved along a pole, or from one pole to another.
+spec fn are_all_in_place(before: Toy, after: Toy) -> Bool {
+  every i in 0..pole_count { pole.has_same_layout(before.poles[i], after.poles[i]) }
 }
 
 // Every bird has the marks and the tuning that it had, wherever it is now.
@@ -228,6 +243,7 @@ pub fn Toy.put_back(edit self) -> Size? {
   claim are_all_kept(old self, self)
   claim if old @hand is some(held) {
     is_put_back(held, old self, self, result)
+      and are_others_left_alone(old self, self, held.bird.name)
   } else {
     result is none and identical(self, old self)
   }
@@ -256,7 +272,7 @@ spec fn is_put_back(held: Held, before: Toy, after: Toy, full: Size?) -> Bool {
 
 pub fn Toy.flick(edit self, name: Name) {
   claim @tick == old @tick and identical(@hand, old @hand)
-  claim are_all_kept(old self, self)
+  claim are_all_kept(old self, self) and are_all_in_place(old self, self)
   claim if @held() == name { identical(self, old self) }
 
   place = @place_of(name) else return
@@ -270,6 +286,7 @@ pub fn Toy.retune(edit self, name: Name, tuning: Tuning) {
   claim @tick == old @tick and is_hand_left_alone(old self, self, name)
   claim identical(@bird(name).tape, (old self).bird(name).tape)
     and @bird(name).body.tuning == tuning
+  claim are_all_in_place(old self, self)
   claim every other: Name {
     other == name or identical(@bird(other), (old self).bird(other))
   }
@@ -296,7 +313,8 @@ pub fn Toy.retune(edit self, name: Name, tuning: Tuning) {
 
 pub fn Toy.refinish(edit self, which: Size, finish: Finish) {
   claim @tick == old @tick and identical(@hand, old @hand)
-  claim are_all_kept(old self, self)
+  claim are_all_kept(old self, self) and are_all_in_place(old self, self)
+  claim @poles[which].finish == finish
 
   @poles[which].finish = finish
   @wake()
@@ -307,6 +325,8 @@ pub fn Toy.refinish(edit self, which: Size, finish: Finish) {
 pub fn Toy.turn_over(edit self, which: Size) {
   claim @tick == old @tick and identical(@hand, old @hand)
   claim are_all_kept(old self, self)
+  claim pole.is_end_for_end((old @poles)[which], @poles[which])
+  claim every i, now in @poles { i == which or identical(now, (old @poles)[i]) }
 
   @poles[which].turn_over()
   @wake()

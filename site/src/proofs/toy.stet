@@ -115,3 +115,9 @@ proof fn held_is_on_no_pole(toy: Toy) {
     if toy.place_of(name) is some(place) { rider_is_found(toy, place.pole, place.index) }
   }
 }
+
+proof fn left_alone_twice(first: Toy, second: Toy, third: Toy, name: Name) {
+  require are_others_left_alone(first, second, name), are_others_left_alone(second, third, name)
+
+  claim are_others_left_alone(first, third, name)
+}
