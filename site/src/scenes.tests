@@ -1,5 +1,6 @@
 // Each scene has to do what its story says.
 import ./body { ticks_a_second }
+import ./scope
 
 fn run(edit made: Toy, seconds: Int) {
   for _ in 0..seconds * ticks_a_second { made.step() }
@@ -24,6 +25,11 @@ test "every scene's star is on a pole, and every scene comes to rest" {
     expect made.place_of(scene.star) is not none
     while not made.is_still() and made.tick < 30 * ticks_a_second { made.step() }
     expect made.is_still()
+
+    // The clock stops here, so no collar may be left with nothing to hold it.
+    for each in made.poles {
+      for i in 0..each.riders.size { expect scope.hold_of(each, i) is :jammed | :resting }
+    }
   }
 }
 

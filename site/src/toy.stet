@@ -88,7 +88,12 @@ pub fn Toy.bird(self, name: Name) -> read Bird {
   @poles[place.pole].riders[place.index].bird
 }
 
-pub fn Toy.is_still(self) -> Bool { @quiet_ticks >= settling_ticks }
+pub fn Toy.is_still(self) -> Bool {
+  // That's a fifth of a second.
+  claim result == (@quiet_ticks >= 400)
+
+  @quiet_ticks >= settling_ticks
+}
 
 pub fn Toy.step(edit self) {
   // Every mark's time and every rate rests on this. Nothing else moves the clock.
@@ -100,6 +105,15 @@ pub fn Toy.step(edit self) {
   // Each pole goes on by itself, so a bird that's on none has no effect on any other.
   claim @poles.size == old @poles.size
   claim every i, now in @poles { identical(now, stepped((old @poles)[i], @tick)) }
+
+  // The page stops stepping a toy that's still, so a tick counts toward that only if no collar
+  // moves.
+  claim @quiet_ticks == 0 or @quiet_ticks == old @quiet_ticks + 1
+  claim if @quiet_ticks > 0 {
+    every each in @poles {
+      every rider in each.riders { rider.bird.body.motion.speed.abs() < 0.0001 }
+    }
+  }
 
   @tick += 1
   for edit each in @poles { each.step(@tick) }
@@ -114,6 +128,14 @@ fn stepped(take alone: Pole, tick: Int) -> Pole {
 }
 
 fn Toy.wake(edit self) { @quiet_ticks = 0 }
+
+// The clock is as it was. Any change to a pole starts the count toward stillness afresh, or else a
+// collar that had lost its grip would hang there, waiting for a step.
+spec fn is_clock_ready(before: Toy, after: Toy) -> Bool {
+  after.tick == before.tick
+    and (after.quiet_ticks == 0
+      or (after.quiet_ticks == before.quiet_ticks and identical(after.poles, before.poles)))
+}
 
 // Where a bird would end up if it were hung at a depth, or none if the pole has no room for it.
 pub fn Toy.landing(self, name: Name, on: Size, depth: Int) -> Spot? {
@@ -131,7 +153,7 @@ pub fn Toy.landing(self, name: Name, on: Size, depth: Int) -> Spot? {
 // Hangs a bird as near as it'll go to a depth. If the pole has no room, the bird stays where it is
 // and the result is false.
 pub fn Toy.hang(edit self, name: Name, on: Size, depth: Int) -> Bool {
-  claim @tick == old @tick and is_hand_left_alone(old self, self, name)
+  claim is_clock_ready(old self, self) and is_hand_left_alone(old self, self, name)
   claim are_all_kept(old self, self) and are_others_left_alone(old self, self, name)
   spec others = (old @poles)[on].riders.filter(rider => rider.bird.name != name)
   claim result == pole.has_room(others)
@@ -164,7 +186,7 @@ spec fn Toy.is_hung_near(self, name: Name, on: Size, others: [Rider], depth: Int
 
 // Every move goes by way of the box, so this is the only way that a bird leaves a pole or the hand.
 pub fn Toy.put_away(edit self, name: Name) {
-  claim @tick == old @tick and is_hand_left_alone(old self, self, name)
+  claim is_clock_ready(old self, self) and is_hand_left_alone(old self, self, name)
   claim are_all_kept(old self, self) and are_others_left_alone(old self, self, name)
   claim @whereabouts(name) == :in_box
 
@@ -209,7 +231,7 @@ spec fn are_all_kept(before: Toy, after: Toy) -> Bool {
 pub fn Toy.pick_up(edit self, name: Name) {
   require @held() is none
 
-  claim @tick == old @tick
+  claim is_clock_ready(old self, self)
   claim @held() == name and are_all_kept(old self, self)
 
   // The hand remembers where the bird was.
@@ -239,7 +261,7 @@ fn after_boxing(take toy: Toy, name: Name) -> Toy {
 // Returns any bird in the hand to where it came from, or as near as it'll go. If its pole has no
 // room, it goes in the box, and the result is that pole.
 pub fn Toy.put_back(edit self) -> Size? {
-  claim @tick == old @tick and @held() is none
+  claim is_clock_ready(old self, self) and @held() is none
   claim are_all_kept(old self, self)
   claim if old @hand is some(held) {
     is_put_back(held, old self, self, result)
@@ -271,7 +293,7 @@ spec fn is_put_back(held: Held, before: Toy, after: Toy, full: Size?) -> Bool {
 }
 
 pub fn Toy.flick(edit self, name: Name) {
-  claim @tick == old @tick and identical(@hand, old @hand)
+  claim is_clock_ready(old self, self) and identical(@hand, old @hand)
   claim are_all_kept(old self, self) and are_all_in_place(old self, self)
   claim if @held() == name { identical(self, old self) }
 
@@ -283,7 +305,7 @@ pub fn Toy.flick(edit self, name: Name) {
 }
 
 pub fn Toy.retune(edit self, name: Name, tuning: Tuning) {
-  claim @tick == old @tick and is_hand_left_alone(old self, self, name)
+  claim is_clock_ready(old self, self) and is_hand_left_alone(old self, self, name)
   claim identical(@bird(name).tape, (old self).bird(name).tape)
     and @bird(name).body.tuning == tuning
   claim are_all_in_place(old self, self)
@@ -312,7 +334,7 @@ pub fn Toy.retune(edit self, name: Name, tuning: Tuning) {
 }
 
 pub fn Toy.refinish(edit self, which: Size, finish: Finish) {
-  claim @tick == old @tick and identical(@hand, old @hand)
+  claim is_clock_ready(old self, self) and identical(@hand, old @hand)
   claim are_all_kept(old self, self) and are_all_in_place(old self, self)
   claim @poles[which].finish == finish
 
@@ -323,7 +345,7 @@ pub fn Toy.refinish(edit self, which: Size, finish: Finish) {
 }
 
 pub fn Toy.turn_over(edit self, which: Size) {
-  claim @tick == old @tick and identical(@hand, old @hand)
+  claim is_clock_ready(old self, self) and identical(@hand, old @hand)
   claim are_all_kept(old self, self)
   claim pole.is_end_for_end((old @poles)[which], @poles[which])
   claim every i, now in @poles { i == which or identical(now, (old @poles)[i]) }
