@@ -31,8 +31,11 @@ pub fn settle(sliders: [Slider], closing: [F64]) -> List<F64> {
 fn checked(sliders: [Slider], closing: [F64], take found: List<F64>) -> List<F64> {
   require found.size == closing.size == sliders.size + 1
 
+  claim terminates
+
   var gap = 0
   while gap < found.size {
+    decreases (found.count(press => press != 0.0), found.size - gap)
     invariant found.size == closing.size and 0 <= gap <= found.size
     invariant every above in 0..gap { is_borne_out(sliders, found, above, closing[above]) }
 
