@@ -158,6 +158,7 @@ pub fn Toy.hang(edit self, name: Name, on: Size, depth: Int) -> Bool {
   spec others = (old @poles)[on].riders.filter(rider => rider.bird.name != name)
   claim result == pole.has_room(others)
   claim if result { @is_hung_near(name, on, others, depth) } else { identical(self, old self) }
+  claim if result and old @held() == name { @held() is none }
 
   spot = @landing(name, on, depth) else return false
   @put_away(name)
@@ -189,6 +190,7 @@ pub fn Toy.put_away(edit self, name: Name) {
   claim is_clock_ready(old self, self) and is_hand_left_alone(old self, self, name)
   claim are_all_kept(old self, self) and are_others_left_alone(old self, self, name)
   claim @whereabouts(name) == :in_box
+  claim if old @held() == name { @held() is none and identical(@poles, old @poles) }
 
   if @held() == name and @hand.take() is some(held) {
     @box.push(held.bird)
