@@ -98,7 +98,6 @@ pub fn Pole.spot_near(self, wanted: Int) -> Spot? {
 
     (ceiling, floor) = (@ceiling(index), @floor(index))
     if ceiling <= floor {
-      proof gap_is_free(self, index, wanted.clamp(ceiling, floor))
       spots.push(Spot { index, depth: wanted.clamp(ceiling, floor) })
     }
   }
@@ -107,8 +106,6 @@ pub fn Pole.spot_near(self, wanted: Int) -> Spot? {
     if is_free(@riders, depth) {
       any spot in spots { (spot.depth - wanted).abs() <= (depth - wanted).abs() }
     }
-  } by {
-    free_is_in_a_gap(self, depth)
   }
 
   spots.min_by(spot => (spot.depth - wanted).abs())

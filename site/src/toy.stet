@@ -146,7 +146,6 @@ pub fn Toy.landing(self, name: Name, on: Size, depth: Int) -> Spot? {
   var rest = copy @poles[on]
   if @place_of(name) is some(place) and place.pole == on { _ = rest.take_off(place.index) }
   proof only_one_is_left_out(self, name, on)
-  prove identical(rest.riders, others)
   rest.spot_near(depth)
 }
 
@@ -167,12 +166,7 @@ pub fn Toy.hang(edit self, name: Name, on: Size, depth: Int) -> Bool {
   @poles[on].hang(lifted, spot)
   @wake()
   proof each_is_found(boxed)
-  proof all_are_kept(boxed, self)
   proof rider_is_found(self, on, spot.index)
-  prove @place_of(name) == Place { pole: on, index: spot.index }
-  prove @is_hung_near(name, on, others, depth)
-  prove are_others_left_alone(boxed, self, name)
-  proof left_alone_twice(old self, boxed, self, name)
   true
 }
 
@@ -248,10 +242,7 @@ pub fn Toy.pick_up(edit self, name: Name) {
   from = @place_of(name)
     .map(place => Perch { pole: place.pole, depth: @poles[place.pole].riders[place.index].depth })
   @put_away(name)
-  spec boxed = self
   @hand = Held { bird: @box.remove(@box_index(name)), from }
-  proof each_is_found(boxed)
-  proof all_are_kept(boxed, self)
 }
 
 // This is only for the claim above.
@@ -303,7 +294,6 @@ pub fn Toy.flick(edit self, name: Name) {
   @poles[place.pole].flick(place.index)
   @wake()
   proof each_is_found(old self)
-  proof all_are_kept(old self, self)
 }
 
 pub fn Toy.retune(edit self, name: Name, tuning: Tuning) {
@@ -343,7 +333,6 @@ pub fn Toy.refinish(edit self, which: Size, finish: Finish) {
   @poles[which].finish = finish
   @wake()
   proof each_is_found(old self)
-  proof all_are_kept(old self, self)
 }
 
 pub fn Toy.turn_over(edit self, which: Size) {
@@ -355,5 +344,4 @@ pub fn Toy.turn_over(edit self, which: Size) {
   @poles[which].turn_over()
   @wake()
   proof each_is_found(old self)
-  proof all_are_kept(old self, self)
 }

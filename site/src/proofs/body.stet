@@ -28,9 +28,6 @@ proof fn loose_spring_is_slack(body: Body, finish: Finish) {
     (body.collar(finish).spring_torque() + drag(body.motion.swing)).abs() <= 0.00127
       and deepest_lean < body.lean < tail_lean
   }
-
-  prove 0.0 < body.tuning.play() <= 0.17 and 0.0 < body.tuning.stiffness() <= 1.0
-  prove if body.is_loose() { body.collar(finish).spring_torque() == 0.0 }
 }
 
 proof fn drag_takes_little(tuning: Tuning, speed: F64, torque: F64) {
@@ -40,7 +37,5 @@ proof fn drag_takes_little(tuning: Tuning, speed: F64, torque: F64) {
     speed + 0.00351
       <= speed + gravity * tick_seconds - change * masses.moment / masses.total
       <= 101.0
-  } by {
-    cases tuning.weight
   }
 }

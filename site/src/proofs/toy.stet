@@ -5,8 +5,6 @@ proof fn is_somewhere(toy: Toy, name: Name) {
   claim if toy.place_of(name) is none and toy.held() != name {
     any boxed in toy.box { boxed.name == name }
   }
-
-  if toy.place_of(name) is none { prove toy.poles.sum(each => each.count_of(name)) == 0 }
 }
 
 proof fn rider_is_found(toy: Toy, on: Size, index: Size) {
@@ -17,17 +15,9 @@ proof fn rider_is_found(toy: Toy, on: Size, index: Size) {
   claim identical(toy.bird(name), toy.poles[on].riders[index].bird)
 
   prove places(toy.poles, toy.box, toy.hand, name) == 1
-  prove toy.poles[on].count_of(name) >= 1
-  sum_without(toy.poles, on, each => each.count_of(name))
   prove toy.poles.without(on).sum(each => each.count_of(name)) == 0
   prove toy.poles[on].count_of(name) == 1
-  prove every each in toy.poles.without(on) { each.count_of(name) == 0 }
-  prove toy.poles[on].riders.without(index).count(rider => rider.bird.name == name) == 0
-  if toy.place_of(name) is some(place) {
-    prove toy.poles[place.pole].count_of(name) >= 1
-    prove place.pole == on
-    prove place.index == index
-  }
+  if toy.place_of(name) is some(place) { prove toy.poles[place.pole].count_of(name) >= 1 }
 }
 
 proof fn boxed_is_found(toy: Toy, index: Size) {
@@ -39,11 +29,7 @@ proof fn boxed_is_found(toy: Toy, index: Size) {
 
   prove places(toy.poles, toy.box, toy.hand, name) == 1
   prove toy.box.count(each => each.name == name) == 1
-  prove toy.box.without(index).count(each => each.name == name) == 0
-  if toy.place_of(name) is some(place) {
-    rider_is_found(toy, place.pole, place.index)
-    prove toy.poles[place.pole].count_of(name) >= 1
-  }
+  if toy.place_of(name) is some(place) { prove toy.poles[place.pole].count_of(name) >= 1 }
 }
 
 // No two birds have one name, so each is the one that its name finds.
@@ -114,10 +100,4 @@ proof fn held_is_on_no_pole(toy: Toy) {
   if toy.held() is some(name) {
     if toy.place_of(name) is some(place) { rider_is_found(toy, place.pole, place.index) }
   }
-}
-
-proof fn left_alone_twice(first: Toy, second: Toy, third: Toy, name: Name) {
-  require are_others_left_alone(first, second, name), are_others_left_alone(second, third, name)
-
-  claim are_others_left_alone(first, third, name)
 }
