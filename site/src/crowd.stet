@@ -57,6 +57,7 @@ pub fn is_borne_out(sliders: [Slider], found: [F64], gap: Size, closing: F64) ->
   found[gap] > 0.0 and approach >= closing - closing_slack
 }
 
+// A slider's speed under these presses.
 pub fn speed(sliders: [Slider], presses: [F64], index: Int) -> F64 {
   response(sliders, presses, index).0
 }

@@ -164,6 +164,10 @@ fn turned(rider: Rider) -> Rider {
 
 // Moves the pole's birds on to the given tick.
 pub fn Pole.step(edit self, tick: Int) {
+  // The rules below are judged by the finish and the tunings, so a step mustn't change those.
+  claim @finish == old @finish and @is_turned == old @is_turned
+  claim every i, now in @riders { now.bird.body.tuning == (old @riders)[i].bird.body.tuning }
+
   // The birds are in the order that they were, and the rules of the tape and the collar hold.
   claim @riders.size == old @riders.size
   claim every i, now in @riders { now.bird.name == (old @riders)[i].bird.name }
@@ -242,6 +246,7 @@ fn Pole.accelerate(edit self) {
     @riders[i].bird.accelerate(@finish, presses[i] - presses[i + 1])
   }
 
+  // The birds have just the speeds that the presses were checked against.
   prove every j in -1..=@riders.size { identical(@speed_of(j), crowd.speed(sliders, presses, j)) }
   prove every gap in 0..=@riders.size { presses[gap] >= 0.0 }
   prove every gap in 0..=@riders.size { presses[gap] == 0.0 or @is_meeting(gap) }
@@ -260,7 +265,7 @@ fn Pole.accelerate(edit self) {
 
 spec fn is_in_place(before: Rider, after: Rider) -> Bool {
   after.depth == before.depth
-    and after.bird.name == before.bird.name
+    and is_kept(before.bird, after.bird)
     and bird.is_unmarked(before.bird, after.bird)
 }
 
