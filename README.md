@@ -37,36 +37,60 @@ These were decided here:
 - Each collar carries a wire fender as tall as its bird, with felt at its ends. Birds meet fender to fender, so a pole takes six at most.
 - When a pole is turned over, its birds swivel upright, and the jolt sets them off.
 - A bird that's lifted off can be hung anywhere that there's room, including below one that it was above.
-- A beak can sink 0.05 mm into the wood, and can rattle there when another bird lands on its own. So a contact lasts until the beak has been off the pole for 10 ms of the toy's time.
+- A beak can sink 0.05 mm into the wood, and can rattle there when two birds collide in mid-peck. So a contact lasts until the beak has been off the pole for 10 ms of the toy's time. A beak that's knocked back sooner gets no second mark, though it may have bounced most of a millimeter clear.
 - The toy starts at half speed, or paused if the device asks for less motion. A flick, a turn or a scene ends a pause. Nothing is saved over a reload.
 
 The physics is a simplified model. It treats the swing as small, the collar tilts without inertia, and a beak has no friction. Its numbers are plausible, and weren't measured from a real toy.
 
 ## Its rules
 
+The proofs are about the toy: a step of its clock, and each thing that can be done to it. That the page's controls call the right one of those, and that it draws what the toy holds, is only tested. A proof says nothing about a call that panics. A tick is half a millisecond of the toy's time.
+
 ### A collar holds only while its tilt and friction are enough to jam it
 
-**Proved,** for each bird after each step of its pole. A collar that has stopped has the grip for its load, to within a nanonewton, and it has no grip unless it's tilted onto the pole. A jammed collar has stopped, and one that has stopped stays put in the next step. One that's slipping down, at anything from 0.01 mm to a kilometer a second, does go down unless it's hard against the bird below or the stand. The magnifier's word is "Jammed" just when the collar is tilted and its load is within its grip.
+**Proved,** for each bird after each step:
 
-**Only tested:** that the grip and the load are the right sizes, including what other birds and the stand add to a load or take from it. The tests compare them with statics worked out by hand, with free fall, and with the energy that a fall can give.
+- A collar that has stopped has the grip for its load, to within a nanonewton, and it has no grip unless it's tilted onto the pole.
+- A jammed collar has stopped, and one that has stopped stays put in the next step. One that's slipping down, at anything from 0.01 mm to a kilometer a second, does go down unless it's hard against the bird below or the stand.
+- Nothing takes from a collar's load unless it's meeting the bird below or the stand, and nothing adds to it unless it's meeting what's above. Meeting means that the gap is shut, or that their speeds will shut it in the next tick, to within a micrometer.
+- A straight collar that isn't meeting what's below it speeds up downward at 7 m/s² or more. This covers speeds up to 100 m/s and swings up to 200 radians a second.
+
+The forces between birds come from a search that isn't proved. Its answer is checked in every step, and a force that pulls or acts across an open gap is dropped. That check is proved, and so is the fact that it ends.
+
+It's also proved that the toy counts as still, which stops its clock, only after a fifth of a second in which no collar has reached 0.1 mm a second, and that any change to a pole starts that count afresh. The magnifier's word is "Jammed" just when the collar is tilted and its load is within its grip.
+
+**Only tested:** the size of a tilted collar's grip and of its own load, how hard things push once they meet, and how far a collar goes at its speed. The tests compare them with statics worked out by hand, with free fall, and with the energy that a fall can give. That the motion stays finite and within the bounds above is only tested too, as is that every collar is jammed or resting when a scene comes to rest.
 
 ### Every mark on the tape is exactly one contact between beak and pole
 
-**Proved.** In each step of a pole, a bird gains one mark, with that step's time, if its beak has come onto the pole after 10 ms away. Otherwise its marks are unchanged. Any two marks in a lane are over 10 ms apart. A mark is dropped only when it's over a minute older than a new one. Flicking or tuning a bird, picking it up and turning its pole leave its tape as it was.
+**Proved:**
 
-**Only tested:** that the drawn beak is on the drawn pole at that lean, that the marks are drawn and sounded at the right times, and the figures beside them.
+- In each step, a bird gains one mark, with that step's time, if its beak has come onto the pole over 10 ms after it was last there. Otherwise its marks are unchanged. A mark is dropped only when it's over a minute older than a new one.
+- A lane's marks are always in order, and any two are over 10 ms apart.
+- All eight birds keep their marks when any of them is flicked, tuned, picked up, hung, boxed or put back, and when a pole is turned or refinished.
+- A step moves the clock on by exactly one tick, and none of those other things moves it. A scene is a new toy, with its own clock and a blank tape.
+
+**Only tested:** the lean at which a beak is on the pole, and that the drawn beak is on the drawn pole there. So are the number of steps that the page takes in a second, that the marks are drawn and sounded at the right times, and the figures beside them.
 
 ### Birds sharing a pole never pass one another
 
-**Proved.** On every pole, each bird is at least a fender's length below the one before it, and within the pole's ends. A step keeps the birds in their order, hanging or lifting one leaves the others as they were, and turning a pole over leaves each where it was on the wood.
+**Proved.** On every pole, each bird is at least a fender's length below the one before it, and within the pole's ends. A step keeps the birds in their order. Flicking, tuning and refinishing move no bird along its pole. Hanging, lifting or putting back a bird leaves the others as they were, and turning a pole over leaves each where it was on the wood.
+
+A bird is hung at rest in the free place nearest to where it's aimed, and is refused just when that pole has no free place.
 
 **Only tested:** how hard they push each other, and that they're drawn where they are.
 
 ### A held bird gains no mark, and has no effect on any other
 
-**Proved.** Picking a bird up keeps its marks and its tuning, and leaves the poles just as putting it in the box would. A step of the toy leaves the bird in the hand exactly as it was, and tuning it leaves its marks. What a pole does in a step depends only on that pole and the time.
+**Proved:**
 
-**Only tested:** that a drag picks the bird up and every end of a drag lets it go, that flicking, turning and refinishing leave it alone, where it goes back to, and what the page shows meanwhile.
+- Picking a bird up keeps its marks and its tuning, and leaves the poles just as putting it in the box would.
+- A step, a flick, a turn and a new finish leave the bird in the hand exactly as it was. So does hanging, boxing or tuning another bird.
+- Flicking the held bird does nothing. Tuning it leaves its marks, the poles and every other bird as they were.
+- What a pole does in a step depends only on that pole and the time.
+- Putting it back hangs it at rest on the pole that it came from, in the free place nearest to the height that it was taken from. It goes in the box just when it came from there, or that pole has no free place.
+
+**Only tested:** that a drag picks the bird up and every end of a drag lets it go, and what the page shows and says meanwhile.
 
 ### Each of the eight birds is always in exactly one place
 
@@ -85,6 +109,7 @@ All of it is in site/src.
 | Part | Files |
 |-|-|
 | The rules, with no vars or views | `collar`, `tuning`, `body`, `tape`, `bird`, `crowd`, `pole`, `toy`, `scenes` |
+| Lemmas for their claims | `proofs/body`, `proofs/pole`, `proofs/toy` |
 | What's worked out for showing them | `scope`, `paper`, `knocks`, `outline`, `layout` |
 | The page's state | `bench`, `hand`, `sound` |
 | The views | `app`, `controls`, `stage`, `backdrop`, `perched`, `figure`, `pecks`, `box`, `workshop`, `magnifier`, `lens`, `ticker`, `primer` |
