@@ -92,3 +92,13 @@ test "the chart has a dot for each peck, and none for Hush's near misses" {
   wait(2s)
   expect tab.count(css(".swings polyline")) > 8 and tab.attribute(css(".swings .pecks"), "d") == ""
 }
+
+test "a bird that oil has let slide to the stand is said to be resting there" {
+  tab = open_tab("/")
+  tab.set_frame_rate(20)
+  tab.click("Full speed")
+  tab.click("Wood, wax, oil")
+  tab.click("Choose Olive")
+  wait(8s)
+  expect depth(tab, "Olive") == 440.0 and lit_lamp(tab) == "Resting"
+}
