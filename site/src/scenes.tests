@@ -28,7 +28,8 @@ test "every scene's star is on a pole, and every scene comes to rest" {
 
     // The clock stops here, so no collar may be left with nothing to hold it.
     for each in made.poles {
-      for i in 0..each.riders.size { expect scope.hold_of(each, i) is :jammed | :resting }
+      expected = if each.finish == :oiled { scope.Hold.resting } else { scope.Hold.jammed }
+      for i in 0..each.riders.size { expect scope.hold_of(each, i) == expected }
     }
   }
 }

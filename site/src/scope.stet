@@ -13,7 +13,8 @@ pub table Hold | label: Str | meaning: Str {
 // What the collar at `index` is doing, in the word that the page shows for it.
 pub fn hold_of(on: Pole, index: Size) -> Hold {
   spec seen = on.riders[index].bird.body.collar(on.finish)
-  claim (result == :jammed) == (seen.lean.abs() > seen.play and seen.load.abs() <= seen.grip())
+  claim (result == :jammed)
+    == (seen.lean.abs() > seen.play and seen.grip() - seen.load.abs() > 1e-6)
 
   held = on.riders[index].bird.body
   now = held.collar(on.finish)

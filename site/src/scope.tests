@@ -1,4 +1,5 @@
 import ./collar { Finish }
+import ./tuning { Tuning }
 
 // The trace of a bird that's been on the first pole for some ticks.
 fn trace_after(ticks: Int, finish: Finish, is_flicked: Bool) -> List<Sample> {
@@ -24,7 +25,35 @@ test "a hanging bird is jammed throughout, and half a second of it is kept" {
 // As the collar gives way the spring unbends, so it's soon straight for a while too.
 test "on oil a tilted collar scrapes without ever jamming, and at last rests on the stand" {
   expect holds(trace_after(500, :oiled, false)) == [:scraping, :loose, :scraping, :loose]
-  expect holds(trace_after(30_000, :oiled, false)).all(hold => hold is :resting | :jammed)
+  expect holds(trace_after(30_000, :oiled, false)) == [:resting]
+}
+
+// Whether a bird with this tuning stays where it's hung, with nothing under it.
+fn hangs_alone(tuning: Tuning, finish: Finish) -> Bool {
+  var alone = Toy()
+  alone.refinish(0, finish)
+  alone.retune(:ruby, tuning)
+  _ = alone.hang(:ruby, 0, 0)
+  for _ in 0..20 { alone.step() }
+  alone.poles[0].riders[0].depth == 0
+}
+
+test "in a pile that's at rest, a collar is called jammed just if it would hold with no pile" (
+  tunings: List<Tuning>,
+  finish: Finish,
+) {
+  var piled = Toy()
+  piled.refinish(0, finish)
+  for i, tuning in tunings[..min(tunings.size, 6)] {
+    piled.retune(Name.all[i], tuning)
+    _ = piled.hang(Name.all[i], 0, pole.travel)
+  }
+
+  while not piled.is_still() { piled.step() }
+  for i, rider in piled.poles[0].riders {
+    expected = if hangs_alone(rider.bird.body.tuning, finish) { Hold.jammed } else { Hold.resting }
+    expect hold_of(piled.poles[0], i) == expected
+  }
 }
 
 test "a pecking bird is loose just while its lean is within its collar's play" {
