@@ -57,9 +57,9 @@ The proofs are about the toy: a step of its clock, and each thing that can be do
 
 The forces between birds come from a search that isn't proved. Its answer is checked in every step, and a force that pulls or acts across an open gap is dropped. That check is proved, and so is the fact that it ends.
 
-It's also proved that the toy counts as still, which stops its clock, only after a fifth of a second in which no collar has reached 0.1 mm a second, and that any change to a pole starts that count afresh. The magnifier's word is "Jammed" just when the collar is tilted and its load is within its grip.
+It's also proved that the toy counts as still, which stops its clock, only after a fifth of a second in which no collar has reached 0.1 mm a second, and that any change to a pole starts that count afresh. The magnifier's word is "Jammed" just when the collar is tilted and has over a micronewton of grip to spare.
 
-**Only tested:** the size of a tilted collar's grip and of its own load, how hard things push once they meet, and how far a collar goes at its speed. The tests compare them with statics worked out by hand, with free fall, and with the energy that a fall can give. That the motion stays finite and within the bounds above is only tested too, as is that every collar is jammed or resting when a scene comes to rest.
+**Only tested:** the size of a tilted collar's grip and of its own load, how hard things push once they meet, and how far a collar goes at its speed. The tests compare them with statics worked out by hand, with free fall, and with the energy that a fall can give. That the motion stays finite and within the bounds above is only tested too, as is that a collar in a pile at rest is called "Jammed" if it would hold by itself, and "Resting" if it wouldn't.
 
 ### Every mark on the tape is exactly one contact between beak and pole
 

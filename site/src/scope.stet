@@ -10,6 +10,10 @@ pub table Hold | label: Str | meaning: Str {
   resting      | "Resting"  | "on a bird or the stand"
 }
 
+// Whatever a collar rests on takes just the load that its friction can't. That leaves its load
+// equal to its grip but for rounding, so it counts as jammed only with this many newtons to spare.
+const least_spare_grip = 1e-6
+
 // What the collar at `index` is doing, in the word that the page shows for it.
 pub fn hold_of(on: Pole, index: Size) -> Hold {
   spec seen = on.riders[index].bird.body.collar(on.finish)
@@ -18,7 +22,7 @@ pub fn hold_of(on: Pole, index: Size) -> Hold {
 
   held = on.riders[index].bird.body
   now = held.collar(on.finish)
-  if now.is_jammed() { return :jammed }
+  if now.is_wedged() and now.grip() - now.load.abs() > least_spare_grip { return :jammed }
   if on.room_above(index + 1) < millimeter / 100 and held.motion.speed.abs() < 0.001 {
     return :resting
   }
