@@ -325,3 +325,25 @@ test "a finger carries a bird off a pole, and a touch that's interrupted puts it
   expect tab.has_text("Choose Ruby", if is_interrupted { "Pole 1" } else { "Pole 4" })
   expect depth(tab, "Ruby").is_near(if is_interrupted { 0.0 } else { 300.0 }, 1.5)
 }
+
+// The carried bird is drawn centered on the pointer.
+fn depth_under_pointer(tab: BrowserTab) -> F64 {
+  (poles, bird) = (tab.bounding_box(css(stage)), tab.bounding_box(css(".carried")))
+  pixels_a_millimeter = poles.width / 600.0
+  (bird.y + bird.height / 2.0 - poles.y) / pixels_a_millimeter - 78.0
+}
+
+test "a bird is dropped under the pointer, though the page has scrolled since the pointer moved" {
+  tab = paused_tab()
+  tab.resize(1000, 600)
+  carry(tab, "Flick Ruby", 1, 100.0)
+  for _ in 0..4 {
+    tab.press("down")
+    wait(300ms)
+  }
+
+  under_pointer = depth_under_pointer(tab)
+  expect 200.0 < under_pointer < 440.0
+  tab.pointer_up()
+  expect depth(tab, "Ruby").is_near(under_pointer, 1.5)
+}
