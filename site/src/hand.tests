@@ -347,3 +347,30 @@ test "a bird is dropped under the pointer, though the page has scrolled since th
   tab.pointer_up()
   expect depth(tab, "Ruby").is_near(under_pointer, 1.5)
 }
+
+type Shift = scroll_down | scroll_up | narrow | widen
+
+test "however the stage moves under a still pointer, the outline stays under it, and is the drop" {
+  set_time_limit(120s)
+  (first, second) = (each(Shift.all), each(Shift.scroll_down, Shift.widen))
+  tab = paused_tab()
+  tab.resize(640, 600)
+  tab.scroll_by(css("h1"), 0.0, 100.0)
+  carry(tab, "Flick Ruby", 1, 150.0)
+  for shift in [first, second] {
+    match shift {
+      :scroll_down => tab.press("down")
+      :scroll_up => tab.press("up")
+      :narrow => tab.resize(560, 600)
+      :widen => tab.resize(700, 600)
+    }
+
+    wait(300ms)
+    (outline, bird) = (tab.bounding_box(css(".landing")), tab.bounding_box(css(".carried")))
+    expect (outline.y + outline.height / 2.0).is_near(bird.y + bird.height / 2.0, 1.5)
+  }
+
+  under_pointer = depth_under_pointer(tab)
+  tab.pointer_up()
+  expect depth(tab, "Ruby").is_near(under_pointer, 1.5)
+}
