@@ -40,11 +40,24 @@ pub fn move(event: PointerEvent) {
   at = Point { x: event.client_x, y: event.client_y }
   @pressed = Grab { ..grab, at }
   if not @has_moved and (at.x - grab.from.x).hypot(at.y - grab.from.y) > slack { pick_up(grab) }
-  if @carried is none { return }
+  take_aim()
+}
 
+fn take_aim() {
+  grab = @carried else return
   stage = page.rect("#poles") else return
   @zoom = stage.width / layout.width
-  @aim = layout.aim((at.x - stage.x) / @zoom, (at.y - stage.y) / @zoom)
+  @aim = layout.aim((grab.at.x - stage.x) / @zoom, (grab.at.y - stage.y) / @zoom)
+}
+
+// The stage can move under a pointer that's still, as when the page is scrolled.
+task keep_aiming {
+  run while @carried is not none
+
+  loop {
+    _ = await Window.next_frame()
+    take_aim()
+  }
 }
 
 fn pick_up(grab: Grab) {
