@@ -374,3 +374,31 @@ test "however the stage moves under a still pointer, the outline stays under it,
   tab.pointer_up()
   expect depth(tab, "Ruby").is_near(under_pointer, 1.5)
 }
+
+fn touch_tab() -> BrowserTab {
+  tab = open_blank_tab()
+  tab.add_touch_screen()
+  tab.visit("/")
+  tab.click("Pause")
+  tab
+}
+
+test "a stray touch that's interrupted doesn't drop the bird that the mouse is carrying" {
+  tab = touch_tab()
+  carry(tab, "Flick Ruby", 4, 300.0)
+  tab.finger_down(css("h1"), 5.0, 5.0)
+  tab.cancel_touch()
+  expect tab.has_text("Choose Ruby", "In hand")
+}
+
+test "a bird doesn't stick to the pointer after a release that the page didn't hear" {
+  tab = paused_tab()
+  tab.resize(1280, 1600)
+  tab.hover("Flick Ruby")
+  tab.pointer_down()
+  tab.press_in("A race", "enter")
+  tab.point_at(css("main"), 100.0, tab.bounding_box(css("main")).height + 50.0)
+  tab.pointer_up()
+  tab.hover(css("h1"))
+  expect tab.has_text("Choose Ruby", "In the box")
+}
