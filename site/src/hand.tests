@@ -402,3 +402,32 @@ test "a bird doesn't stick to the pointer after a release that the page didn't h
   tab.hover(css("h1"))
   expect tab.has_text("Choose Ruby", "In the box")
 }
+
+type Distraction = none_at_all | stray_tap | stray_cancel | boxed_by_key
+
+test "whatever else happens after a press, a bird is held only until its pointer is let go" {
+  set_time_limit(120s)
+  (distraction, is_moved_first) = (each(Distraction.all), each(false, true))
+  tab = touch_tab()
+  tab.resize(1280, 1600)
+  tab.click("Choose Ruby")
+  tab.hover("Flick Ruby")
+  tab.pointer_down()
+  if is_moved_first { tab.hover(css("h1")) }
+  match distraction {
+    :none_at_all => {}
+    :stray_tap => tab.tap(css(".how"))
+    :stray_cancel => {
+      tab.finger_down(css(".how"), 5.0, 5.0)
+      tab.cancel_touch()
+    }
+    :boxed_by_key => tab.press_in("Put in the box", "enter")
+  }
+
+  is_boxed = distraction == :boxed_by_key
+  expect tab.has_text("Choose Ruby", "In hand") == (is_moved_first and not is_boxed)
+  tab.point_at(css("main"), 100.0, tab.bounding_box(css("main")).height + 50.0)
+  tab.pointer_up()
+  tab.hover(css("h1"))
+  expect tab.has_text("Choose Ruby", if is_boxed { "In the box" } else { "Pole 1" })
+}
