@@ -14,7 +14,7 @@ view Page() {
   <main
     on.pointermove={hand.move(event)}
     on.pointerup={hand.release(event)}
-    on.pointercancel={hand.cancel()}
+    on.pointercancel={hand.interrupt(event)}
     on.keydown.escape={hand.cancel()}
   >
     <header class="masthead">

@@ -37,6 +37,10 @@ pub fn press(name: Name, event: PointerEvent) {
 pub fn move(event: PointerEvent) {
   grab = @pressed else return
   if grab.pointer != event.id { return }
+
+  // A release beyond the page goes unheard if the element that was pressed has gone.
+  if browser.event_of(event.handle)?.as<MouseEvent>()?.buttons == 0 { return cancel() }
+
   at = Point { x: event.client_x, y: event.client_y }
   @pressed = Grab { ..grab, at }
   if not @has_moved and (at.x - grab.from.x).hypot(at.y - grab.from.y) > slack { pick_up(grab) }
@@ -87,6 +91,10 @@ fn set_down(grab: Grab) {
 fn is_over_box(at: Point) -> Bool {
   box = page.rect("#box") else return false
   box.x <= at.x <= box.x + box.width and box.y <= at.y <= box.y + box.height
+}
+
+pub fn interrupt(event: PointerEvent) {
+  if @pressed?.pointer == event.id { cancel() }
 }
 
 pub fn cancel() {
