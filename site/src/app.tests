@@ -130,6 +130,17 @@ test "the offer stands while someone looks through other scenes" {
   expect tab.value("Spring") == "90"
 }
 
+test "a scene offers back a stack of birds and a waxed pole, though no bird was tuned" {
+  tab = open_tab("/")
+  tab.click("Pause")
+  tab.type("Finish of pole 1", "Waxed")
+  tab.click("Choose Ziggy")
+  tab.click("Hang on pole 1")
+  tab.click("A race")
+  tab.click("Undo")
+  expect tab.value("Finish of pole 1") == "waxed" and depth(tab, "Ziggy") == 88.0
+}
+
 test "each peck leaves a dent that stays put on the pole, until the pole is turned" {
   tab = open_tab("/")
   wait(2s)
