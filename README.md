@@ -16,7 +16,7 @@ It's written in Stet, whose pages are experimental. It has only been tried in Ch
 - **Turn a pole over,** or wax or oil it, with the controls at its foot.
 - **The magnifier** shows the chosen bird's collar, the forces on it and its last few swings. It's best at 1/32 speed.
 - **The tape** has a lane for each bird, with its rate and how far it falls for each peck. It winds back through the last minute. Turn the sound on to hear it.
-- **Five scenes** along the top set out things to try.
+- **Five scenes** along the top set out things to try. If one replaces birds that you've tuned or moved, or poles that you've refinished, you have ten seconds to undo it. The same goes for an Undo that replaces them.
 
 ### A bird in your hand
 

@@ -26,6 +26,9 @@ pub var pace = Pace.half
 pub var is_paused = Window.matches_media("(prefers-reduced-motion: reduce)")
 pub var keeps_turning = false
 
+// Whether anyone has tuned or moved a bird, or refinished a pole, since the scene was set out.
+var is_altered = false
+
 // How many ticks the tape has been wound back by.
 pub var wound_back = 0
 
@@ -89,14 +92,27 @@ pub fn turn_all_over() {
   for which in 0..@toy.poles.size { turn_over(which) }
 }
 
-pub fn refinish(which: Size, finish: Finish) { @toy.refinish(which, finish) }
+pub fn refinish(which: Size, finish: Finish) {
+  @toy.refinish(which, finish)
+  @is_altered = true
+}
 
 pub fn choose(name: Name) { @chosen = name }
-pub fn retune(tuning: Tuning) { @toy.retune(@chosen, tuning) }
-pub fn put_away(name: Name) { @toy.put_away(name) }
+
+pub fn retune(tuning: Tuning) {
+  @toy.retune(@chosen, tuning)
+  @is_altered = true
+}
+
+pub fn put_away(name: Name) {
+  @toy.put_away(name)
+  @is_altered = true
+}
 
 pub fn hang(name: Name, which: Size, depth: Int) {
-  if not @toy.hang(name, which, depth) {
+  if @toy.hang(name, which, depth) {
+    @is_altered = true
+  } else {
     toasts.show("Pole {which + 1} has no gap that's big enough for {name.label}.")
   }
 }
@@ -120,28 +136,30 @@ pub fn wind_back(ticks: Int) {
   if not @toy.is_still() { @is_paused = true }
 }
 
-// A scene starts from birds as they're made, so anyone who has tuned theirs is offered them back.
+data SetUp { scene: Scene, toy: Toy, is_altered: Bool }
+
+// Anyone whose own set-up is cleared away is offered it back, even if it was an Undo that did it.
 pub action stage(wanted: Scene) {
   overlap if running
 
-  (old_scene, old_toy) = (@scene, @toy)
-  as_staged = old_scene.set_up()
-  show(wanted, wanted.set_up())
-  is_retuned =
-    Name.all.any(name => old_toy.bird(name).body.tuning != as_staged.bird(name).body.tuning)
-  if is_retuned and await toasts.show_with_button("Your tuning was reset.", "Undo") {
-    show(old_scene, old_toy)
+  var cleared = swap_in(SetUp { scene: wanted, toy: wanted.set_up(), is_altered: false })
+  while cleared.is_altered and await toasts.show_with_button("Your set-up was replaced.", "Undo") {
+    cleared = swap_in(cleared)
 
-    // Choosing the scene ended any carry, so nobody is holding that bird now.
+    // Clearing it away ended any carry, so nobody is holding that bird now.
     put_back()
   }
 }
 
-fn show(shown: Scene, take arranged: Toy) {
-  @scene = shown
-  @toy = arranged
+// Returns what was showing.
+fn swap_in(take shown: SetUp) -> SetUp {
+  cleared = SetUp { scene: @scene, toy: @toy, is_altered: @is_altered }
+  @scene = shown.scene
+  @toy = shown.toy
+  @is_altered = shown.is_altered
   @scope = Scope()
-  @chosen = shown.star
+  @chosen = shown.scene.star
   @wound_back = 0
   @is_paused = false
+  cleared
 }
