@@ -61,3 +61,14 @@ test "a seventh bird is refused with a reason, and stays where it was" {
   expect tab.is_visible("Pole 1 has no gap that's big enough for Olive.")
   expect tab.count(css("#pole-1 .rider")) == 6 and tab.has_text("Choose Olive", "Pole 4")
 }
+
+test "the keyboard can hang a bird partway down a pole" {
+  tab = open_tab("/")
+  tab.click("Pause")
+  tab.press_in("Choose Hush", "enter")
+  tab.press_in("Hang on pole 4", "enter")
+  tab.press_in("Choose Ziggy", "enter")
+  tab.type("Hang at", "300")
+  tab.press_in("Hang on pole 4", "enter")
+  expect (depth(tab, "Hush"), depth(tab, "Ziggy")) == (88.0, 300.0)
+}
