@@ -431,3 +431,18 @@ test "whatever else happens after a press, a bird is held only until its pointer
   tab.hover(css("h1"))
   expect tab.has_text("Choose Ruby", if is_boxed { "In the box" } else { "Pole 1" })
 }
+
+test "wherever a drag can put a bird, the keyboard can too" {
+  set_time_limit(120s)
+  (dragging, typing) = (paused_tab(), paused_tab())
+  drops = [("Hush", 1, 300), ("Ziggy", 2, 170), ("Ruby", 1, 440), ("Olive", 1, 290), ("Pip", 4, 5)]
+  for (name, pole, millimeters) in drops {
+    carry(dragging, "Choose {name}", pole, F64(millimeters))
+    dragging.pointer_up()
+    typing.press_in("Choose {name}", "enter")
+    typing.type("Hang at", "{millimeters}")
+    typing.press_in("Hang on pole {pole}", "enter")
+    expect typing.texts(css(".compartment")) == dragging.texts(css(".compartment"))
+    expect depth(typing, name).is_near(depth(dragging, name), 1.5)
+  }
+}
