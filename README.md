@@ -11,7 +11,7 @@ It's written in Stet, whose pages are experimental. It has only been tried in Ch
 
 ## Using it
 
-- **Click a bird** to flick it. **Drag** one to hang it on a pole, stack it on another or put it in the box. The Pole buttons do the same from the keyboard.
+- **Click a bird** to flick it. **Drag** one to hang it on a pole, stack it on another or put it in the box. From the keyboard, choose a bird, set "Hang at" to a height, and press a Pole button or Box.
 - **Tune** the chosen bird's spring, weight and collar gap, even while it's moving.
 - **Turn a pole over,** or wax or oil it, with the controls at its foot.
 - **The magnifier** shows the chosen bird's collar, the forces on it and its last few swings. It's best at 1/32 speed.

@@ -2,6 +2,7 @@
 import icons { Icon }
 import ./bench
 import ./bird { Name }
+import ./pole { millimeter }
 import ./toy { Whereabouts, pole_count }
 import ./tuning { Tuning }
 
@@ -85,15 +86,31 @@ view Dial(
   </label>
 }
 
+// These do from the keyboard what a drag does.
 view Places(name: Name, whereabouts: Whereabouts) {
+  var millimeters_down = 0
+
+  <div class="hang-at">
+    <strong>"Hang at"</strong>
+    <input
+      type="range"
+      aria-label="Hang at"
+      aria-valuetext="{@millimeters_down} mm down"
+      min="0"
+      max={pole.travel / millimeter}
+      step="5"
+      value={edit @millimeters_down}
+    />
+    <output>"{@millimeters_down} mm down"</output>
+  </div>
   <div class="places">
-    <strong>"Pole"</strong>
+    <strong>"On pole"</strong>
     <div class="segmented" role="group" aria-label="Where {name.label} is">
       for which in 0..pole_count {
         <button
           aria-label="Hang on pole {which + 1}"
           aria-pressed={whereabouts == :on_pole(which)}
-          on.click={bench.hang(name, which, 0)}
+          on.click={bench.hang(name, which, @millimeters_down * millimeter)}
         >
           "{which + 1}"
         </button>
