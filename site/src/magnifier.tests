@@ -102,3 +102,9 @@ test "a bird that oil has let slide to the stand is said to be resting there" {
   wait(8s)
   expect depth(tab, "Olive") == 440.0 and lit_lamp(tab) == "Resting"
 }
+
+test "the gauges say what they measure, without a pointer to rest on them" {
+  tab = open_tab("/")
+  expect tab.texts(css(".gauge small"))
+    == ["the most friction can bear", "what it takes to stop it"]
+}
