@@ -205,6 +205,11 @@ test "the stage says what to do when every bird is down, or when there are none"
   expect tab.count(css(".rider")) == 0
 }
 
+test "a hint that needs a pointer only ever names a button" {
+  tab = open_tab("/")
+  expect tab.count(css("button[title]")) > 0 and tab.count(css("[title]:not(button)")) == 0
+}
+
 test "the page fits a phone, a tablet and a small laptop" {
   tab = open_tab("/")
   for width in [340, 390, 768, 1030, 1070, 1280] {
