@@ -120,4 +120,4 @@ It uses Stet's look, icons and toasts. These parts might seem to fit, and were l
 - **extra/sortable:** a bird is dropped at a height on a pole, and not at a place in a list.
 - **extra/zoomable:** the magnifier is a cutaway that follows one collar, and isn't panned or zoomed.
 - **widgets/tabs:** a scene's button resets the one toy, and doesn't switch between panels.
-- **widgets/tooltips:** the few hints only repeat or expand a label, so they're the browser's own.
+- **widgets/tooltips:** the few hints only name a button that has an icon or a fraction on it, so they're the browser's own.

@@ -12,7 +12,7 @@
 
 .lamps { display: grid; gap: 3px; margin: 0 0 6px; padding: 0; list-style: none }
 .lamps li { position: relative; display: grid; margin: 0; padding-inline-start: 20px; font-size: 13px; line-height: 1.12 }
-.lamps small { color: var(--muted-foreground); font-size: 11.5px }
+.lamps small, .gauge small { color: var(--muted-foreground); font-size: 11.5px }
 
 .lamps li::before {
   content: "";
@@ -30,7 +30,8 @@
   box-shadow: 0 0 0 3px color-mix(in srgb, var(--hold) 35%, transparent);
 }
 
-.gauge { display: grid; grid-template-columns: 2.4em 1fr 3.9em; align-items: center; gap: 4px; font-size: 12px }
+.gauge { display: grid; grid-template-columns: 2.4em 1fr 3.9em; align-items: center; gap: 0 4px; font-size: 12px; line-height: 1.2 }
+.gauge small { grid-column: 1 / -1; margin-bottom: 2px }
 .bar { overflow: hidden; height: 7px; border-radius: 4px; background: var(--muted) }
 .bar div { height: 100%; background: var(--foreground) }
 .force { text-align: end; white-space: nowrap; font-variant-numeric: tabular-nums }

@@ -26,12 +26,8 @@ pub view Magnifier() {
     if @seat is some(seat) {
       <div class="readings">
         <Lamps lit={seat.hold}/>
-        <Gauge label="Grip" meaning="The most that friction can bear" newtons={seat.collar.grip()}/>
-        <Gauge
-          label="Load"
-          meaning="The force that it takes to hold the collar still"
-          newtons={seat.collar.load.abs()}
-        />
+        <Gauge label="Grip" meaning="the most friction can bear" newtons={seat.collar.grip()}/>
+        <Gauge label="Load" meaning="what it takes to stop it" newtons={seat.collar.load.abs()}/>
       </div>
       <Swings trace={bench.scope.trace(bench.chosen)} play={seat.collar.play}/>
     } else {
@@ -55,12 +51,13 @@ view Lamps(lit: Hold) {
 
 // The bar grows with the square root of the force, so that small ones show as well as large.
 view Gauge(label: Str, meaning: Str, newtons: F64) {
-  <div class="gauge" title={meaning}>
+  <div class="gauge">
     <span>{label}</span>
     <div class="bar">
       <div style.width="{min(70.0 * newtons.sqrt(), 100.0).round()}%"></div>
     </div>
     <span class="force">"{newtons.to_fixed(2)} N"</span>
+    <small>{meaning}</small>
   </div>
 }
 
