@@ -99,7 +99,7 @@ fn rhythm(tuning: Tuning) -> (F64, F64) {
 
 test "the dials' hints are true: stiffer is quicker, heavier is slower, and wider slips further" {
   plain = Name.ruby.as_made
-  for spring in 25..=60 by 5 {
+  for spring in 25..=100 by 5 {
     expect rhythm(Tuning { ..plain, spring }).0 > rhythm(Tuning { ..plain, spring: spring - 5 }).0
   }
 
@@ -107,7 +107,7 @@ test "the dials' hints are true: stiffer is quicker, heavier is slower, and wide
     expect rhythm(Tuning { ..plain, weight }).0 < rhythm(Tuning { ..plain, weight: weight - 1 }).0
   }
 
-  for gap in 7..=10 {
+  for gap in 6..=16 {
     expect rhythm(Tuning { ..plain, gap }).1 > rhythm(Tuning { ..plain, gap: gap - 1 }).1
   }
 }
