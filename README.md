@@ -12,7 +12,7 @@ It's written in Stet, whose pages are experimental. It has only been tried in Ch
 ## Using it
 
 - **Click a bird** to flick it. **Drag** one to hang it on a pole, stack it on another or put it in the box. From the keyboard, choose a bird, set "Hang at" to a height, and press a Pole button or Box.
-- **Tune** the chosen bird's spring, weight and collar gap, even while it's moving.
+- **Tune** the chosen bird's spring, weight and collar gap, even while it's moving. The dials' hints are trends: most birds fall furthest for each peck with a gap near 1.1 mm, and at the ends of a dial some miss pecks or stall.
 - **Turn a pole over,** or wax or oil it, with the controls at its foot.
 - **The magnifier** shows the chosen bird's collar, the forces on it and its last few swings. It's best at 1/32 speed.
 - **The tape** has a lane for each bird, with its rate and how far it falls for each peck. It winds back through the last minute. Turn the sound on to hear it.

@@ -6,7 +6,7 @@ h2::before { content: ""; width: 13px; height: 13px; border-radius: 50%; backgro
 
 .dial { gap: 0 }
 .dial span { display: flex; align-items: baseline; gap: 6px; white-space: nowrap }
-.dial small { overflow: hidden; text-overflow: ellipsis; font-weight: normal }
+.dial small { font-weight: normal; line-height: 1.1; white-space: normal }
 .dial output { margin-inline-start: auto; font-size: 13px; font-variant-numeric: tabular-nums }
 .dial input, .hang-at input { width: 100%; height: 24px; min-height: 0; margin: 0 }
 

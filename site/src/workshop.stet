@@ -50,7 +50,7 @@ pub view Workshop() {
     />
     <Dial
       label="Collar gap"
-      hint="wider slips further"
+      hint="wider slips more at first"
       reading="{(F64(@now.gap) / 10.0).to_fixed(1)} mm"
       low={2}
       high={16}
