@@ -55,11 +55,13 @@ The proofs are about the toy: a step of its clock, and each thing that can be do
 - Nothing takes from a collar's load unless it's meeting the bird below or the stand, and nothing adds to it unless it's meeting what's above. Meeting means that the gap is shut, or that their speeds will shut it in the next tick, to within a micrometer.
 - A straight collar that isn't meeting what's below it speeds up downward at 7 m/s² or more. This covers speeds up to 100 m/s and swings up to 200 radians a second.
 
+It's proved too that, however a bird is tuned, its grip as it hangs at rest is enough for its weight on bare wood and on wax, and not on oil. A flick always sets a bird on a pole moving.
+
 The forces between birds come from a search that isn't proved. Its answer is checked in every step, and a force that pulls or acts across an open gap is dropped. That check is proved, and so is the fact that it ends.
 
-It's also proved that the toy counts as still, which stops its clock, only after a fifth of a second in which no collar has reached 0.1 mm a second, and that any change to a pole starts that count afresh. The magnifier's word is "Jammed" just when the collar is tilted and has over a micronewton of grip to spare.
+The toy is proved to count as still, which stops its clock, only after a fifth of a second in which no collar has reached 0.1 mm a second, and any change to a pole is proved to start that count afresh. The magnifier's word is "Jammed" just when the collar is tilted and has over a micronewton of grip to spare.
 
-**Only tested:** the size of a tilted collar's grip and of its own load, how hard things push once they meet, and how far a collar goes at its speed. The tests compare them with statics worked out by hand, with free fall, and with the energy that a fall can give. That the motion stays finite and within the bounds above is only tested too, as is that a collar in a pile at rest is called "Jammed" if it would hold by itself, and "Resting" if it wouldn't.
+**Only tested:** the exact size of a tilted collar's grip and of its own load, how hard things push once they meet, and how far a collar goes at its speed. The tests compare them with statics worked out by hand, with free fall, and with the energy that a fall can give. That the motion stays finite and within the bounds above is only tested too, as is that a collar in a pile at rest is called "Jammed" if it would hold by itself, and "Resting" if it wouldn't.
 
 ### Every mark on the tape is exactly one contact between beak and pole
 
@@ -74,7 +76,7 @@ It's also proved that the toy counts as still, which stops its clock, only after
 
 ### Birds sharing a pole never pass one another
 
-**Proved.** On every pole, each bird is at least a fender's length below the one before it, and within the pole's ends. A step keeps the birds in their order. Flicking, tuning and refinishing move no bird along its pole. Hanging, lifting or putting back a bird leaves the others as they were, and turning a pole over leaves each where it was on the wood.
+**Proved.** On every pole, each bird is at least a fender's length below the one before it, and within the pole's ends, so no two are ever level. A step keeps the birds in their order. Flicking, tuning and refinishing move no bird along its pole. Hanging, lifting or putting back a bird leaves the others as they were, and turning a pole over leaves each where it was on the wood.
 
 A bird is hung at rest in the free place nearest to where it's aimed, and is refused just when that pole has no free place.
 

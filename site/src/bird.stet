@@ -31,7 +31,7 @@ pub fn Bird.new(name: Name) -> Bird { Bird { name, body: Body(name.as_made), tap
 
 // The rule of the tape: from one tick to the next, a bird gains one mark if its beak has come onto
 // the pole after more than 10 ms away, and otherwise its marks are as they were. So a beak that
-// rests there, or rattles, is marked only once.
+// rests there, or rattles, is marked only once. A new mark drops only those over a minute older.
 pub spec fn is_marked_truly(before: Bird, after: Bird, tick: Int) -> Bool {
   if not after.body.is_beak_on_pole() { return identical(after.tape, before.tape) }
   if after.tape.last_touch != max(before.tape.last_touch else tick, tick) { return false }
@@ -41,7 +41,7 @@ pub spec fn is_marked_truly(before: Bird, after: Bird, tick: Int) -> Bool {
   }
 
   mark = after.tape.marks.last() else return false
-  kept = before.tape.marks.filter(earlier => earlier.tick >= tick - tape.kept_ticks)
+  kept = before.tape.marks.filter(earlier => earlier.tick >= tick - 120_000)
   mark.tick == tick
     and after.tape.marks == kept + [mark]
     and after.tape.total == before.tape.total + 1

@@ -12,6 +12,9 @@ pub const ticks_a_second = 2000
 pub const tick_seconds = 1.0 / F64(ticks_a_second)
 pub const gravity = 9.81
 
+// The claims give their times in ticks, so they rest on this.
+claim ticks_a_second == 2000 and tick_seconds == 0.0005
+
 // The leans at which the beak and the tail meet the pole.
 pub const beak_lean = -0.178
 pub const tail_lean = 0.7
@@ -58,6 +61,8 @@ pub fn Body.is_quiet(self) -> Bool { @motion.speed.abs() < 0.0001 and @motion.sw
 pub fn Body.is_asleep(self) -> Bool { @is_quiet() and (@lean - Body(@tuning).lean).abs() < 0.01 }
 
 pub fn Body.flick(edit self) {
+  claim not @is_quiet()
+
   @motion.swing = flick_reach * (@tuning.stiffness() / @tuning.masses().inertia).sqrt()
 }
 
@@ -83,6 +88,12 @@ pub spec fn Body.is_held_truly(self, finish: Finish) -> Bool {
   grip = if @lean.abs() > @tuning.play() { now.grip() } else { 0.0 }
   (if now.is_jammed() { @motion.speed == 0.0 })
     and (if @motion.speed == 0.0 { not (@load.abs() - grip > 1e-9) })
+}
+
+// That rule takes the grip as it's worked out, so this ties the grip to friction. However a bird is
+// tuned, bare wood and wax can hold it as it hangs at rest, and oil can't.
+pub proof fn only_oil_lets_go(tuning: Tuning, finish: Finish) {
+  claim Body(tuning).collar(finish).is_jammed() == (finish != :oiled)
 }
 
 // Whether the collar is too straight to touch the pole. The bounds on the motion keep rounding

@@ -29,6 +29,8 @@ pub type Pole {
 }
   claim every rider in @riders { 0 <= rider.depth <= travel }
   claim every i in 1..@riders.size { @riders[i - 1].depth + spacing <= @riders[i].depth }
+  // No bird is ever level with the one before it or above it, whatever the fenders' length.
+  claim every i in 1..@riders.size { @riders[i - 1].depth < @riders[i].depth }
 
 pub fn Pole.new() -> Pole { Pole {} }
 

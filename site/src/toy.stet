@@ -289,11 +289,13 @@ pub fn Toy.flick(edit self, name: Name) {
   claim is_clock_ready(old self, self) and identical(@hand, old @hand)
   claim are_all_kept(old self, self) and are_all_in_place(old self, self)
   claim if @held() == name { identical(self, old self) }
+  claim if @place_of(name) is not none { not @bird(name).body.is_quiet() }
 
   place = @place_of(name) else return
   @poles[place.pole].flick(place.index)
   @wake()
   proof each_is_found(old self)
+  proof rider_is_found(self, place.pole, place.index)
 }
 
 pub fn Toy.retune(edit self, name: Name, tuning: Tuning) {
