@@ -55,7 +55,7 @@ The proofs are about the toy: a step of its clock, and each thing that can be do
 - Nothing takes from a collar's load unless it's meeting the bird below or the stand, and nothing adds to it unless it's meeting what's above. Meeting means that the gap is shut, or that their speeds will shut it in the next tick, to within a micrometer.
 - A straight collar that isn't meeting what's below it speeds up downward at 7 m/s² or more. This covers speeds up to 100 m/s and swings up to 200 radians a second.
 
-It's proved too that, however a bird is tuned, its grip as it hangs at rest is enough for its weight on bare wood and on wax, and not on oil. A flick always sets a bird on a pole moving.
+It's proved too that, however a bird is tuned, its grip as it hangs at rest is enough for its weight on bare wood and on wax, and not on oil. A bird on a pole is never at rest just after a flick.
 
 The forces between birds come from a search that isn't proved. Its answer is checked in every step, and a force that pulls or acts across an open gap is dropped. That check is proved, and so is the fact that it ends.
 
