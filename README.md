@@ -30,6 +30,28 @@ A drag comes to nothing if you press Escape, are interrupted, or drop the bird o
 
 Choosing a scene ends a drag, and sets the scene out as usual. If you undo that, the bird is put back as above. A Pole or Box button that moves the held bird ends the drag too.
 
+### Runs and races
+
+Times are the toy's own, rounded down to hundredths of a second and compared as shown. Heights are millimeters down from the top, rounded down, so "from 0 mm" is under 1 mm from the top.
+
+- A run **starts** when a bird on a pole is flicked, by you or a scene, or its pole is turned over, unless that leaves it down. Sliding or being knocked awake starts none.
+- It's **complete** when the bird is down: under 1 mm above where it would be if it and the birds below were piled on the stand. Hanging a bird just beneath it can bring that about.
+- It **stalls** if two seconds pass without the bird getting another millimeter lower, or if the whole toy comes to rest first. Each millimeter is counted from where the bird was when it gained the last.
+- It's **scrapped,** with no entry, if the bird is picked up, moved, boxed or retuned, or its pole's finish changes. Another flick or turn scraps it and starts afresh. Handling other birds doesn't scrap it, and nor does a move that's refused or a setting that changes nothing.
+- A **full run** starts under 1 mm from the top, has its pole to itself throughout, and is completed.
+- Two or more birds that start from the top in the same tick, each alone on its pole, are **racing,** even if all but one then drop out. As each completes a full run, its pole shows its place and time, until that bird is moved or starts again. Equal times share a place, so two firsts are followed by a third. Any other ending earns none, and doesn't count against the rest.
+
+A scene drops the runs of the set-up that it replaces, and an Undo resumes them.
+
+### The logbook
+
+- It lists completed and stalled runs, newest first, and keeps 50 entries. Runs that end in the same tick go in by pole number, lowest bird first, so the last of them is on top.
+- A run that would read just like an existing entry, place and all, moves that entry to the top and raises its count.
+- Each finish has a **record:** the quickest full run with ten pecks or more. An equal time doesn't take it, and it outlasts its entry.
+- **Tune like this** chooses that bird and gives it those three settings, as the dials would.
+- **Clear** asks first, and then empties entries and records. Runs that are under way go on, and places stay on the poles.
+- Entries and records are saved in the browser, and its tabs share them. If they can't be saved, or can't be read back, the page says so once in that visit and works on.
+
 ### What the brief leaves open
 
 These were decided here:
@@ -38,7 +60,7 @@ These were decided here:
 - When a pole is turned over, its birds swivel upright, and the jolt sets them off.
 - A bird that's lifted off can be hung anywhere that there's room, including below one that it was above.
 - A beak can sink 0.05 mm into the wood, and can rattle there when two birds collide in mid-peck. So a contact lasts until the beak has been off the pole for 10 ms of the toy's time. A beak that's knocked back sooner gets no second mark, though it may have bounced most of a millimeter clear.
-- The toy starts at half speed, or paused if the device asks for less motion. A flick, a turn or a scene ends a pause. Nothing is saved over a reload.
+- The toy starts at half speed, or paused if the device asks for less motion. A flick, a turn or a scene ends a pause. Only the logbook is saved over a reload.
 
 The physics is a simplified model. It treats the swing as small, the collar tilts without inertia, and a beak has no friction. Its numbers are plausible, and weren't measured from a real toy.
 
