@@ -1,0 +1,49 @@
+// The latest runs, and the record for each finish.
+import json { Json }
+import ./collar { Finish }
+import ./run { Run }
+
+pub const entries_kept = 50
+
+pub data Entry { run: Run, count: Int }
+
+// The entries are listed newest first.
+pub type Logbook { pub readonly entries: List<Entry> = [], records: Map<Finish, Run> = Map() }
+  claim @entries.size <= 50 and every entry in @entries { entry.count >= 1 }
+  // No two entries read alike.
+  // allow(slow-guard): there are 50 at most.
+  claim every later in 0..@entries.size {
+    every earlier in 0..later { @entries[earlier].run != @entries[later].run }
+  }
+  claim every finish, best in @records { best.finish == finish and best.record_time() is not none }
+  // Nobody can find an entry that should have taken a record.
+  claim every entry in @entries { not beats(entry.run, @records.get(entry.run.finish)) }
+
+pub Logbook is Json
+
+pub fn Logbook.new() -> Logbook {
+  claim result.entries.is_empty() and result.records.is_empty()
+
+  Logbook {}
+}
+
+pub fn Logbook.record(self, finish: Finish) -> Run? { @records.get(finish) }
+
+pub fn Logbook.is_empty(self) -> Bool { @entries.is_empty() and @records.is_empty() }
+
+fn beats(run: Run, record: Run?) -> Bool {
+  time = run.record_time() else return false
+  to_beat = record?.record_time() else return true
+  time < to_beat
+}
+
+pub fn Logbook.add(edit self, run: Run) {
+  var count = 1
+  if @entries.find_where(entry => entry.run == run) is some(at) {
+    count += @entries.remove(at).count
+  }
+
+  if beats(run, @records.get(run.finish)) { @records[run.finish] = run }
+  @entries.insert(0, Entry { run, count })
+  @entries.truncate(entries_kept)
+}

@@ -1,0 +1,38 @@
+// A run that has been completed or has stalled. It holds just what its entry in the logbook shows,
+// so two runs are equal just when they read alike.
+import json { Json }
+import ./bird { Name }
+import ./collar { Finish }
+import ./tuning { Tuning }
+
+pub data Completion { hundredths: Int, pecks: Int, place: Int? = none }
+
+// Heights are whole millimeters below the top of the pole.
+pub type Ending = completed(Completion) | stalled(height: Int)
+
+pub data Run {
+  bird: Name,
+  tuning: Tuning,
+  finish: Finish,
+  from: Int,
+  is_shared: Bool,
+  ending: Ending,
+}
+
+pub Run is Json
+
+// A bird that just drops is no woodpecker.
+const fewest_pecks = 10
+
+// Its time in hundredths of a second, if it's a run that could hold a record.
+pub fn Run.record_time(self) -> Int? {
+  claim if @ending is :completed(done) and @from == 0 and not @is_shared and done.pecks >= 10 {
+    result == done.hundredths
+  } else {
+    result is none
+  }
+
+  :completed(done) = @ending else return none
+  is_full = @from == 0 and not @is_shared
+  if is_full and done.pecks >= fewest_pecks { done.hundredths } else { none }
+}
