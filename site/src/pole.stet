@@ -318,11 +318,16 @@ fn Rider.slider(self, finish: Finish) -> Slider {
 // The free length of pole above the rider at `index`. Past the last one, it's the length below it.
 pub fn Pole.room_above(self, index: Size) -> Int { @floor(index) + spacing - @ceiling(index) }
 
+// Whether a rider is under a millimeter above where it would be if it and those below it were piled
+// on the stand.
+pub fn Pole.is_down(self, index: Size) -> Bool {
+  travel - (@riders.size - 1 - index) * spacing - @riders[index].depth < millimeter
+}
+
 // Whether its birds have come down, and are piled on the stand. A full pole's can't go anywhere.
 pub fn Pole.has_run_down(self) -> Bool {
   top = @riders.first() else return false
-  left_to_fall = travel - (@riders.size - 1) * spacing - top.depth
-  left_to_fall < millimeter and top.depth > millimeter
+  @is_down(0) and top.depth > millimeter
 }
 
 fn Pole.closing_speeds(self) -> List<F64> {

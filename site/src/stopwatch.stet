@@ -1,0 +1,91 @@
+// One bird's stopwatch. It's shown what the bird is doing, and has no way to touch it.
+import ./bird { Name }
+import ./body { ticks_a_second }
+import ./collar { Finish }
+import ./pole { millimeter }
+import ./run { Completion, Ending, Run }
+import ./tuning { Tuning }
+
+const ticks_a_hundredth = ticks_a_second / 100
+const stalling_ticks = 2 * ticks_a_second
+
+// A bird on a pole at one instant. `pecks` counts every mark that its lane has had.
+pub data Sighting {
+  tick: Int,
+  pecks: Int,
+  tuning: Tuning,
+  finish: Finish,
+  depth: Int,
+  is_alone: Bool,
+  is_down: Bool,
+}
+
+// What scrapped a run.
+pub type Scrap = picked_up | moved | boxed | retuned | refinished | flicked | turned
+
+// A run that's under way.
+pub data Descent {
+  start: Sighting,
+  is_shared: Bool,
+
+  // Where the bird was when it last got a millimeter lower, and when that was.
+  gained_depth: Int,
+  gained_tick: Int,
+
+  // What scrapped the run before it, if that was cut short to start this one.
+  cut_in: Scrap?,
+}
+
+pub type Stopwatch = unused | running(Descent) | scrapped(Scrap) | stopped(Run)
+
+pub fn Stopwatch.scrap(edit self, cause: Scrap) {
+  if self is :running(_) { self = :scrapped(cause) }
+}
+
+// The bird has just been flicked or turned over.
+pub fn Stopwatch.set_off(edit self, now: Sighting, cause: Scrap) {
+  if now.is_down { return @scrap(cause) }
+  cut_in = if self is :running(_) { some(cause) } else { none }
+  self = :running(Descent {
+    start: now,
+    is_shared: not now.is_alone,
+    gained_depth: now.depth,
+    gained_tick: now.tick,
+    cut_in,
+  })
+}
+
+pub fn Descent.hundredths_at(self, tick: Int) -> Int { (tick - @start.tick) / ticks_a_hundredth }
+
+// Keeps up with a running bird, and stops if its run is over. Returns the run that has just ended.
+pub fn Stopwatch.follow(edit self, name: Name, now: Sighting, is_toy_still: Bool) -> Run? {
+  if edit self is :running(descent) {
+    if not now.is_alone { descent.is_shared = true }
+    if now.depth - descent.gained_depth >= millimeter {
+      (descent.gained_depth, descent.gained_tick) = (now.depth, now.tick)
+    }
+
+    ended = Run {
+      bird: name,
+      tuning: descent.start.tuning,
+      finish: descent.start.finish,
+      from: descent.start.depth / millimeter,
+      is_shared: descent.is_shared,
+      ending: try descent.ending(now, is_toy_still),
+    }
+    self = :stopped(ended)
+    return ended
+  }
+
+  none
+}
+
+fn Descent.ending(self, now: Sighting, is_toy_still: Bool) -> Ending? {
+  if now.is_down {
+    :completed(Completion { hundredths: @hundredths_at(now.tick), pecks: now.pecks - @start.pecks })
+  } else if is_toy_still or now.tick - @gained_tick >= stalling_ticks {
+    :stalled(now.depth / millimeter)
+  } else {
+    none
+  }
+}

@@ -1,0 +1,137 @@
+import ./body { ticks_a_second }
+import ./pole { millimeter }
+import ./run { Completion }
+
+// Each bird is given with its pole, counted from 0, and how many millimeters down it hangs.
+fn hung(birds: [(Name, Size, Int)], tuning: Tuning? = none) -> Timed {
+  var timed = Timed(Toy())
+  for (name, on, depth) in birds {
+    timed.retune(name, tuning else name.as_made)
+    _ = timed.hang(name, on, depth * millimeter)
+  }
+
+  timed
+}
+
+fn go(edit timed: Timed, ticks: Int) {
+  for _ in 0..ticks { timed.step() }
+}
+
+fn run_out(edit timed: Timed) -> List<Run> {
+  while not timed.toy.is_still() { timed.step() }
+  timed.take_ended()
+}
+
+test "a quick drop is timed, and a bird that sticks has stalled" {
+  (tuning, ending) = each(
+    (
+      Tuning { spring: 100, weight: 8, gap: 15 },
+      run.Ending.completed(Completion { hundredths: 62, pecks: 2 }),
+    ),
+    (Tuning { spring: 70, weight: 8, gap: 13 }, run.Ending.stalled(80)),
+  )
+  var timed = hung([(:ruby, 0, 0)], tuning: tuning)
+  timed.flick(:ruby)
+  expect run_out(edit timed)
+    == [Run { bird: :ruby, tuning, finish: :bare, from: 0, is_shared: false, ending }]
+}
+
+test "a bird stalls two seconds after its last millimeter, though the toy is still going" {
+  var timed = hung([(:ruby, 0, 0), (:tock, 0, 160), (:bruno, 1, 0)])
+  timed.flick(:ruby)
+  timed.flick(:bruno)
+  var gained = (0, 0)
+  while timed.watch(:ruby) is :running(_) {
+    timed.step()
+    depth = timed.toy.poles[0].riders[0].depth
+    if depth >= gained.0 + millimeter { gained = (depth, timed.toy.tick) }
+  }
+
+  expect timed.toy.tick == gained.1 + 4000 and not timed.toy.is_still()
+  expect timed.take_ended().map(done => done.ending) == [:stalled(72)]
+}
+
+test "no run starts for a bird that's down, boxed, held or only sliding" {
+  var timed = hung([(:ruby, 0, 440), (:pip, 0, 352), (:dash, 1, 0), (:olive, 2, 0), (:tock, 3, 0)])
+  timed.pick_up(:tock)
+  for name in [Name.ruby, Name.pip, Name.hush, Name.tock] { timed.flick(name) }
+  timed.turn_over(1)
+  timed.refinish(2, :oiled)
+  expect Name.all.all(name => timed.watch(name) == :unused) and run_out(edit timed).is_empty()
+}
+
+test "each way of handling a running bird scraps its run, and no other bird's" {
+  cause = each(Scrap.all)
+  var timed = hung([(:dash, 0, 0), (:pip, 1, 300)])
+  timed.flick(:dash)
+  timed.flick(:pip)
+  go(edit timed, 400)
+  other = timed.watch(:pip)
+  match cause {
+    :picked_up => timed.pick_up(:dash)
+    :moved => _ = timed.hang(:dash, 0, 0)
+    :boxed => timed.put_away(:dash)
+    :retuned => timed.retune(:dash, Name.ruby.as_made)
+    :refinished => timed.refinish(0, :waxed)
+    :flicked => timed.flick(:dash)
+    :turned => timed.turn_over(0)
+  }
+
+  expect timed.watch(:pip) == other and timed.take_ended().is_empty()
+  if cause is :flicked | :turned {
+    expect timed.watch(:dash) is :running(fresh)
+      and fresh.start.tick == 400
+      and fresh.cut_in == cause
+  } else {
+    expect timed.watch(:dash) == :scrapped(cause)
+    expect run_out(edit timed).map(done => done.bird) == [:pip]
+  }
+}
+
+test "a turn that leaves a running bird down scraps its run, and starts none" {
+  var timed = hung([(:dash, 0, 0)])
+  timed.flick(:dash)
+  timed.turn_over(0)
+  expect timed.watch(:dash) == :scrapped(:turned) and run_out(edit timed).is_empty()
+}
+
+test "a refused move, or a setting that changes nothing, scraps no run" {
+  var timed = hung([(:ziggy, 1, 0)])
+  for name in Name.all[..6] { _ = timed.hang(name, 0, 0) }
+  timed.flick(:ziggy)
+  before = timed.watch(:ziggy)
+  expect not timed.hang(:ziggy, 0, 0)
+  timed.retune(:ziggy, Name.ziggy.as_made)
+  timed.refinish(1, :bare)
+  expect timed.watch(:ziggy) == before
+}
+
+test "a pole has been shared though the visitor left before the next tick" {
+  var timed = hung([(:dash, 0, 0)])
+  timed.flick(:dash)
+  _ = timed.hang(:pip, 0, 300 * millimeter)
+  timed.put_away(:pip)
+  expect run_out(edit timed).map(done => done.is_shared) == [true]
+}
+
+test "hanging a bird just beneath a running one completes its run there and then" {
+  var timed = hung([(:dash, 0, 352)])
+  timed.flick(:dash)
+  _ = timed.hang(:pip, 0, 440 * millimeter)
+  expect timed.take_ended().map(done => done.ending)
+    == [:completed(Completion { hundredths: 0, pecks: 0 })]
+}
+
+// Each is hard against a sleeper or a bird that is, so none gains a millimeter.
+test "runs that end together go in by pole number, lowest bird first" {
+  var timed = hung(
+    [
+      (:pip, 0, 0), (:bruno, 0, 88), (:tock, 0, 176), (:dash, 1, 0), (:hush, 1, 88), (:ruby, 2, 0),
+      (:olive, 2, 88),
+    ],
+    tuning: Tuning { spring: 100, weight: 0, gap: 2 },
+  )
+  for name in Name.all[..4] { timed.flick(name) }
+  while timed.ended.is_empty() { timed.step() }
+  expect timed.take_ended().map(done => done.bird) == [:bruno, :pip, :dash, :ruby]
+}
