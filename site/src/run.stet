@@ -21,6 +21,14 @@ pub data Run {
 
 pub Run is Json
 
+pub data Placing { place: Int, hundredths: Int }
+
+// It's none for a run that earned no place in a race.
+pub fn Run.placing(self) -> Placing? {
+  :completed(done) = @ending else return none
+  Placing { place: try done.place, hundredths: done.hundredths }
+}
+
 // A bird that just drops is no woodpecker.
 const fewest_pecks = 10
 

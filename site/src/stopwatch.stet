@@ -28,6 +28,9 @@ pub data Descent {
   start: Sighting,
   is_shared: Bool,
 
+  // Those that are racing and started in the same tick are in the same race.
+  is_racing: Bool = false,
+
   // Where the bird was when it last got a millimeter lower, and when that was.
   gained_depth: Int,
   gained_tick: Int,
@@ -36,10 +39,31 @@ pub data Descent {
   cut_in: Scrap?,
 }
 
+// A racer's full run: the tick at which its race started, and its time.
+pub data Arrival { race: Int, hundredths: Int }
+
 pub type Stopwatch = unused | running(Descent) | scrapped(Scrap) | stopped(Run)
 
+// The tick at which its run started, if that's under way.
+pub fn Stopwatch.started(self) -> Int? {
+  if self is :running(descent) { descent.start.tick } else { none }
+}
+
+// Whether its bird set off from the top at this tick, and has its pole to itself.
+pub fn Stopwatch.could_race(self, tick: Int) -> Bool {
+  self is :running(descent)
+    and descent.start.tick == tick
+    and descent.start.depth < millimeter
+    and not descent.is_shared
+}
+
+// A result stands until its bird is moved.
 pub fn Stopwatch.scrap(edit self, cause: Scrap) {
-  if self is :running(_) { self = :scrapped(cause) }
+  if self is :running(_) {
+    self = :scrapped(cause)
+  } else if self is :stopped(_) and cause is :picked_up | :moved | :boxed | :turned {
+    self = :unused
+  }
 }
 
 // The bird has just been flicked or turned over.
@@ -58,7 +82,7 @@ pub fn Stopwatch.set_off(edit self, now: Sighting, cause: Scrap) {
 pub fn Descent.hundredths_at(self, tick: Int) -> Int { (tick - @start.tick) / ticks_a_hundredth }
 
 // Keeps up with a running bird, and stops if its run is over. Returns the run that has just ended.
-pub fn Stopwatch.follow(edit self, name: Name, now: Sighting, is_toy_still: Bool) -> Run? {
+pub fn Stopwatch.follow(edit self, name: Name, now: Sighting, is_toy_still: Bool, arrivals: [Arrival]) -> Run? {
   if edit self is :running(descent) {
     if not now.is_alone { descent.is_shared = true }
     if now.depth - descent.gained_depth >= millimeter {
@@ -71,7 +95,7 @@ pub fn Stopwatch.follow(edit self, name: Name, now: Sighting, is_toy_still: Bool
       finish: descent.start.finish,
       from: descent.start.depth / millimeter,
       is_shared: descent.is_shared,
-      ending: try descent.ending(now, is_toy_still),
+      ending: try descent.ending(now, is_toy_still, arrivals),
     }
     self = :stopped(ended)
     return ended
@@ -80,9 +104,12 @@ pub fn Stopwatch.follow(edit self, name: Name, now: Sighting, is_toy_still: Bool
   none
 }
 
-fn Descent.ending(self, now: Sighting, is_toy_still: Bool) -> Ending? {
+fn Descent.ending(self, now: Sighting, is_toy_still: Bool, arrivals: [Arrival]) -> Ending? {
   if now.is_down {
-    :completed(Completion { hundredths: @hundredths_at(now.tick), pecks: now.pecks - @start.pecks })
+    hundredths = @hundredths_at(now.tick)
+    ahead = arrivals.count(other => other.race == @start.tick and other.hundredths < hundredths)
+    place = if @is_racing and not @is_shared { some(ahead + 1) } else { none }
+    :completed(Completion { hundredths, pecks: now.pecks - @start.pecks, place })
   } else if is_toy_still or now.tick - @gained_tick >= stalling_ticks {
     :stalled(now.depth / millimeter)
   } else {

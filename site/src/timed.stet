@@ -2,14 +2,17 @@
 // came, and the stopwatches then take note.
 import ./bird { Name }
 import ./collar { Finish }
-import ./run { Run }
-import ./stopwatch { Scrap, Sighting, Stopwatch }
+import ./run { Placing, Run }
+import ./stopwatch { Arrival, Scrap, Sighting, Stopwatch }
 import ./toy { Toy }
 import ./tuning { Tuning }
 
 pub type Timed {
   pub readonly toy: Toy,
   watches: List<Stopwatch>,
+
+  // A racer that has come in still counts after it has been moved or has started again.
+  arrivals: List<Arrival> = [],
 
   // The runs that have ended and are waiting for the logbook, in the order that they go in.
   ended: List<Run> = [],
@@ -22,6 +25,17 @@ pub fn Timed.new(take toy: Toy) -> Timed {
 }
 
 pub fn Timed.watch(self, name: Name) -> read Stopwatch { @watches[Int(name)] }
+
+// The place and time that a pole shows, if a racer has come in on it.
+pub fn Timed.placing_on(self, which: Size) -> Placing? {
+  for rider in @toy.poles[which].riders {
+    if @watch(rider.bird.name) is :stopped(done) and done.placing() is some(placed) {
+      return placed
+    }
+  }
+
+  none
+}
 
 pub fn Timed.take_ended(edit self) -> List<Run> { replace(edit @ended, []) }
 
@@ -49,9 +63,14 @@ pub fn Timed.step(edit self) {
 fn Timed.follow(edit self) {
   var ended = List<Run>()
   for name in Name.all {
-    if @watch(name) is not :running(_) { continue }
+    race = @watch(name).started() else continue
     now = sighting(@toy, name) else panic("a running bird has left its pole")
-    if @watches[Int(name)].follow(name, now, @toy.is_still()) is some(done) { ended.push(done) }
+    done = @watches[Int(name)].follow(name, now, @toy.is_still(), @arrivals) else continue
+    if done.placing() is some(placed) {
+      @arrivals.push(Arrival { race, hundredths: placed.hundredths })
+    }
+
+    ended.push(done)
   }
 
   ended.sort_by(done => turn_of(@toy, done.bird))
@@ -79,6 +98,14 @@ pub fn Timed.turn_over(edit self, which: Size) {
 fn Timed.set_off(edit self, name: Name, cause: Scrap) {
   now = sighting(@toy, name) else return
   @watches[Int(name)].set_off(now, cause)
+  if @watches.count(each => each.could_race(now.tick)) >= 2 {
+    for edit each in @watches {
+      if each.could_race(now.tick) and edit each is :running(descent) { descent.is_racing = true }
+    }
+  }
+
+  // A race is forgotten once nobody is left in it.
+  @arrivals.retain(arrival => @watches.any(each => each.started() == arrival.race))
 }
 
 pub fn Timed.hang(edit self, name: Name, on: Size, depth: Int) -> Bool {

@@ -60,13 +60,8 @@ test "no run starts for a bird that's down, boxed, held or only sliding" {
   expect Name.all.all(name => timed.watch(name) == :unused) and run_out(edit timed).is_empty()
 }
 
-test "each way of handling a running bird scraps its run, and no other bird's" {
-  cause = each(Scrap.all)
-  var timed = hung([(:dash, 0, 0), (:pip, 1, 300)])
-  timed.flick(:dash)
-  timed.flick(:pip)
-  go(edit timed, 400)
-  other = timed.watch(:pip)
+// Dash is on the first pole.
+fn handle(edit timed: Timed, cause: Scrap) {
   match cause {
     :picked_up => timed.pick_up(:dash)
     :moved => _ = timed.hang(:dash, 0, 0)
@@ -76,7 +71,16 @@ test "each way of handling a running bird scraps its run, and no other bird's" {
     :flicked => timed.flick(:dash)
     :turned => timed.turn_over(0)
   }
+}
 
+test "each way of handling a running bird scraps its run, and no other bird's" {
+  cause = each(Scrap.all)
+  var timed = hung([(:dash, 0, 0), (:pip, 1, 300)])
+  timed.flick(:dash)
+  timed.flick(:pip)
+  go(edit timed, 400)
+  other = timed.watch(:pip)
+  handle(edit timed, cause)
   expect timed.watch(:pip) == other and timed.take_ended().is_empty()
   if cause is :flicked | :turned {
     expect timed.watch(:dash) is :running(fresh)
@@ -134,4 +138,69 @@ test "runs that end together go in by pole number, lowest bird first" {
   for name in Name.all[..4] { timed.flick(name) }
   while timed.ended.is_empty() { timed.step() }
   expect timed.take_ended().map(done => done.bird) == [:bruno, :pip, :dash, :ruby]
+}
+
+fn places(runs: [Run]) -> List<(Name, Int?)> {
+  runs.map(done => (done.bird, done.placing()?.place))
+}
+
+fn shown_places(timed: Timed) -> List<Int?> {
+  List.filled_by(4, which => timed.placing_on(which)?.place)
+}
+
+// Dash takes 5.47 s, Ziggy 7.19 s and Pip 9.07 s.
+fn three_racers() -> Timed {
+  var timed = hung([(:dash, 0, 0), (:ziggy, 1, 0), (:pip, 2, 0)])
+  for name in Name.all { timed.flick(name) }
+  timed
+}
+
+test "equal times share a place, and the next place is skipped" {
+  var timed = hung([(:ruby, 0, 0), (:pip, 1, 0)], tuning: Name.ruby.as_made)
+  _ = timed.hang(:bruno, 2, 0)
+  for name in Name.all { timed.flick(name) }
+  expect places(run_out(edit timed)) == [(:ruby, 1), (:pip, 1), (:bruno, 3)]
+  expect shown_places(timed) == [1, 1, 3, none]
+}
+
+test "a bird isn't racing if it starts a tick late, a millimeter down or in company" {
+  var timed = hung([(:dash, 0, 0), (:ziggy, 1, 1), (:pip, 2, 0), (:tock, 2, 440), (:olive, 3, 0)])
+  for name in [Name.dash, Name.dash, Name.ziggy, Name.pip] { timed.flick(name) }
+  timed.step()
+  timed.flick(:olive)
+  ended = run_out(edit timed)
+  expect ended.size == 4 and ended.all(done => done.placing() is none)
+}
+
+test "a racer whose pole is shared gets no place, and doesn't count against the others" {
+  var timed = three_racers()
+  _ = timed.hang(:ruby, 0, 440 * millimeter)
+  expect places(run_out(edit timed)) == [(:dash, none), (:ziggy, 1), (:pip, 2)]
+}
+
+test "the last racer left still gets its place" {
+  var timed = three_racers()
+  timed.put_away(:dash)
+  timed.put_away(:ziggy)
+  expect places(run_out(edit timed)) == [(:pip, 1)]
+}
+
+test "a winner still counts once it has set off again, and two races don't mix" {
+  var timed = three_racers()
+  go(edit timed, 6 * ticks_a_second)
+  _ = timed.hang(:olive, 3, 0)
+  timed.flick(:olive)
+  timed.turn_over(0)
+  expect shown_places(timed) == [none, none, none, none]
+  expect places(run_out(edit timed))
+    == [(:dash, 1), (:ziggy, 2), (:pip, 3), (:dash, 1), (:olive, 2)]
+}
+
+test "a place stays on its pole until its bird is moved or starts again" {
+  cause = each(Scrap.all)
+  var timed = three_racers()
+  _ = run_out(edit timed)
+  handle(edit timed, cause)
+  is_kept = cause is :retuned | :refinished | :flicked
+  expect shown_places(timed) == [if is_kept { 1 } else { none }, 2, 3, none]
 }
