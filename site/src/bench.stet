@@ -7,7 +7,7 @@ import ./knocks
 import ./scenes { Scene }
 import ./scope { Scope }
 import ./sound
-import ./toy { Toy }
+import ./timed { Timed }
 import ./tuning { Tuning }
 
 // How many seconds pass for the toy in each second of ours.
@@ -19,7 +19,8 @@ pub table Pace | label: Str | spoken: Str        | rate: F64 {
 }
 
 pub var scene = Scene.chase
-pub var toy = Scene.chase.set_up()
+pub var timed = Scene.chase.set_up()
+pub live toy = @timed.toy
 pub var scope = Scope()
 pub var chosen = Scene.chase.star
 pub var pace = Pace.half
@@ -51,8 +52,8 @@ task run {
 fn run_for(ticks: Int) {
   before = @toy.tick
   for _ in 0..ticks {
-    @toy.step()
-    @scope.watch(@toy)
+    @timed.step()
+    @scope.watch(@timed.toy)
   }
 
   sound.play(knocks.since(@toy, before), @pace.rate)
@@ -64,7 +65,7 @@ task turn_poles_that_have_run_down {
   loop {
     await sleep(1s)
     for which in 0..@toy.poles.size {
-      if @toy.poles[which].has_run_down() { @toy.turn_over(which) }
+      if @toy.poles[which].has_run_down() { @timed.turn_over(which) }
     }
   }
 }
@@ -75,7 +76,7 @@ pub fn set_keeps_turning(is_on: Bool) { @keeps_turning = is_on }
 
 // Whoever sets a bird going wants to see it go, so this ends a pause, as turning a pole does.
 pub fn flick(name: Name) {
-  @toy.flick(name)
+  @timed.flick(name)
   @is_paused = false
 }
 
@@ -84,7 +85,7 @@ pub fn flick_all() {
 }
 
 pub fn turn_over(which: Size) {
-  @toy.turn_over(which)
+  @timed.turn_over(which)
   @is_paused = false
 }
 
@@ -93,24 +94,24 @@ pub fn turn_all_over() {
 }
 
 pub fn refinish(which: Size, finish: Finish) {
-  @toy.refinish(which, finish)
+  @timed.refinish(which, finish)
   @is_altered = true
 }
 
 pub fn choose(name: Name) { @chosen = name }
 
 pub fn retune(tuning: Tuning) {
-  @toy.retune(@chosen, tuning)
+  @timed.retune(@chosen, tuning)
   @is_altered = true
 }
 
 pub fn put_away(name: Name) {
-  @toy.put_away(name)
+  @timed.put_away(name)
   @is_altered = true
 }
 
 pub fn hang(name: Name, which: Size, depth: Int) {
-  if @toy.hang(name, which, depth) {
+  if @timed.hang(name, which, depth) {
     @is_altered = true
   } else {
     toasts.show("Pole {which + 1} has no gap that's big enough for {name.label}.")
@@ -119,13 +120,13 @@ pub fn hang(name: Name, which: Size, depth: Int) {
 
 // The bird in the hand is the one under the magnifier.
 pub fn pick_up(name: Name) {
-  @toy.pick_up(name)
+  @timed.pick_up(name)
   @chosen = name
 }
 
 pub fn put_back() {
   name = @toy.held() else return
-  if @toy.put_back() is some(full) {
+  if @timed.put_back() is some(full) {
     toasts.show("Pole {full + 1} has no free place now, so {name.label} has gone in the box.")
   }
 }
@@ -136,13 +137,13 @@ pub fn wind_back(ticks: Int) {
   if not @toy.is_still() { @is_paused = true }
 }
 
-data SetUp { scene: Scene, toy: Toy, is_altered: Bool }
+data SetUp { scene: Scene, timed: Timed, is_altered: Bool }
 
 // Anyone whose own set-up is cleared away is offered it back, even if it was an Undo that did it.
 pub action stage(wanted: Scene) {
   overlap if running
 
-  var cleared = swap_in(SetUp { scene: wanted, toy: wanted.set_up(), is_altered: false })
+  var cleared = swap_in(SetUp { scene: wanted, timed: wanted.set_up(), is_altered: false })
   while cleared.is_altered and await toasts.show_with_button("Your set-up was replaced.", "Undo") {
     cleared = swap_in(cleared)
 
@@ -153,9 +154,9 @@ pub action stage(wanted: Scene) {
 
 // Returns what was showing.
 fn swap_in(take shown: SetUp) -> SetUp {
-  cleared = SetUp { scene: @scene, toy: @toy, is_altered: @is_altered }
+  cleared = SetUp { scene: @scene, timed: @timed, is_altered: @is_altered }
   @scene = shown.scene
-  @toy = shown.toy
+  @timed = shown.timed
   @is_altered = shown.is_altered
   @scope = Scope()
   @chosen = shown.scene.star

@@ -3,7 +3,7 @@ import ./scenes { Scene }
 
 test "however the ticks fall into frames, each mark is heard once, at its own time and note" {
   frame = each(1, 7, 100)
-  var raced = Scene.race.set_up(), heard = List<(Int, F64, F64)>()
+  var raced = Scene.race.set_up().toy, heard = List<(Int, F64, F64)>()
   while raced.tick < 2100 {
     before = raced.tick
     for _ in 0..frame { raced.step() }

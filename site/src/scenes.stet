@@ -2,6 +2,7 @@
 import ./bird { Name }
 import ./collar { Finish }
 import ./pole { millimeter }
+import ./timed { Timed }
 import ./toy { Toy }
 import ./tuning { Tuning }
 
@@ -72,15 +73,20 @@ table finish_in(scene: Scene, which: Size) -> Finish {
   _         | _      => :bare
 }
 
-pub fn Scene.set_up(self) -> Toy {
+pub fn Scene.set_up(self) -> Timed {
   var made = Toy()
   for which in 0..made.poles.size { made.refinish(which, finish_in(self, which)) }
   for part in @parts() {
     if part.tuning is some(changed) { made.retune(part.name, changed) }
     is_hung = made.hang(part.name, part.on, part.depth * millimeter)
     if not is_hung { panic("a scene is too crowded") }
-    if part.is_flicked { made.flick(part.name) }
   }
 
-  made
+  // Nobody is flicked until all are hung, or a bird could seem to set off alone and join a race.
+  var staged = Timed(made)
+  for part in @parts() {
+    if part.is_flicked { staged.flick(part.name) }
+  }
+
+  staged
 }

@@ -1,5 +1,6 @@
 // Each scene has to do what its story says.
 import ./body { ticks_a_second }
+import ./run { Run }
 import ./scope
 
 fn run(edit made: Toy, seconds: Int) {
@@ -7,7 +8,7 @@ fn run(edit made: Toy, seconds: Int) {
 }
 
 fn after(scene: Scene, seconds: Int) -> Toy {
-  var made = scene.set_up()
+  var made = scene.set_up().toy
   run(edit made, seconds)
   made
 }
@@ -21,7 +22,7 @@ fn pecks(made: Toy, name: Name) -> Int { made.bird(name).tape.total }
 
 test "every scene's star is on a pole, and every scene comes to rest" {
   for scene in Scene.all {
-    var made = scene.set_up()
+    var made = scene.set_up().toy
     expect made.place_of(scene.star) is not none
     while not made.is_still() and made.tick < 30 * ticks_a_second { made.step() }
     expect made.is_still()
@@ -35,7 +36,7 @@ test "every scene's star is on a pole, and every scene comes to rest" {
 }
 
 test "Dash catches Bruno, and hurries him along" {
-  var alone = Scene.chase.set_up()
+  var alone = Scene.chase.set_up().toy
   alone.put_away(:dash)
   run(edit alone, 6)
   chased = after(:chase, 6)
@@ -116,4 +117,37 @@ test "the dials are right: stiffer is quicker, heavier is slower, and wider slip
       stride < longest
     }
   }
+}
+
+fn results(edit timed: Timed) -> List<Run> {
+  while not timed.toy.is_still() { timed.step() }
+  timed.take_ended()
+}
+
+// Each bird's name, hundredths of a second, pecks and place.
+fn completed(runs: [Run]) -> List<(Name, Int, Int, Int?)> {
+  runs.filter_map(done => if done.ending is :completed(how) {
+    some((done.bird, how.hundredths, how.pecks, how.place))
+  } else {
+    none
+  })
+}
+
+test "the race has the same results when the poles are turned over" {
+  var timed = Scene.race.set_up()
+  first = results(edit timed)
+  expect completed(first)
+    == [(:dash, 547, 32, 1), (:ziggy, 719, 39, 2), (:pip, 907, 68, 3), (:bruno, 1500, 68, 4)]
+  for which in 0..4 { timed.turn_over(which) }
+  expect results(edit timed) == first
+}
+
+test "in Catching up, only Olive has a full run, and nobody is racing" {
+  var timed = Scene.chase.set_up()
+  ended = results(edit timed)
+  expect completed(ended).map(done => (done.0, done.1))
+    == [(:bruno, 780), (:dash, 784), (:olive, 940), (:tock, 1041), (:pip, 1043)]
+  expect ended.map(done => (done.from, done.is_shared))
+    == [(160, true), (0, true), (0, false), (140, true), (0, true)]
+  expect ended.all(done => done.placing() is none)
 }
