@@ -8,6 +8,8 @@
   box-shadow: 0 4px 12px rgb(60 35 10 / 0.2), inset 0 0 0 1px #8e5a30;
 }
 
+.slot { position: relative; container-type: inline-size; display: grid; grid-template-columns: minmax(0, 1fr) }
+
 .compartment {
   display: grid;
   justify-items: center;

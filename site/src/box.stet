@@ -4,17 +4,21 @@ import ./bird { Name }
 import ./body { Body }
 import ./figure { Figure }
 import ./hand
+import ./timers { Timer }
 import ./toy { Whereabouts }
 import ./tuning { Tuning }
 
 pub view BirdBox() {
   <section id="box" class="box" aria-label="The box of birds">
     for name in Name.all {
-      <Compartment
-        name={name}
-        tuning={bench.toy.bird(name).body.tuning}
-        whereabouts={bench.toy.whereabouts(name)}
-      />
+      <div class="slot">
+        <Compartment
+          name={name}
+          tuning={bench.toy.bird(name).body.tuning}
+          whereabouts={bench.toy.whereabouts(name)}
+        />
+        <Timer name={name}/>
+      </div>
     }
   </section>
 }

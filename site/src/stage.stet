@@ -8,6 +8,7 @@ import ./outline { pole_radius }
 import ./pecks { Pecks }
 import ./perched { Perched }
 import ./pole { Pole, Rider, millimeter }
+import ./timers { Placings }
 
 // What to do next, when there's nothing left to watch.
 live notice: Text? = {
@@ -34,6 +35,7 @@ pub view Stage() {
       for which, each in bench.toy.poles key which { <Mast which={which} shown={each}/> }
       <Landing/>
     </svg>
+    <Placings/>
     <p class="notice" role="status">{@notice else ""}</p>
   </div>
 }

@@ -1,0 +1,96 @@
+import test_tabs { BrowserTab, css, open_tab, wait }
+
+with test_tabs
+
+fn race() -> BrowserTab {
+  tab = open_tab("/")
+  tab.set_frame_rate(20)
+  tab.click("Full speed")
+  tab.click("A race")
+  tab
+}
+
+fn timer(tab: BrowserTab, name: Str) -> Text {
+  tab.texts(css(`.timer[aria-label^="` + name + `"]`)).join("|")
+}
+
+fn placings(tab: BrowserTab) -> List<Text> { tab.texts(css(".placing")) }
+
+test "a stopwatch counts the toy's seconds, and stands still in a pause" {
+  tab = race()
+  tab.click("Half speed")
+  wait(2s)
+  tab.click("Pause")
+  shown = timer(tab, "Dash")
+  expect shown.strip_suffix(" s running")?.to_float() is some(seconds) and 0.94 <= seconds <= 1.0
+  wait(1s)
+  expect timer(tab, "Dash") == shown and tab.count(css(".timer")) == 4
+}
+
+test "retuning scraps a run, and the other racers move up" {
+  set_time_limit(120s)
+  tab = race()
+  wait(2s)
+  tab.click("Choose Dash")
+  tab.type("Weight", "1")
+  expect timer(tab, "Dash") == "Scrapped by retuning" and placings(tab).is_empty()
+  wait(6s)
+  expect placings(tab) == ["Pole 4: 1st 7.19 s"] and timer(tab, "Ziggy") == "7.19 s 39 pecks"
+  wait(8s)
+  expect placings(tab) == ["Pole 1: 2nd 9.07 s", "Pole 2: 3rd 15.00 s", "Pole 4: 1st 7.19 s"]
+  expect timer(tab, "Dash") == "Scrapped by retuning"
+  tab.click("Turn all")
+  expect placings(tab).is_empty() and timer(tab, "Dash") == "0.00 s running"
+}
+
+test "picking a racer up scraps its run, though Escape puts it back" {
+  set_time_limit(120s)
+  tab = race()
+  wait(2s)
+  tab.hover("Flick Dash")
+  tab.pointer_down()
+  tab.point_at(css("#poles"), 100.0, 400.0)
+  tab.press("escape")
+  tab.pointer_up()
+  wait(14s)
+  expect timer(tab, "Dash") == "Scrapped by picking up"
+  expect placings(tab) == ["Pole 1: 2nd 9.07 s", "Pole 2: 3rd 15.00 s", "Pole 4: 1st 7.19 s"]
+}
+
+test "the page says what scrapped a run" {
+  (control, said) = each(
+    ("Hang on pole 4", "Scrapped by moving"),
+    ("Put in the box", "Scrapped by boxing"),
+    ("Finish of pole 4", "Scrapped by refinishing"),
+    ("Flick", "0.00 s restarted by a flick"),
+    ("Turn pole 4 over", "0.00 s restarted by a turn"),
+  )
+  tab = race()
+  wait(500ms)
+  if control == "Finish of pole 4" { tab.type(control, "Waxed") } else { tab.click(control) }
+  expect timer(tab, "Ziggy") == said and timer(tab, "Dash").ends_with("running")
+}
+
+test "Keep turning starts a run" {
+  tab = race()
+  tab.click("Choose Dash")
+  tab.type("Hang at", "440")
+  tab.click("Hang on pole 3")
+  tab.click("Keep turning")
+  wait(1500ms)
+  expect timer(tab, "Dash").ends_with("running")
+}
+
+test "on a phone or a laptop, a stopwatch stays within its compartment" {
+  tab = race()
+  tab.type("Finish of pole 1", "Waxed")
+  tab.click("Flick")
+  for width in [340, 390, 768, 1070, 1280] {
+    tab.resize(width, 800)
+    for name in ["Pip", "Ziggy"] {
+      face = css(`.timer[aria-label^="` + name + `"]`)
+      expect not tab.overflows_horizontally(face)
+      expect tab.bounding_box(face).y >= tab.bounding_box("Choose {name}").y
+    }
+  }
+}

@@ -1,0 +1,27 @@
+// How times, places and scrapped runs are put into words.
+import ./stopwatch { Scrap }
+
+pub fn time(hundredths: Int) -> Text { "{hundredths / 100}.{(hundredths % 100).zero_pad(2)} s" }
+
+// There are four poles, so no race has more places than that.
+pub fn place(number: Int) -> Text {
+  match number {
+    1 => "1st"
+    2 => "2nd"
+    3 => "3rd"
+    else => "{number}th"
+  }
+}
+
+pub table cause(scrap: Scrap) -> Str {
+  :picked_up  => "by picking up"
+  :moved      => "by moving"
+  :boxed      => "by boxing"
+  :retuned    => "by retuning"
+  :refinished => "by refinishing"
+  :flicked    => "by a flick"
+  :turned     => "by a turn"
+}
+
+expect [0, 62, 907, 1500].map(time) == ["0.00 s", "0.62 s", "9.07 s", "15.00 s"]
+expect [1, 2, 3, 4].map(place) == ["1st", "2nd", "3rd", "4th"]
