@@ -5,6 +5,7 @@ import ./controls { PoleControls, ScenePicker, Toolbar }
 import ./hand
 import ./magnifier { Magnifier }
 import ./primer { Primer }
+import ./results { Results }
 import ./scenes
 import ./stage { Stage }
 import ./ticker { Ticker }
@@ -38,6 +39,7 @@ view Page() {
       </section>
       <section class="panel" aria-label="The tape of pecks"><Ticker/></section>
     </div>
+    <Results/>
     <Primer/>
     <Carried/>
     <toasts.ToastList/>

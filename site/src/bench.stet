@@ -3,6 +3,7 @@ import widgets/toasts
 import ./bird { Name }
 import ./body { ticks_a_second }
 import ./collar { Finish }
+import ./journal
 import ./knocks
 import ./scenes { Scene }
 import ./scope { Scope }
@@ -56,8 +57,12 @@ fn run_for(ticks: Int) {
     @scope.watch(@timed.toy)
   }
 
+  log_ended_runs()
   sound.play(knocks.since(@toy, before), @pace.rate)
 }
+
+// A run can end in a step, or when a bird is hung beneath the runner.
+fn log_ended_runs() { journal.note(@timed.take_ended()) }
 
 task turn_poles_that_have_run_down {
   run while @keeps_turning and not @is_paused
@@ -113,6 +118,7 @@ pub fn put_away(name: Name) {
 pub fn hang(name: Name, which: Size, depth: Int) {
   if @timed.hang(name, which, depth) {
     @is_altered = true
+    log_ended_runs()
   } else {
     toasts.show("Pole {which + 1} has no gap that's big enough for {name.label}.")
   }
@@ -129,6 +135,8 @@ pub fn put_back() {
   if @timed.put_back() is some(full) {
     toasts.show("Pole {full + 1} has no free place now, so {name.label} has gone in the box.")
   }
+
+  log_ended_runs()
 }
 
 // The tape can't be read back while it's being marked, so this pauses a toy that's moving.

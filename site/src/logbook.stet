@@ -1,4 +1,5 @@
 // The latest runs, and the record for each finish.
+import fields
 import json { Json }
 import ./collar { Finish }
 import ./run { Run }
@@ -6,6 +7,8 @@ import ./run { Run }
 pub const entries_kept = 50
 
 pub data Entry { run: Run, count: Int }
+
+pub Entry is fields.Fields
 
 // The entries are listed newest first.
 pub type Logbook { pub readonly entries: List<Entry> = [], records: Map<Finish, Run> = Map() }
@@ -46,4 +49,8 @@ pub fn Logbook.add(edit self, run: Run) {
   if beats(run, @records.get(run.finish)) { @records[run.finish] = run }
   @entries.insert(0, Entry { run, count })
   @entries.truncate(entries_kept)
+}
+
+pub fn Logbook.add_all(edit self, runs: [Run]) {
+  for each in runs { @add(each) }
 }

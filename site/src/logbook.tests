@@ -8,7 +8,7 @@ fn full(bird: Name, hundredths: Int, pecks: Int = 30) -> Run {
 
 fn book_of(runs: [Run]) -> Logbook {
   var book = Logbook()
-  for each in runs { book.add(each) }
+  book.add_all(runs)
   book
 }
 

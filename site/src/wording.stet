@@ -1,5 +1,7 @@
-// How times, places and scrapped runs are put into words.
+// How runs, times and places are put into words.
+import ./run { Ending, Run }
 import ./stopwatch { Scrap }
+import ./tuning { Tuning }
 
 pub fn time(hundredths: Int) -> Text { "{hundredths / 100}.{(hundredths % 100).zero_pad(2)} s" }
 
@@ -11,6 +13,26 @@ pub fn place(number: Int) -> Text {
     3 => "3rd"
     else => "{number}th"
   }
+}
+
+pub fn ending(how: Ending) -> Text {
+  match how {
+    :completed(done) => "{time(done.hundredths)}, {done.pecks.with_noun("peck", "pecks")}"
+    :stalled(height) => "Stalled at {height} mm"
+  }
+}
+
+pub fn outcome(ended: Run) -> Text {
+  placed = ended.placing() else return ending(ended.ending)
+  "{ending(ended.ending)}, {place(placed.place)}"
+}
+
+pub fn settings(tuned: Tuning) -> Text {
+  "spring {tuned.spring}, +{tuned.weight} g, gap {tuned.gap / 10}.{tuned.gap % 10} mm"
+}
+
+pub fn course(ended: Run) -> Text {
+  "{ended.finish.label}, from {ended.from} mm, {if ended.is_shared { "shared" } else { "alone" }}"
 }
 
 pub table cause(scrap: Scrap) -> Str {
