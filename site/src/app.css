@@ -9,6 +9,7 @@ main {
 }
 
 .masthead { grid-column: 1 / -1; display: grid; grid-template-columns: subgrid; align-items: center; row-gap: 3px }
+.title { display: flex; align-items: baseline; justify-content: space-between; gap: 12px }
 .masthead h1 { margin: 0; font-size: 30px; line-height: 1.15 }
 .masthead p { align-self: start; margin: 0; line-height: 1.3 }
 .how { color: var(--muted-foreground) }
@@ -24,6 +25,7 @@ main {
 
 .instruments { display: grid; grid-template-columns: minmax(0, 1fr); gap: 12px }
 .panel { padding: 12px 14px; border: 1px solid var(--border); border-radius: 12px; background: var(--card) }
+.logbook { grid-column: 1 / -1 }
 .inspector { display: grid; grid-template-columns: minmax(0, 1.2fr) minmax(0, 1fr); gap: 12px 20px }
 
 @media (max-width: 1180px) {

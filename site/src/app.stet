@@ -1,8 +1,10 @@
+import widgets/dialog
 import widgets/toasts
 import ./bench
 import ./box { BirdBox, Carried }
 import ./controls { PoleControls, ScenePicker, Toolbar }
 import ./hand
+import ./journal
 import ./magnifier { Magnifier }
 import ./primer { Primer }
 import ./results { Results }
@@ -10,6 +12,8 @@ import ./scenes
 import ./stage { Stage }
 import ./ticker { Ticker }
 import ./workshop { Workshop }
+
+claim before journal.clear() { dialog.confirm returned true }
 
 view Page() {
   <main
@@ -19,7 +23,7 @@ view Page() {
     on.keydown.escape={hand.cancel()}
   >
     <header class="masthead">
-      <h1>"Woodpeckers down the pole"</h1>
+      <div class="title"><h1>"Woodpeckers down the pole"</h1><a href="#logbook">"Logbook"</a></div>
       <ScenePicker/>
       <p class="how">
         "Click a bird to flick it, or drag it to another pole. Nothing drives it but its own fall."
@@ -39,9 +43,10 @@ view Page() {
       </section>
       <section class="panel" aria-label="The tape of pecks"><Ticker/></section>
     </div>
-    <Results/>
+    <section id="logbook" class="panel logbook" aria-label="The logbook"><Results/></section>
     <Primer/>
     <Carried/>
+    <dialog.ConfirmDialog/>
     <toasts.ToastList/>
   </main>
 }

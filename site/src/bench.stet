@@ -110,6 +110,12 @@ pub fn retune(tuning: Tuning) {
   @is_altered = true
 }
 
+// A dial that's already at its setting does nothing.
+pub fn tune_like(name: Name, tuning: Tuning) {
+  choose(name)
+  if @toy.bird(name).body.tuning != tuning { retune(tuning) }
+}
+
 pub fn put_away(name: Name) {
   @timed.put_away(name)
   @is_altered = true

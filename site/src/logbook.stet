@@ -32,8 +32,6 @@ pub fn Logbook.new() -> Logbook {
 
 pub fn Logbook.record(self, finish: Finish) -> Run? { @records.get(finish) }
 
-pub fn Logbook.is_empty(self) -> Bool { @entries.is_empty() and @records.is_empty() }
-
 fn beats(run: Run, record: Run?) -> Bool {
   time = run.record_time() else return false
   to_beat = record?.record_time() else return true

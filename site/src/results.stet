@@ -1,6 +1,8 @@
 // The logbook's records and entries.
 import json
 import extra/data_table { Query }
+import widgets/toasts
+import ./bench
 import ./collar { Finish }
 import ./journal
 import ./logbook { Entry, entries_kept }
@@ -8,10 +10,11 @@ import ./run { Run }
 import ./wording
 
 pub view Results() {
-  <section id="logbook" class="panel results" aria-labelledby="logbook-title">
+  <div class="results">
     <header>
-      <h2 id="logbook-title">"Logbook"</h2>
+      <h2>"Logbook"</h2>
       <p>"A record is the quickest run from the top, alone on its pole, with ten pecks or more."</p>
+      <button class="small" on.click={journal.ask_to_clear()}>"Clear"</button>
     </header>
     <ul class="records" aria-label="Records">
       for finish in Finish.all {
@@ -19,7 +22,7 @@ pub view Results() {
       }
     </ul>
     <Entries/>
-  </section>
+  </div>
 }
 
 view Record(finish: Finish, best: Run?) {
@@ -28,6 +31,7 @@ view Record(finish: Finish, best: Run?) {
     if best is some(held) {
       <p><strong>"{held.bird.label}, {wording.ending(held.ending)}"</strong></p>
       <p>{wording.settings(held.tuning)}</p>
+      <TuneButton like={held} source="the {finish.name} record"/>
     } else {
       <p>"None yet"</p>
     }
@@ -41,8 +45,11 @@ fn column(field: Str, label: Str) -> data_table.Column {
 
 view Entries() {
   live columns = [
-    column("bird", "Bird"), column("result", "Result"), column("tuning", "Tuning"),
+    column("bird", "Bird"),
+    column("result", "Result"),
+    column("tuning", "Tuning"),
     column("pole", "Pole"),
+    data_table.actions_column("Tune", width: 140),
   ]
   live table = data_table.table(
     journal.book.entries,
@@ -59,9 +66,13 @@ view Entries() {
     view cell(entry, field) {
       match field {
         "bird" => <Runner entry={entry}/>
-        "result" => <span class="result">{wording.outcome(entry.run)}</span>
-        "tuning" => <span>{wording.settings(entry.run.tuning)}</span>
-        else => <span>{wording.course(entry.run)}</span>
+        "result" => <span class="result"><Phrases text={wording.outcome(entry.run)}/></span>
+        "tuning" => <span><Phrases text={wording.settings(entry.run.tuning)}/></span>
+        "pole" => <span><Phrases text={wording.course(entry.run)}/></span>
+        else => <TuneButton
+          like={entry.run}
+          source="{entry.run.bird.label}, {wording.outcome(entry.run)}"
+        />
       }
     }
   </data_table.Table>
@@ -72,4 +83,24 @@ view Runner(entry: Entry) {
     <strong>{entry.run.bird.label}</strong>
     if entry.count > 1 { " " <span class="badge">"×{entry.count}"</span> }
   </span>
+}
+
+// A narrow cell breaks its line only at a comma, so that a number keeps its unit.
+view Phrases(text: Str) {
+  for i, phrase in text.split_text(", ") key i {
+    if i > 0 { ", " }
+    <span class="phrase">{phrase}</span>
+  }
+}
+
+view TuneButton(like: Run, source: Str) {
+  // The dials may be out of sight from here.
+  fn tune() {
+    bench.tune_like(like.bird, like.tuning)
+    toasts.show("{like.bird.label} has {wording.settings(like.tuning)}.")
+  }
+
+  <button class="small" aria-label="Tune like this: {source}" on.click={tune()}>
+    "Tune like this"
+  </button>
 }

@@ -142,3 +142,71 @@ test "a logbook that can't be read back says so once, and works on" {
   tab.reload()
   expect entries(tab) == finishes_entries and tab.count(css(".toast")) == 0
 }
+
+fn chosen(tab: BrowserTab) -> List<Text> { tab.texts(css(".workshop h2, .dial output")) }
+
+test "Tune like this chooses the bird and sets its dials, from an entry or a record" {
+  set_time_limit(120s)
+  tab = open_tab("/")
+  play(tab, "Wood, wax, oil", 7s)
+  tab.reload()
+  tab.press_in(
+    each("Tune like this: Pip, 6.46 s, 36 pecks, 1st", "Tune like this: the waxed record"),
+    "enter",
+  )
+  expect chosen(tab) == ["Pip", "40 mN·m/rad", "+3 g", "0.8 mm"]
+  expect tab.texts(css(".timer[aria-label^='Pip']")) == ["Scrapped by retuning"]
+  tab.click("A race")
+  expect tab.is_visible("Undo")
+}
+
+test "Tune like this leaves a bird running if it's tuned so already" {
+  set_time_limit(120s)
+  tab = open_tab("/")
+  play(tab, "A race", 6s)
+  tab.click("A race")
+  tab.click("Tune like this: the bare record")
+  wait(6s)
+  expect chosen(tab)[0] == "Dash" and tab.texts(css(".runner")) == ["Dash ×2"]
+}
+
+test "an entry's button keeps the focus when the entry moves to the top" {
+  set_time_limit(120s)
+  tab = open_tab("/")
+  play(tab, "Wood, wax, oil", 11s)
+  tab.click("Wood, wax, oil")
+  button = "Tune like this: Pip, 6.46 s, 36 pecks, 1st"
+  tab.focus(button)
+  wait(7s)
+  expect tab.texts(css(".runner")) == ["Pip ×2", "Ruby"] and tab.is_focused(button)
+}
+
+test "Clear asks first, and then empties entries and records for good" {
+  set_time_limit(120s)
+  tab = open_tab("/")
+  play(tab, "Wood, wax, oil", 7s)
+  tab.press_in("Clear", "enter")
+  expect tab.is_visible("Clear the logbook?")
+  tab.press("escape")
+  expect entries(tab) == finishes_entries[1..] and records(tab)[1] == finishes_records[1]
+  tab.press_in("Clear", "enter")
+  tab.press_in("Clear it", "enter")
+  expect entries(tab).is_empty() and records(tab) == no_records and tab.is_focused("Clear")
+
+  // Ruby was still running.
+  wait(4s)
+  tab.reload()
+  expect entries(tab) == finishes_entries[..1]
+  expect records(tab) == [finishes_records[0], "None yet", "None yet"]
+}
+
+test "Clear works though nothing can be saved" {
+  set_time_limit(120s)
+  tab = open_tab("/")
+  play(tab, "Wood, wax, oil", 7s)
+  tab.set_storage_full(true)
+  tab.click("Clear")
+  tab.click("Clear it")
+  wait(4s)
+  expect entries(tab) == finishes_entries[..1] and records(tab)[1] == "None yet"
+}

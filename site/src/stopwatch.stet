@@ -82,7 +82,13 @@ pub fn Stopwatch.set_off(edit self, now: Sighting, cause: Scrap) {
 pub fn Descent.hundredths_at(self, tick: Int) -> Int { (tick - @start.tick) / ticks_a_hundredth }
 
 // Keeps up with a running bird, and stops if its run is over. Returns the run that has just ended.
-pub fn Stopwatch.follow(edit self, name: Name, now: Sighting, is_toy_still: Bool, arrivals: [Arrival]) -> Run? {
+pub fn Stopwatch.follow(
+  edit self,
+  name: Name,
+  now: Sighting,
+  is_toy_still: Bool,
+  arrivals: [Arrival],
+) -> Run? {
   if edit self is :running(descent) {
     if not now.is_alone { descent.is_shared = true }
     if now.depth - descent.gained_depth >= millimeter {
@@ -97,6 +103,7 @@ pub fn Stopwatch.follow(edit self, name: Name, now: Sighting, is_toy_still: Bool
       is_shared: descent.is_shared,
       ending: try descent.ending(now, is_toy_still, arrivals),
     }
+
     self = :stopped(ended)
     return ended
   }
