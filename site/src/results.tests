@@ -1,4 +1,7 @@
 import test_tabs { BrowserTab, css, open_blank_tab, open_tab, wait }
+import ./bird { Name }
+import ./logbook { Logbook }
+import ./run { Completion }
 
 with test_tabs
 
@@ -209,4 +212,124 @@ test "Clear works though nothing can be saved" {
   tab.click("Clear it")
   wait(4s)
   expect entries(tab) == finishes_entries[..1] and records(tab)[1] == "None yet"
+}
+
+// Ruby is left as the chosen bird.
+fn empty_poles() -> BrowserTab {
+  tab = open_tab("/")
+  tab.set_frame_rate(20)
+  tab.click("Full speed")
+  for name in ["Pip", "Bruno", "Dash", "Olive", "Tock", "Ruby"] {
+    tab.click("Choose {name}")
+    tab.click("Put in the box")
+  }
+
+  tab
+}
+
+fn set_dials(tab: BrowserTab, spring: Int, weight: Int, gap: Int) {
+  tab.type("Spring", "{spring}")
+  tab.type("Weight", "{weight}")
+  tab.type("Collar gap", "{gap}")
+}
+
+test "a bird that just drops sets no record, and one that sticks has stalled" {
+  tab = empty_poles()
+  for (spring, gap) in [(100, 15), (70, 13)] {
+    set_dials(tab, spring, 8, gap)
+    tab.click("Hang on pole 1")
+    tab.click("Flick")
+    wait(4s)
+  }
+
+  expect entries(tab) == ["Ruby: Stalled at 80 mm", "Ruby: 0.62 s, 2 pecks"]
+  expect records(tab) == no_records
+    and tab.texts(css(".timer[aria-label^='Ruby']")) == ["Stalled at 80 mm"]
+}
+
+test "a dead heat shares first place, and the record goes to the first pole" {
+  set_time_limit(120s)
+  tab = empty_poles()
+  tab.click("Choose Pip")
+  set_dials(tab, 40, 3, 8)
+  for i, name in ["Ruby", "Pip", "Bruno"] {
+    tab.click("Choose {name}")
+    tab.click("Hang on pole {i + 1}")
+  }
+
+  tab.click("Flick all")
+  wait(16s)
+  expect entries(tab) == [
+    "Bruno: 15.00 s, 68 pecks, 3rd",
+    "Pip: 9.73 s, 55 pecks, 1st",
+    "Ruby: 9.73 s, 55 pecks, 1st",
+  ]
+  expect records(tab)[0] == "Ruby, 9.73 s, 55 pecks"
+}
+
+test "a run that's ended by a bird hung beneath it is logged, even in a pause" {
+  tab = empty_poles()
+  tab.type("Hang at", "440")
+  for name in ["Tock", "Ruby"] {
+    tab.click("Choose {name}")
+    tab.click("Hang on pole 1")
+  }
+
+  tab.click("Choose Tock")
+  tab.click("Put in the box")
+  tab.click("Flick all")
+  tab.click("Pause")
+  tab.click("Hang on pole 1")
+  expect entries(tab) == ["Ruby: 0.00 s, 0 pecks"]
+}
+
+fn tab_with_full_logbook() -> BrowserTab {
+  var book = Logbook()
+  for i in 0..60 {
+    bird = Name.all[i % 8]
+    ending = run.Ending.completed(Completion { hundredths: 10_000 + i, pecks: 100, place: 2 })
+    book.add(Run {
+      bird,
+      tuning: bird.as_made,
+      finish: Finish.all[i % 3],
+      from: 0,
+      is_shared: false,
+      ending,
+    })
+  }
+
+  tab = open_blank_tab()
+  tab.store(:local, "logbook", json.encode(book))
+  tab.visit("/")
+  tab.click("Pause")
+  tab
+}
+
+test "all 50 entries are listed, and fit a phone, a tablet and a laptop" {
+  set_time_limit(120s)
+  tab = tab_with_full_logbook()
+  listed = entries(tab)
+  expect listed.size == 50 and listed[49] == "Bruno: 100.10 s, 100 pecks, 2nd"
+  for width in [340, 390, 768, 1070] {
+    tab.resize(width, 800)
+    panel = tab.bounding_box(css("#logbook"))
+    for box in tab.bounding_boxes(css("#logbook .phrase, #logbook button")) {
+      expect panel.x <= box.x and box.x + box.width <= panel.x + panel.width
+    }
+
+    expect not tab.overflows_horizontally(css("html"))
+  }
+}
+
+test "a laptop shows the poles, the magnifier and the tape together" {
+  set_time_limit(120s)
+  tab = tab_with_full_logbook()
+  tab.click("Flick all")
+  for (width, height) in [(1366, 768), (1440, 800)] {
+    tab.resize(width, height)
+    for part in [css("#poles"), css(".magnifier"), css(".ticker")] {
+      box = tab.bounding_box(part)
+      expect box.y >= 0.0 and box.y + box.height <= F64(height)
+    }
+  }
 }
