@@ -38,7 +38,35 @@ fn beats(run: Run, record: Run?) -> Bool {
   time < to_beat
 }
 
+// How many times the entries say that a run has been made.
+spec fn Logbook.times(self, run: Run) -> Int {
+  @entries.first_where(entry => entry.run == run)?.count else 0
+}
+
+// Whether a run that could hold a record is no quicker than the record for its finish.
+spec fn Logbook.has_matched(self, run: Run) -> Bool {
+  if run.record_time() is some(time) {
+    @record(run.finish)?.record_time() is some(best) and best <= time
+  }
+}
+
 pub fn Logbook.add(edit self, run: Run) {
+  // The run is counted once, at the top. The rest keep their counts and their order, and only a
+  // 51st is dropped.
+  spec others = (old @entries).filter(entry => entry.run != run)
+  claim @entries
+    == [Entry { run, count: (old self).times(run) + 1 }] + others[..min(others.size, 49)]
+
+  // A record changes only to a run on its finish that could hold it, and is quicker.
+  claim every finish: Finish {
+    @record(finish)
+      == if finish == run.finish and not (old self).has_matched(run) {
+        some(run)
+      } else {
+        (old self).record(finish)
+      }
+  }
+
   var count = 1
   if @entries.find_where(entry => entry.run == run) is some(at) {
     count += @entries.remove(at).count
@@ -50,5 +78,11 @@ pub fn Logbook.add(edit self, run: Run) {
 }
 
 pub fn Logbook.add_all(edit self, runs: [Run]) {
+  // No run that has ever been added is quicker than its record, though its entry may have gone.
+  claim every each in runs { @has_matched(each) }
+  claim every earlier: Run {
+    if (old self).has_matched(earlier) { @has_matched(earlier) }
+  }
+
   for each in runs { @add(each) }
 }

@@ -7,6 +7,8 @@ import ./stopwatch { Arrival, Scrap, Sighting, Stopwatch }
 import ./toy { Toy }
 import ./tuning { Tuning }
 
+part proofs/timed
+
 pub type Timed {
   pub readonly toy: Toy,
   watches: List<Stopwatch>,
@@ -18,9 +20,13 @@ pub type Timed {
   ended: List<Run> = [],
 }
   claim @watches.size == Name.all.size
+  // For as long as a run lasts, its bird is on a pole, with the tuning and the finish that it began
+  // with.
+  claim every name: Name { is_as_begun(@watches[Int(name)], @toy, name) }
 
-// No bird starts out with a run.
 pub fn Timed.new(take toy: Toy) -> Timed {
+  claim result.ended.is_empty() and every name: Name { result.watch(name) == :unused }
+
   Timed { toy, watches: List.filled(Name.all.size, Stopwatch.unused) }
 }
 
@@ -37,10 +43,26 @@ pub fn Timed.placing_on(self, which: Size) -> Placing? {
   none
 }
 
-pub fn Timed.take_ended(edit self) -> List<Run> { replace(edit @ended, []) }
+pub fn Timed.take_ended(edit self) -> List<Run> {
+  claim result == old @ended and identical(self, Timed { ..old self, ended: [] })
+
+  replace(edit @ended, [])
+}
 
 // It's none for a bird that's on no pole.
 fn sighting(seen: Toy, name: Name) -> Sighting? {
+  claim (result is none) == (seen.place_of(name) is none)
+  claim if result is some(now) and seen.place_of(name) is some(at) {
+    below = seen.poles[at.pole].riders.size - 1 - at.index
+    now.tick == seen.tick
+      and now.pecks == seen.bird(name).tape.total
+      and now.tuning == seen.bird(name).body.tuning
+      and now.finish == seen.poles[at.pole].finish
+      and now.depth == seen.poles[at.pole].riders[at.index].depth
+      and now.is_alone == (at.index == 0 and below == 0)
+      and now.is_down == (now.depth > (440 - 88 * below - 1) * 1_000_000)
+  }
+
   place = try seen.place_of(name)
   on = seen.poles[place.pole]
   rider = on.riders[place.index]
@@ -56,13 +78,34 @@ fn sighting(seen: Toy, name: Name) -> Sighting? {
 }
 
 pub fn Timed.step(edit self) {
+  claim is_done_truly(old self, self, :step)
+  claim every name: Name { is_kept_up(old self, self, name) }
+
   @toy.step()
   @follow()
 }
 
 fn Timed.follow(edit self) {
+  claim identical(@toy, old @toy) and is_counted_once(old self, self)
+  claim every name: Name { is_kept_up(old self, self, name) }
+
   var ended = List<Run>()
-  for name in Name.all {
+  for at, name in Name.all {
+    invariant identical(@toy, old @toy) and @ended == old @ended and @watches.size == Name.all.size
+    invariant every each: Name { is_as_begun(@watches[Int(each)], @toy, each) }
+    invariant every each: Name {
+      if Int(each) < at {
+        is_kept_up(old self, self, each)
+      } else {
+        @watch(each) == (old self).watch(each)
+      }
+    }
+
+    invariant every one: Run {
+      ended.count(each => each == one)
+        == if has_just_ended(old @watches, @watches, one) { 1 } else { 0 }
+    }
+
     race = @watch(name).started() else continue
     now = sighting(@toy, name) else panic("a running bird has left its pole")
     done = @watches[Int(name)].follow(name, now, @toy.is_still(), @arrivals) else continue
@@ -84,18 +127,49 @@ fn turn_of(seen: Toy, name: Name) -> (Int, Int) {
 }
 
 pub fn Timed.flick(edit self, name: Name) {
+  claim is_done_truly(old self, self, :flick(name)) and is_set_off(old self, self, name, :flicked)
+  claim every other: Name {
+    other == name or is_left_alone((old self).watch(other), @watch(other))
+  }
+
   @toy.flick(name)
   @set_off(name, :flicked)
 }
 
 pub fn Timed.turn_over(edit self, which: Size) {
+  claim is_done_truly(old self, self, :turn_over(which))
+  claim every name: Name {
+    if @toy.place_of(name)?.pole == which {
+      is_set_off(old self, self, name, :turned)
+    } else {
+      is_left_alone((old self).watch(name), @watch(name))
+    }
+  }
+
   @toy.turn_over(which)
-  for name in Name.all {
-    if @toy.whereabouts(name) == :on_pole(which) { @set_off(name, :turned) }
+  spec turned = @toy
+  for at, name in Name.all {
+    invariant identical(@toy, turned) and @ended == old @ended
+    invariant every each: Name {
+      if Int(each) < at and @toy.place_of(each)?.pole == which {
+        is_set_off(old self, self, each, :turned)
+      } else {
+        is_left_alone((old self).watch(each), @watch(each))
+      }
+    }
+
+    if @toy.place_of(name)?.pole == which { @set_off(name, :turned) }
   }
 }
 
 fn Timed.set_off(edit self, name: Name, cause: Scrap) {
+  claim identical(@toy, old @toy)
+    and @ended == old @ended
+    and is_set_off(old self, self, name, cause)
+  claim every other: Name {
+    other == name or is_left_alone((old self).watch(other), @watch(other))
+  }
+
   now = sighting(@toy, name) else return
   @watches[Int(name)].set_off(now, cause)
   if @watches.count(each => each.could_race(now.tick)) >= 2 {
@@ -109,8 +183,17 @@ fn Timed.set_off(edit self, name: Name, cause: Scrap) {
 }
 
 pub fn Timed.hang(edit self, name: Name, on: Size, depth: Int) -> Bool {
+  claim is_done_truly(old self, self, :hang(name, on, depth))
+  claim if result {
+    is_scrapped((old self).watch(name), @watch(name), :moved)
+      and every other: Name { other == name or is_kept_up(old self, self, other) }
+  } else {
+    identical(self, old self)
+  }
+
   if not @toy.hang(name, on, depth) { return false }
   @watches[Int(name)].scrap(:moved)
+  proof toy.others_are_undisturbed(old @toy, @toy, name)
 
   // The pole's other birds have company now, and may even be down, without a tick having passed.
   @follow()
@@ -118,34 +201,76 @@ pub fn Timed.hang(edit self, name: Name, on: Size, depth: Int) -> Bool {
 }
 
 pub fn Timed.put_away(edit self, name: Name) {
+  claim is_done_truly(old self, self, :put_away(name))
+  claim is_scrapped((old self).watch(name), @watch(name), :boxed)
+  claim every other: Name { other == name or @watch(other) == (old self).watch(other) }
+
   @toy.put_away(name)
   @watches[Int(name)].scrap(:boxed)
+  proof toy.others_are_undisturbed(old @toy, @toy, name)
 }
 
 pub fn Timed.pick_up(edit self, name: Name) {
   require @toy.held() is none
 
+  claim is_done_truly(old self, self, :pick_up(name))
+  claim is_scrapped((old self).watch(name), @watch(name), :picked_up)
+  claim every other: Name { other == name or @watch(other) == (old self).watch(other) }
+
   @toy.pick_up(name)
   @watches[Int(name)].scrap(:picked_up)
+  proof toy.others_are_undisturbed(old @toy, @toy, name)
 }
 
 pub fn Timed.put_back(edit self) -> Size? {
+  claim is_done_truly(old self, self, :put_back)
+  claim every name: Name { is_kept_up(old self, self, name) }
+
   full = @toy.put_back()
   @follow()
   full
 }
 
 pub fn Timed.retune(edit self, name: Name, tuning: Tuning) {
+  claim is_done_truly(old self, self, :retune(name, tuning))
+  claim every each: Name {
+    if each == name and (old @toy).bird(name).body.tuning != tuning {
+      is_scrapped((old self).watch(each), @watch(each), :retuned)
+    } else {
+      @watch(each) == (old self).watch(each)
+    }
+  }
+
   if @toy.bird(name).body.tuning != tuning { @watches[Int(name)].scrap(:retuned) }
   @toy.retune(name, tuning)
 }
 
 pub fn Timed.refinish(edit self, which: Size, finish: Finish) {
-  is_changed = @toy.poles[which].finish != finish
-  @toy.refinish(which, finish)
-  for name in Name.all {
-    if is_changed and @toy.whereabouts(name) == :on_pole(which) {
-      @watches[Int(name)].scrap(:refinished)
+  claim is_done_truly(old self, self, :refinish(which, finish))
+  claim every name: Name {
+    if (old @toy).poles[which].finish != finish and @toy.place_of(name)?.pole == which {
+      is_scrapped((old self).watch(name), @watch(name), :refinished)
+    } else {
+      @watch(name) == (old self).watch(name)
     }
   }
+
+  if @toy.poles[which].finish != finish {
+    for at, name in Name.all {
+      invariant identical(@toy, old @toy)
+        and @ended == old @ended
+        and @watches.size == Name.all.size
+      invariant every each: Name {
+        if Int(each) < at and @toy.place_of(each)?.pole == which {
+          is_scrapped((old @watches)[Int(each)], @watches[Int(each)], :refinished)
+        } else {
+          @watches[Int(each)] == (old @watches)[Int(each)]
+        }
+      }
+
+      if @toy.place_of(name)?.pole == which { @watches[Int(name)].scrap(:refinished) }
+    }
+  }
+
+  @toy.refinish(which, finish)
 }

@@ -105,6 +105,7 @@ pub fn Toy.step(edit self) {
   // Each pole goes on by itself, so a bird that's on none has no effect on any other.
   claim @poles.size == old @poles.size
   claim every i, now in @poles { identical(now, stepped((old @poles)[i], @tick)) }
+  claim every each: Name { is_undisturbed(old self, self, each) }
 
   // The page stops stepping a toy that's still, so a tick counts toward that only if no collar
   // moves.
@@ -119,6 +120,7 @@ pub fn Toy.step(edit self) {
   for edit each in @poles { each.step(@tick) }
   is_quiet = @poles.all(each => each.riders.all(rider => rider.bird.body.is_quiet()))
   @quiet_ticks = if is_quiet { @quiet_ticks + 1 } else { 0 }
+  proof those_in_order_are_undisturbed(old self, self)
 }
 
 // This is only for the claim above.
@@ -229,6 +231,7 @@ pub fn Toy.pick_up(edit self, name: Name) {
 
   claim is_clock_ready(old self, self)
   claim @held() == name and are_all_kept(old self, self)
+  claim are_others_left_alone(old self, self, name)
 
   // The hand remembers where the bird was.
   claim @hand?.from == (old self).place_of(name).map(place => Perch {
@@ -256,6 +259,7 @@ fn after_boxing(take toy: Toy, name: Name) -> Toy {
 pub fn Toy.put_back(edit self) -> Size? {
   claim is_clock_ready(old self, self) and @held() is none
   claim are_all_kept(old self, self)
+  claim every each: Name { is_undisturbed(old self, self, each) }
   claim if old @hand is some(held) {
     is_put_back(held, old self, self, result)
       and are_others_left_alone(old self, self, held.bird.name)
@@ -266,8 +270,13 @@ pub fn Toy.put_back(edit self) -> Size? {
   name = try @held()
   from = @hand?.from
   proof held_is_on_no_pole(self)
-  if from is some(perch) and @hang(name, perch.pole, perch.depth) { return none }
+  if from is some(perch) and @hang(name, perch.pole, perch.depth) {
+    proof others_are_undisturbed(old self, self, name)
+    return none
+  }
+
   @put_away(name)
+  proof others_are_undisturbed(old self, self, name)
   from?.pole
 }
 
@@ -290,12 +299,14 @@ pub fn Toy.flick(edit self, name: Name) {
   claim are_all_kept(old self, self) and are_all_in_place(old self, self)
   claim if @held() == name { identical(self, old self) }
   claim if @place_of(name) is not none { not @bird(name).body.is_quiet() }
+  claim every each: Name { is_undisturbed(old self, self, each) }
 
   place = @place_of(name) else return
   @poles[place.pole].flick(place.index)
   @wake()
   proof each_is_found(old self)
   proof rider_is_found(self, place.pole, place.index)
+  proof those_in_order_are_undisturbed(old self, self)
 }
 
 pub fn Toy.retune(edit self, name: Name, tuning: Tuning) {
@@ -305,6 +316,11 @@ pub fn Toy.retune(edit self, name: Name, tuning: Tuning) {
   claim are_all_in_place(old self, self)
   claim every other: Name {
     other == name or identical(@bird(other), (old self).bird(other))
+  }
+
+  claim every each: Name {
+    is_undisturbed(old self, self, each)
+      or (each == name and tuning != (old self).bird(name).body.tuning)
   }
 
   // A held bird stays in the hand with the same place to go back to, and no pole feels the change.
@@ -325,16 +341,20 @@ pub fn Toy.retune(edit self, name: Name, tuning: Tuning) {
 
   proof each_is_found(old self)
   proof each_is_found(self)
+  proof those_in_order_are_undisturbed(old self, self)
 }
 
 pub fn Toy.refinish(edit self, which: Size, finish: Finish) {
   claim is_clock_ready(old self, self) and identical(@hand, old @hand)
   claim are_all_kept(old self, self) and are_all_in_place(old self, self)
   claim @poles[which].finish == finish
+  claim every each: Name { @place_of(each) == (old self).place_of(each) }
+  claim every i, now in @poles { i == which or now.finish == (old @poles)[i].finish }
 
   @poles[which].finish = finish
   @wake()
   proof each_is_found(old self)
+  proof places_are_kept(old self, self)
 }
 
 pub fn Toy.turn_over(edit self, which: Size) {
@@ -342,8 +362,18 @@ pub fn Toy.turn_over(edit self, which: Size) {
   claim are_all_kept(old self, self)
   claim pole.is_end_for_end((old @poles)[which], @poles[which])
   claim every i, now in @poles { i == which or identical(now, (old @poles)[i]) }
+  claim every each: Name { is_undisturbed(old self, self, each) }
 
   @poles[which].turn_over()
   @wake()
   proof each_is_found(old self)
+  prove every name: Name { is_undisturbed(old self, self, name) } by {
+    like_rider_is_the_bird(old self, self, name)
+    if (old self).place_of(name) is some(was) and was.pole == which {
+      prove is_kept(
+        (old @poles)[which].riders[was.index].bird,
+        @poles[which].riders[@poles[which].riders.size - 1 - was.index].bird,
+      )
+    }
+  }
 }

@@ -101,3 +101,95 @@ proof fn held_is_on_no_pole(toy: Toy) {
     if toy.place_of(name) is some(place) { rider_is_found(toy, place.pole, place.index) }
   }
 }
+
+// A bird that was on a pole is still on it, with the same tuning, and the pole has the same finish.
+pub spec fn is_undisturbed(before: Toy, after: Toy, name: Name) -> Bool {
+  if before.place_of(name) is some(was) {
+    after.place_of(name) is some(now)
+      and now.pole == was.pole
+      and after.poles[now.pole].finish == before.poles[was.pole].finish
+      and after.bird(name).body.tuning == before.bird(name).body.tuning
+  }
+}
+
+// Whether the pole that a bird was on has the same finish, and a rider with its name and tuning.
+spec fn has_like_rider(before: Toy, after: Toy, name: Name) -> Bool {
+  if before.place_of(name) is some(was) {
+    after.poles[was.pole].finish == before.poles[was.pole].finish
+      and any rider in after.poles[was.pole].riders {
+        rider.bird.name == name
+          and rider.bird.body.tuning == before.poles[was.pole].riders[was.index].bird.body.tuning
+      }
+  }
+}
+
+proof fn like_rider_is_the_bird(before: Toy, after: Toy, name: Name) {
+  claim if has_like_rider(before, after, name) { is_undisturbed(before, after, name) }
+
+  if before.place_of(name) is some(was) {
+    rider_is_found(before, was.pole, was.index)
+    prove every index in 0..after.poles[was.pole].riders.size {
+      if after.poles[was.pole].riders[index].bird.name == name {
+        after.place_of(name) == Place { pole: was.pole, index }
+          and identical(after.bird(name), after.poles[was.pole].riders[index].bird)
+      }
+    } by {
+      rider_is_found(after, was.pole, index)
+    }
+  }
+}
+
+pub proof fn others_are_undisturbed(before: Toy, after: Toy, moved: Name) {
+  require are_others_left_alone(before, after, moved)
+
+  claim every name: Name { name == moved or is_undisturbed(before, after, name) }
+
+  prove every name: Name { name == moved or is_undisturbed(before, after, name) } by {
+    like_rider_is_the_bird(before, after, name)
+    if name != moved and before.place_of(name) is some(was) {
+      rider = before.poles[was.pole].riders[was.index]
+      prove any other in before.poles[was.pole].riders.filter(each => each.bird.name != moved) {
+        identical(other, rider)
+      }
+
+      prove any other in after.poles[was.pole].riders { identical(other, rider) }
+    }
+  }
+}
+
+// It's for whatever leaves each bird at its place in its pole's order.
+proof fn those_in_order_are_undisturbed(before: Toy, after: Toy) {
+  claim every name: Name {
+    if before.place_of(name) is some(was)
+        and is_in_order(before.poles[was.pole], after.poles[was.pole], was.index) {
+      is_undisturbed(before, after, name)
+    }
+  }
+
+  prove every name: Name {
+    if before.place_of(name) is some(was)
+        and is_in_order(before.poles[was.pole], after.poles[was.pole], was.index) {
+      is_undisturbed(before, after, name)
+    }
+  } by {
+    like_rider_is_the_bird(before, after, name)
+  }
+}
+
+spec fn is_in_order(before: Pole, after: Pole, index: Size) -> Bool {
+  after.finish == before.finish
+    and index < after.riders.size
+    and after.riders[index].bird.name == before.riders[index].bird.name
+    and after.riders[index].bird.body.tuning == before.riders[index].bird.body.tuning
+}
+
+proof fn places_are_kept(before: Toy, after: Toy) {
+  require are_all_in_place(before, after)
+
+  claim every name: Name { after.place_of(name) == before.place_of(name) }
+
+  prove every name: Name { after.place_of(name) == before.place_of(name) } by {
+    if before.place_of(name) is some(was) { rider_is_found(after, was.pole, was.index) }
+    if after.place_of(name) is some(now) { rider_is_found(before, now.pole, now.index) }
+  }
+}
