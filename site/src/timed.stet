@@ -91,8 +91,6 @@ fn Timed.follow(edit self) {
 
   var ended = List<Run>()
   for at, name in Name.all {
-    invariant identical(@toy, old @toy) and @ended == old @ended and @watches.size == Name.all.size
-    invariant every each: Name { is_as_begun(@watches[Int(each)], @toy, each) }
     invariant every each: Name {
       if Int(each) < at {
         is_kept_up(old self, self, each)
@@ -147,9 +145,7 @@ pub fn Timed.turn_over(edit self, which: Size) {
   }
 
   @toy.turn_over(which)
-  spec turned = @toy
   for at, name in Name.all {
-    invariant identical(@toy, turned) and @ended == old @ended
     invariant every each: Name {
       if Int(each) < at and @toy.place_of(each)?.pole == which {
         is_set_off(old self, self, each, :turned)

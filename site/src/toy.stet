@@ -276,7 +276,6 @@ pub fn Toy.put_back(edit self) -> Size? {
   }
 
   @put_away(name)
-  proof others_are_undisturbed(old self, self, name)
   from?.pole
 }
 
@@ -353,7 +352,6 @@ pub fn Toy.refinish(edit self, which: Size, finish: Finish) {
 
   @poles[which].finish = finish
   @wake()
-  proof each_is_found(old self)
   proof places_are_kept(old self, self)
 }
 
@@ -369,11 +367,5 @@ pub fn Toy.turn_over(edit self, which: Size) {
   proof each_is_found(old self)
   prove every name: Name { is_undisturbed(old self, self, name) } by {
     like_rider_is_the_bird(old self, self, name)
-    if (old self).place_of(name) is some(was) and was.pole == which {
-      prove is_kept(
-        (old @poles)[which].riders[was.index].bird,
-        @poles[which].riders[@poles[which].riders.size - 1 - was.index].bird,
-      )
-    }
   }
 }
