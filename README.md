@@ -16,6 +16,8 @@ It's written in Stet, whose pages are experimental. It has only been tried in Ch
 - **Turn a pole over,** or wax or oil it, with the controls at its foot.
 - **The magnifier** shows the chosen bird's collar, the forces on it and its last few swings. It's best at 1/32 speed.
 - **The tape** has a lane for each bird, with its rate and how far it falls for each peck. It winds back through the last minute. Turn the sound on to hear it.
+- **A stopwatch** lies over each bird's compartment in the box. It shows the run's time, how it ended or what scrapped it. A racer's place goes at the top of its pole.
+- **The logbook** is below the toy, with a link beside the title. The scene that opens the page is timed like any other.
 - **Five scenes** along the top set out things to try. If one replaces birds that you've tuned or moved, or poles that you've refinished, you have ten seconds to undo it. The same goes for an Undo that replaces them.
 
 ### A bird in your hand
@@ -66,7 +68,7 @@ The physics is a simplified model. It treats the swing as small, the collar tilt
 
 ## Its rules
 
-The proofs are about the toy: a step of its clock, and each thing that can be done to it. That the page's controls call the right one of those, and that it draws what the toy holds, is only tested. A proof says nothing about a call that panics. A tick is half a millisecond of the toy's time.
+The proofs are about the toy: a step of its clock, and each thing that can be done to it or its logbook. That the page's controls call the right one of those, and that it draws what the toy holds, is only tested. A proof says nothing about a call that panics. A tick is half a millisecond of the toy's time.
 
 ### A collar holds only while its tilt and friction are enough to jam it
 
@@ -122,25 +124,48 @@ A bird is hung at rest in the free place nearest to where it's aimed, and is ref
 
 **Only tested:** that the page draws and names that place.
 
+### Every completed or stalled run is counted once, with its true time and pecks
+
+**Proved:**
+
+- A flick or a turn starts a run for each bird that it sets off and doesn't leave down, from the clock and that bird's lane as they are then. Nothing else starts one.
+- For as long as a run lasts, its bird is on a pole, with the tuning and the finish that it began with.
+- Each handling that should scrap a run does, and no other bird's run is scrapped by it.
+- After each step, and when a bird is hung or put back, a run ends just if its bird is down or has stalled. Its time, pecks and heights are what the clock, the lane and the pole then give. It's marked as shared if its bird had company at the start or at any of those moments.
+- The runs that wait for the logbook gain each run that has just ended, once, and nothing else.
+- Adding a run to the logbook puts it on top and raises its count by one. The other entries keep their counts and their order, only a 51st is dropped, and no two are alike.
+
+**Only tested:** that the page hands each ended run to the logbook once, through scenes, Undo, a reload, a second tab and storage that fails. So are who is racing, the places, the order of runs that end together, and the wording. The tests have the cases that the owner gave, and compare random play with a plain referee. Two tabs that save within a few milliseconds of each other can lose a run, since browsers have no lock for that.
+
+### No full run of ten pecks or more since the last Clear is quicker than its finish's record
+
+**Proved.** Once such a run has been added, its finish has a record that's at least as quick, whatever is added later. A record changes only to such a run on that finish, and only if that's quicker. The page calls Clear only after a yes.
+
+**Only tested:** that records are saved and shown, and that Clear empties them.
+
+### Timing never changes how a bird moves or marks
+
+**Proved.** A step, and each thing that can be done to the timed toy, leaves the toy exactly as it would leave one with no stopwatches.
+
 ### Everything else
 
 The rest is only tested: that each scene does what its story says, and the page's controls, dragging and layout. Nobody has listened to the sound.
 
 ## The code
 
-All of it is in site/src.
+All of it is in site/src. The folder saved/ records the logbook's saved form, so run `stet accept` after changing that.
 
 | Part | Files |
 |-|-|
-| The rules, with no vars or views | `collar`, `tuning`, `body`, `tape`, `bird`, `crowd`, `pole`, `toy`, `scenes` |
-| Lemmas for their claims | `proofs/body`, `proofs/pole`, `proofs/toy` |
-| What's worked out for showing them | `scope`, `paper`, `knocks`, `outline`, `layout` |
-| The page's state | `bench`, `hand`, `sound` |
-| The views | `app`, `controls`, `stage`, `backdrop`, `perched`, `figure`, `pecks`, `box`, `workshop`, `magnifier`, `lens`, `ticker`, `primer` |
+| The rules, with no vars or views | `collar`, `tuning`, `body`, `tape`, `bird`, `crowd`, `pole`, `toy`, `stopwatch`, `timed`, `run`, `logbook`, `scenes` |
+| Lemmas and definitions for their claims | `proofs/body`, `proofs/pole`, `proofs/toy`, `proofs/timed` |
+| What's worked out for showing them | `scope`, `paper`, `knocks`, `outline`, `layout`, `wording` |
+| The page's state | `bench`, `hand`, `journal`, `sound` |
+| The views | `app`, `controls`, `stage`, `backdrop`, `perched`, `figure`, `pecks`, `box`, `workshop`, `magnifier`, `lens`, `ticker`, `timers`, `results`, `primer` |
 
-It uses Stet's look, icons and toasts. These parts might seem to fit, and were left:
+It uses Stet's look, icons, toasts and dialog, and extra/data_table for the logbook. These parts might seem to fit, and were left:
 
-- **extra/data_table:** the tape is a moving chart with a fixed lane for each bird, and has nothing to sort, filter or select.
+- **extra/data_table, for the tape:** that's a moving chart with a fixed lane for each bird, and has nothing to sort, filter or select.
 - **extra/sortable:** a bird is dropped at a height on a pole, and not at a place in a list.
 - **extra/zoomable:** the magnifier is a cutaway that follows one collar, and isn't panned or zoomed.
 - **widgets/tabs:** a scene's button resets the one toy, and doesn't switch between panels.
