@@ -199,7 +199,7 @@ test "a bird goes back to where it was, at rest, however its carry comes to noth
       tab.pointer_up()
     }
     else => {
-      tab.resize(1280, 1600)
+      tab.resize(1280, 2000)
       tab.point_at(css("main"), 100.0, tab.bounding_box(css("main")).height + 50.0)
       tab.pointer_up()
     }
@@ -393,7 +393,7 @@ test "a stray touch that's interrupted doesn't drop the bird that the mouse is c
 
 test "a bird doesn't stick to the pointer after a release that the page didn't hear" {
   tab = paused_tab()
-  tab.resize(1280, 1600)
+  tab.resize(1280, 2000)
   tab.hover("Flick Ruby")
   tab.pointer_down()
   tab.press_in("A race", "enter")
@@ -409,7 +409,7 @@ test "whatever else happens after a press, a bird is held only until its pointer
   set_time_limit(120s)
   (distraction, is_moved_first) = (each(Distraction.all), each(false, true))
   tab = touch_tab()
-  tab.resize(1280, 1600)
+  tab.resize(1280, 2000)
   tab.click("Choose Ruby")
   tab.hover("Flick Ruby")
   tab.pointer_down()
