@@ -14,6 +14,7 @@ It's written in Stet, whose pages are experimental. It has only been tried in Ch
 - **Click a bird** to flick it. **Drag** one to hang it on a pole, stack it on another or put it in the box. From the keyboard, choose a bird, set "Hang at" to a height, and press a Pole button or Box.
 - **Tune** the chosen bird's spring, weight and collar gap, even while it's moving. The dials' hints are trends: most birds fall furthest for each peck with a gap near 1.1 mm, and at the ends of a dial some miss pecks or stall.
 - **Turn a pole over,** or wax or oil it, with the controls at its foot.
+- **Line up** takes the birds back to the tops of their poles, tuned as they are, to start over.
 - **The magnifier** shows the chosen bird's collar, the forces on it and its last few swings. It's best at 1/32 speed.
 - **The tape** has a lane for each bird, with its rate and how far it falls for each peck. It winds back through the last minute. Turn the sound on to hear it.
 - **A stopwatch** lies over each bird's compartment in the box. It shows the run's time, how it ended or what scrapped it. A racer's place goes at the top of its pole.
@@ -31,6 +32,17 @@ A drag comes to nothing if you press Escape, are interrupted, or drop the bird o
 - A bird from the box goes back there.
 
 Choosing a scene ends a drag, and sets the scene out as usual. If you undo that, the bird is put back as above. A Pole or Box button that moves the held bird ends the drag too.
+
+### Lining up
+
+Line up takes every bird that's on a pole to the top of that pole, whichever way up it is. Birds that share a pole hang fender to fender from the top, in the order that they're in.
+
+- Each hangs at rest, even if it was at the top already, just as if you had hung it there by hand. On bare wood and wax it waits until it's set off.
+- **On oil it doesn't wait.** A collar holds only while friction can jam it, and oil can't hold a bird at rest, so it slides as soon as the clock runs. To race from the top of an oiled pole, pause, press Line up, and then Flick all.
+- It counts as moving those birds. Their runs are scrapped "by moving", their finished stopwatches and places go, and a scene that then replaces them offers an Undo. It starts no run. A stopwatch that already says why its run was scrapped goes on saying so.
+- Tunings, finishes, which way up each pole is, the box, the tape, the logbook, the chosen bird, the speed and Keep turning stay as they were. It neither starts nor ends a pause.
+- A bird in your hand is on no pole, so it stays in your hand.
+- With no bird on any pole, it does nothing.
 
 ### Runs and races
 
