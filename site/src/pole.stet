@@ -164,6 +164,14 @@ fn turned(rider: Rider) -> Rider {
   Rider { bird, depth: travel - rider.depth }
 }
 
+// Hangs its birds at rest, fender to fender from the top, in the order that they're in.
+pub fn Pole.line_up(edit self) {
+  for i in 0..@riders.size {
+    @riders[i].depth = @ceiling(i)
+    @riders[i].bird.steady()
+  }
+}
+
 // Moves the pole's birds on to the given tick.
 pub fn Pole.step(edit self, tick: Int) {
   // The rules below are judged by the finish and the tunings, so a step mustn't change those.

@@ -13,7 +13,7 @@ import ./timers { Placings }
 // What to do next, when there's nothing left to watch.
 live notice: Text? = {
   poles = bench.toy.poles
-  if poles.all(each => each.riders.is_empty()) {
+  if not bench.toy.has_riders() {
     "Drag a bird from the box onto a pole."
   } else if poles.all(each => each.riders.is_empty() or each.has_run_down())
       and not bench.keeps_turning {

@@ -68,6 +68,8 @@ pub fn Toy.place_of(self, name: Name) -> Place? {
 
 pub fn Toy.held(self) -> Name? { @hand?.bird.name }
 
+pub fn Toy.has_riders(self) -> Bool { @poles.any(each => not each.riders.is_empty()) }
+
 pub fn Toy.whereabouts(self, name: Name) -> Whereabouts {
   if @held() == name { return :in_hand }
   place = @place_of(name) else return :in_box
@@ -368,4 +370,11 @@ pub fn Toy.turn_over(edit self, which: Size) {
   prove every name: Name { is_undisturbed(old self, self, name) } by {
     like_rider_is_the_bird(old self, self, name)
   }
+}
+
+// Takes every bird that's on a pole to the top of that pole.
+pub fn Toy.line_up(edit self) {
+  if not @has_riders() { return }
+  for edit each in @poles { each.line_up() }
+  @wake()
 }

@@ -100,6 +100,51 @@ test "a bird goes back in the box if it came from there, or if its pole has no r
   expect toy.put_back() is none
 }
 
+test "lined-up birds hang fender to fender from the top, whichever way up their pole is" {
+  var toy = Toy()
+  for i, name in [Name.ruby, Name.pip, Name.dash] {
+    _ = toy.hang(name, 1, (30 + 200 * i) * millimeter)
+  }
+
+  is_turned = each(false, true)
+  if is_turned { toy.turn_over(1) }
+  toy.line_up()
+  expect depths(toy, 1) == [0, 88, 176] and toy.poles[1].is_turned == is_turned
+  expect toy.place_of(:ruby)?.index == if is_turned { 2 } else { 0 }
+}
+
+test "on bare wood and wax, lined-up birds don't stir, however they're tuned" (
+  tunings: [Tuning; 6],
+  count: u8,
+  is_waxed: Bool,
+) {
+  var toy = Toy()
+  if is_waxed { toy.refinish(0, :waxed) }
+  for i, name in Name.all[..1 + count % 6] {
+    toy.retune(name, tunings[i])
+    _ = toy.hang(name, 0, pole.travel)
+  }
+
+  for name in Name.all { toy.flick(name) }
+  run(edit toy, 200)
+  toy.line_up()
+  lined_up = toy.poles[0].riders.map(rider => (rider.depth, rider.bird.tape))
+  run(edit toy, ticks_a_second)
+  expect toy.poles[0].riders.map(rider => (rider.depth, rider.bird.tape)) == lined_up
+  expect toy.is_still() and lined_up.size == 1 + count % 6
+}
+
+test "on oil, a lined-up bird slides, though the toy had come to rest" {
+  var toy = Toy()
+  toy.refinish(0, :oiled)
+  _ = toy.hang(:ruby, 0, pole.travel)
+  while not toy.is_still() { toy.step() }
+  toy.line_up()
+  expect depths(toy, 0) == [0]
+  while not toy.is_still() { toy.step() }
+  expect toy.poles[0].has_run_down()
+}
+
 // Two poles are enough, and they bring the birds together more often.
 type Which = Int where 0 <= it <= 1
 
@@ -112,6 +157,7 @@ type Move =
   | retune(Name, Tuning)
   | refinish(Which, Finish)
   | turn_over(Which)
+  | line_up
   | wait(u8)
 
 fn make(edit toy: Toy, move: Move) {
@@ -124,6 +170,7 @@ fn make(edit toy: Toy, move: Move) {
     :retune(name, tuning) => toy.retune(name, tuning)
     :refinish(which, finish) => toy.refinish(which, finish)
     :turn_over(which) => toy.turn_over(which)
+    :line_up => toy.line_up()
     :wait(_) => {}
   }
 }
@@ -178,4 +225,27 @@ test "whatever is done while a bird is held, the poles go on as they do with tha
     run(edit boxing, ticks)
     expect holding.poles == boxing.poles and holding.bird(name).tape == marked
   }
+}
+
+test "whatever has been done, lining up leaves the toy just as hanging each bird by hand does" (
+  moves: List<Move>,
+) {
+  var toy = Toy()
+  for name in Name.all[..each(0, 8)] {
+    _ = toy.hang(name, Int(name) % 4, 150 * millimeter)
+    toy.flick(name)
+  }
+
+  for move in moves {
+    make(edit toy, move)
+    run(edit toy, 40)
+  }
+
+  var by_hand = copy toy
+  for which, on in toy.poles {
+    for rider in on.riders { expect by_hand.hang(rider.bird.name, which, 0) }
+  }
+
+  toy.line_up()
+  expect toy == by_hand
 }
