@@ -118,6 +118,7 @@ type Move =
   | retune(Name, Tuning)
   | refinish(Which, Finish)
   | turn_over(Which)
+  | line_up
   | wait(u8)
 
 fn make(edit timed: Timed, edit referee: Referee, move: Move) {
@@ -157,6 +158,14 @@ fn make(edit timed: Timed, edit referee: Referee, move: Move) {
       timed.turn_over(which)
       referee.toy.turn_over(which)
       for name in riding(referee.toy, which) { referee.start(name) }
+    }
+    :line_up => {
+      timed.line_up()
+      for which in 0..4 {
+        names = riding(referee.toy, which)
+        for i, name in names { expect referee.toy.hang(name, which, 88 * i * mm) }
+        referee.scrap(names)
+      }
     }
     :wait(time) => for _ in 0..4 * Int(time) {
       timed.step()

@@ -196,6 +196,14 @@ pub fn Timed.hang(edit self, name: Name, on: Size, depth: Int) -> Bool {
   true
 }
 
+pub fn Timed.line_up(edit self) {
+  for name in Name.all {
+    if @toy.place_of(name) is not none { @watches[Int(name)].scrap(:moved) }
+  }
+
+  @toy.line_up()
+}
+
 pub fn Timed.put_away(edit self, name: Name) {
   claim is_done_truly(old self, self, :put_away(name))
   claim is_scrapped((old self).watch(name), @watch(name), :boxed)

@@ -204,3 +204,24 @@ test "a place stays on its pole until its bird is moved or starts again" {
   is_kept = cause is :retuned | :refinished | :flicked
   expect shown_places(timed) == [if is_kept { 1 } else { none }, 2, 3, none]
 }
+
+test "lining up scraps the runs, clears the results and places, and keeps what has ended" {
+  var timed = three_racers()
+  go(edit timed, 6 * ticks_a_second)
+  timed.retune(:pip, Name.ruby.as_made)
+  timed.line_up()
+  expect timed.watch(:dash) == :unused and shown_places(timed) == [none, none, none, none]
+  expect timed.watch(:ziggy) == :scrapped(:moved) and timed.watch(:pip) == :scrapped(:retuned)
+  expect places(run_out(edit timed)) == [(:dash, 1)]
+}
+
+test "a race that's lined up in mid-peck comes out the same, with or without a wait" {
+  var timed = three_racers(), undisturbed = three_racers()
+  go(edit timed, 6 * ticks_a_second)
+  while not timed.toy.bird(:pip).body.is_beak_on_pole() { timed.step() }
+  _ = timed.take_ended()
+  timed.line_up()
+  go(edit timed, each(0, 1, 400, 60 * ticks_a_second))
+  for name in Name.all { timed.flick(name) }
+  expect run_out(edit timed) == run_out(edit undisturbed)
+}
