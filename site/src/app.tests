@@ -99,6 +99,16 @@ test "Keep turning turns a pole once its birds are down, and no other" {
   expect tab.count(css(".turned")) == 1 and depth(tab, "Ruby") < 50.0
 }
 
+test "Line up works from the keyboard, and comes after Turn all" {
+  tab = open_tab("/")
+  wait(1s)
+  tab.focus("Turn all")
+  tab.press("tab")
+  tab.press(each("enter", "space"))
+  wait(1s)
+  expect (depth(tab, "Dash"), depth(tab, "Bruno")) == (0.0, 88.0) and tab.is_focused("Line up")
+}
+
 test "a scene sets out its own birds and poles, on a fresh tape" {
   tab = open_tab("/")
   tab.click("Full speed")
@@ -215,6 +225,20 @@ test "the page fits a phone, a tablet and a small laptop" {
   for width in [340, 390, 768, 1030, 1070, 1280] {
     tab.resize(width, 800)
     expect not tab.overflows_horizontally(css("html"))
+  }
+}
+
+test "Line up is beside Flick all on any screen, and a laptop's toolbar is one row" {
+  set_time_limit(120s)
+  has_touch = each(false, true)
+  tab = open_blank_tab()
+  if has_touch { tab.add_touch_screen() }
+  tab.visit("/")
+  for (width, height) in [(340, 700), (390, 800), (768, 800), (1366, 768), (1440, 880)] {
+    tab.resize(width, height)
+    row = tab.bounding_box("Flick all").y
+    expect tab.bounding_box("Line up").y == row and not tab.overflows_horizontally(css(".toolbar"))
+    if width > 620 and not has_touch { expect tab.bounding_box("Pause").y == row }
   }
 }
 

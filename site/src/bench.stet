@@ -98,6 +98,11 @@ pub fn turn_all_over() {
   for which in 0..@toy.poles.size { turn_over(which) }
 }
 
+pub fn line_up() {
+  @timed.line_up()
+  if @toy.has_riders() { @is_altered = true }
+}
+
 pub fn refinish(which: Size, finish: Finish) {
   @timed.refinish(which, finish)
   @is_altered = true

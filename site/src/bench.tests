@@ -4,7 +4,7 @@ import ./readings { depth }
 with test_tabs
 
 // Each way to set the toy up. They all change it, in any scene and whichever bird is chosen.
-type Change = tune | refinish | hang | put_away
+type Change = tune | refinish | hang | put_away | line_up
 
 fn make(tab: BrowserTab, change: Change) {
   tab.click("Choose Pip")
@@ -13,6 +13,7 @@ fn make(tab: BrowserTab, change: Change) {
     :refinish => tab.type("Finish of pole 4", "Oiled")
     :hang => tab.click("Hang on pole 4")
     :put_away => tab.click("Put in the box")
+    :line_up => tab.click("Line up")
   }
 }
 

@@ -1,7 +1,13 @@
-.toolbar { display: flex; flex-wrap: wrap; align-items: center; gap: 8px; padding: 8px 10px }
+.toolbar { display: flex; flex-wrap: wrap; align-items: center; gap: 8px 6px; padding: 8px 10px; container-type: inline-size }
 .switch { font-size: 13px; white-space: nowrap }
 .clock { display: flex; align-items: center; gap: 6px; margin-inline-start: auto }
 .clock .segmented button { min-width: 30px; padding-inline: 4px }
+
+/* Another row would push the poles down, so where it's narrow the buttons with words lose their icons. */
+@container (max-width: 640px) {
+  .toolbar > button { padding-inline: 8px }
+  .toolbar > button :global(svg) { display: none }
+}
 
 .plinths { display: grid; grid-template-columns: repeat(4, 1fr); padding: 2px 0 10px; background: #4a2f1c }
 .plinth { display: flex; flex-wrap: wrap; justify-content: center; gap: 4px; min-width: 0; padding: 0 3px }
@@ -24,7 +30,7 @@
 .scenes button { flex: 1 1 auto; padding-inline: 6px; white-space: nowrap }
 
 @media (max-width: 620px) {
-  .toolbar { justify-content: space-between }
+  .toolbar > button { flex: 1 0 auto }
   .clock { width: 100% }
   .clock .segmented { flex: 1; display: flex }
   .clock .segmented button { flex: 1 }

@@ -11,6 +11,7 @@ pub view Toolbar() {
       <Icon name={icons.pointer}/>"Flick all"
     </button>
     <button on.click={bench.turn_all_over()}><Icon name={icons.refresh_cw}/>"Turn all"</button>
+    <button on.click={bench.line_up()}><Icon name={icons.arrow_up_to_line}/>"Line up"</button>
     <label class="switch">
       <input
         type="checkbox"
