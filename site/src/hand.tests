@@ -173,6 +173,15 @@ test "whatever is done while a bird is held, the page goes on as it does with th
   }
 }
 
+test "Line up leaves a held bird in the hand, and it goes back as near as it can" {
+  tab = paused_tab()
+  carry(tab, "Flick Dash", 4, 300.0)
+  tab.press_in("Line up", "enter")
+  expect tab.has_text("Choose Dash", "In hand") and tab.count(css(".carried")) == 1
+  tab.press("escape")
+  expect (depth(tab, "Bruno"), depth(tab, "Dash")) == (0.0, 88.0)
+}
+
 test "the box and the magnifier say that a held bird is in your hand" {
   (name, handle, home) =
     each(("Olive", "Flick Olive", "Pole 4"), ("Hush", "Choose Hush", "In the box"))

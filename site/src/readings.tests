@@ -32,3 +32,17 @@ pub fn marks(tab: BrowserTab, name: Str) -> List<F64> {
 pub fn places_in(path: Str) -> List<F64> {
   path.split('M').list().filter_map(stroke => stroke.trim().cut(' ').0.to_float())
 }
+
+pub fn timer(tab: BrowserTab, name: Str) -> Text {
+  tab.texts(css(`.timer[aria-label^="` + name + `"]`)).join("|")
+}
+
+pub fn placings(tab: BrowserTab) -> List<Text> { tab.texts(css(".placing")) }
+
+// Each entry's bird and result, from the top.
+pub fn entries(tab: BrowserTab) -> List<Text> {
+  results = tab.texts(css(".result"))
+  var lines = tab.texts(css(".runner"))
+  for i in 0..lines.size { lines[i].add(": {results[i]}") }
+  lines
+}

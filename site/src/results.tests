@@ -1,6 +1,7 @@
 import test_tabs { BrowserTab, css, open_blank_tab, open_tab, wait }
 import ./bird { Name }
 import ./logbook { Logbook }
+import ./readings { entries }
 import ./run { Completion }
 
 with test_tabs
@@ -10,14 +11,6 @@ fn play(tab: BrowserTab, scene: Str, time: Duration) {
   tab.click("Full speed")
   tab.click(scene)
   wait(time)
-}
-
-// Each entry's bird and result, from the top.
-fn entries(tab: BrowserTab) -> List<Text> {
-  results = tab.texts(css(".result"))
-  var lines = tab.texts(css(".runner"))
-  for i in 0..lines.size { lines[i].add(": {results[i]}") }
-  lines
 }
 
 // The bare, waxed and oiled records.

@@ -1,4 +1,5 @@
 import test_tabs { BrowserTab, css, open_tab, wait }
+import ./readings { placings, timer }
 
 with test_tabs
 
@@ -9,12 +10,6 @@ fn race() -> BrowserTab {
   tab.click("A race")
   tab
 }
-
-fn timer(tab: BrowserTab, name: Str) -> Text {
-  tab.texts(css(`.timer[aria-label^="` + name + `"]`)).join("|")
-}
-
-fn placings(tab: BrowserTab) -> List<Text> { tab.texts(css(".placing")) }
 
 test "a stopwatch counts the toy's seconds, and stands still in a pause" {
   tab = race()

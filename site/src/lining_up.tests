@@ -1,0 +1,142 @@
+// What Line up does on the page, beginning with the cases that the owner gave.
+import test_tabs { BrowserTab, css, open_tab, wait }
+import ./readings { depth, entries, figures, placings, timer }
+
+with test_tabs
+
+fn playing(scene: Str, time: Duration) -> BrowserTab {
+  tab = open_tab("/")
+  tab.set_frame_rate(20)
+  tab.click("Full speed")
+  tab.click(scene)
+  wait(time)
+  tab
+}
+
+fn depths(tab: BrowserTab, names: [Text]) -> List<F64> { names.map(name => depth(tab, name)) }
+
+const racers: List<Text> = ["Pip", "Bruno", "Dash", "Ziggy"]
+
+test "a finished race that's lined up waits, and then comes out the same" {
+  set_time_limit(120s)
+  tab = playing("A race", 20s)
+  expect placings(tab).size == 4
+  tab.click("Line up")
+  expect depths(tab, racers) == [0.0; 4] and placings(tab).is_empty()
+  wait(1m)
+  expect depths(tab, racers) == [0.0; 4] and tab.count(css(".timer")) == 0
+  expect racers.map(name => figures(tab, name)[0]) == ["68", "68", "33", "40"]
+  expect entries(tab).size == 4
+  tab.click("Flick all")
+  wait(16s)
+  expect entries(tab) == [
+    "Bruno ×2: 15.00 s, 68 pecks, 4th",
+    "Pip ×2: 9.07 s, 68 pecks, 3rd",
+    "Ziggy ×2: 7.19 s, 39 pecks, 2nd",
+    "Dash ×2: 5.47 s, 32 pecks, 1st",
+  ]
+}
+
+test "lining up in mid-race scraps the runs that are under way" {
+  set_time_limit(120s)
+  tab = playing("A race", 6s)
+  tab.click("Line up")
+  wait(3s)
+  for name in ["Pip", "Bruno", "Ziggy"] { expect timer(tab, name) == "Scrapped by moving" }
+  expect timer(tab, "Dash") == "" and entries(tab) == ["Dash: 5.47 s, 32 pecks, 1st"]
+}
+
+test "a race starts over with a bird's new tuning" {
+  set_time_limit(120s)
+  tab = playing("A race", 2s)
+  tab.click("Choose Dash")
+  tab.type("Weight", "1")
+  tab.click("Line up")
+  tab.click("Flick all")
+  wait(16s)
+  expect entries(tab) == [
+    "Bruno: 15.00 s, 68 pecks, 4th",
+    "Pip: 9.07 s, 68 pecks, 3rd",
+    "Ziggy: 7.19 s, 39 pecks, 2nd",
+    "Dash: 5.40 s, 31 pecks, 1st",
+  ]
+  expect tab.count(css("td", text: "spring 45, +1 g, gap 1.0 mm")) == 1
+}
+
+test "a pause outlasts Line up, and a bird that's then flicked alone isn't racing" {
+  set_time_limit(120s)
+  tab = playing("A race", 2s)
+  tab.click("Pause")
+  tab.click("Line up")
+  expect depths(tab, racers) == [0.0; 4] and tab.is_visible("Play")
+  tab.click("Flick Dash")
+  wait(6s)
+  expect entries(tab) == ["Dash: 5.47 s, 32 pecks"] and placings(tab).is_empty()
+  expect depths(tab, ["Pip", "Bruno", "Ziggy"]) == [0.0; 3]
+}
+
+test "a queue lines up fender to fender, and the box keeps its birds" {
+  set_time_limit(120s)
+  tab = playing("Traffic jam", 1m)
+  expect tab.has_text(css(".stage"), "All down.")
+  tab.click("Line up")
+  expect tab.texts(css("#pole-2 .name")) == ["Dash", "Pip", "Ruby", "Hush"]
+  expect depths(tab, ["Dash", "Pip", "Ruby", "Hush"]) == [0.0, 88.0, 176.0, 264.0]
+  expect tab.count(css(".compartment small", text: "In the box")) == 4
+}
+
+test "of the birds that are lined up, only those with a pole to themselves race" {
+  set_time_limit(120s)
+  tab = playing("Catching up", 2s)
+  tab.click("Line up")
+  tab.click("Flick all")
+  wait(13s)
+  expect entries(tab).map(entry => Text(entry.cut(',').0)) == [
+    "Pip: 11.91 s", "Tock: 11.90 s", "Ruby: 9.73 s", "Dash: 9.53 s", "Bruno: 9.49 s",
+    "Olive: 9.40 s",
+  ]
+  expect placings(tab) == ["Pole 1: 2nd 9.73 s", "Pole 4: 1st 9.40 s"]
+  expect tab.texts(css("td > span")).filter(cell => cell.starts_with("Bare")) == [
+    "Bare, from 0 mm, shared", "Bare, from 88 mm, shared", "Bare, from 0 mm, alone",
+    "Bare, from 0 mm, shared", "Bare, from 88 mm, shared", "Bare, from 0 mm, alone",
+  ]
+}
+
+test "an Undo brings back birds as they were lined up, on the finishes that they had" {
+  set_time_limit(120s)
+  tab = playing("Sleepers", 15s)
+  tab.click("Line up")
+  for _ in 0..2 {
+    wait(2s)
+    expect depths(tab, ["Ruby", "Ziggy", "Olive", "Dash"]) == [0.0; 4]
+    expect depths(tab, ["Tock", "Bruno", "Hush", "Pip"]) == [88.0; 4]
+    expect [3, 4].all(which => tab.value("Finish of pole {which}") == "waxed")
+    tab.click("A race")
+    tab.click("Undo")
+  }
+}
+
+test "the chosen bird, the speed and Keep turning stay, and no lined-up pole is turned" {
+  set_time_limit(120s)
+  tab = playing("A race", 6s)
+  for button in ["Choose Hush", "Slow motion", "Keep turning", "Line up"] { tab.click(button) }
+  wait(1m)
+  expect depths(tab, racers) == [0.0; 4] and tab.count(css(".turned")) == 0
+  expect tab.texts(css(".workshop h2")) == ["Hush"] and tab.is_checked("Keep turning")
+  expect tab.attribute("Slow motion", "aria-pressed") == "true" and tab.is_visible("Pause")
+}
+
+test "on oil a lined-up bird slides untimed, but in a pause it waits and can join a race" {
+  set_time_limit(120s)
+  tab = playing("Wood, wax, oil", 2s)
+  tab.click("Line up")
+  wait(3s)
+  expect depths(tab, ["Ruby", "Pip"]) == [0.0; 2] and depth(tab, "Olive") > 439.0
+  expect entries(tab).is_empty()
+  tab.click("Pause")
+  tab.click("Line up")
+  wait(3s)
+  tab.click("Flick all")
+  wait(5s)
+  expect placings(tab).size == 1 and placings(tab)[0].starts_with("Pole 3: 1st")
+}
