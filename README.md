@@ -40,7 +40,7 @@ Line up takes every bird that's on a pole to the top of that pole, whichever way
 - Each hangs at rest, even if it was at the top already, just as if you had hung it there by hand. On bare wood and wax it waits until it's set off.
 - **On oil it doesn't wait.** A collar holds only while friction can jam it, and oil can't hold a bird at rest, so it slides as soon as the clock runs. To race from the top of an oiled pole, pause, press Line up, and then Flick all.
 - It counts as moving those birds. Their runs are scrapped "by moving", their finished stopwatches and places go, and a scene that then replaces them offers an Undo. It starts no run. A stopwatch that already says why its run was scrapped goes on saying so.
-- Tunings, finishes, which way up each pole is, the box, the tape, the logbook, the chosen bird, the speed and Keep turning stay as they were. It neither starts nor ends a pause.
+- Tunings, finishes, which way up each pole is, the box, the tape, the logbook, the chosen bird, the speed and Keep turning stay as they were. It neither starts nor ends a pause. Unless the toy is paused, a tape that was wound back returns to the present, as it does when you hang a bird.
 - A bird in your hand is on no pole, so it stays in your hand.
 - With no bird on any pole, it does nothing.
 
@@ -105,7 +105,7 @@ The toy is proved to count as still, which stops its clock, only after a fifth o
 
 - In each step, a bird gains one mark, with that step's time, if its beak has come onto the pole over 10 ms after it was last there. Otherwise its marks are unchanged. A mark is dropped only when it's over a minute older than a new one.
 - A lane's marks are always in order, and any two are over 10 ms apart.
-- All eight birds keep their marks when any of them is flicked, tuned, picked up, hung, boxed or put back, and when a pole is turned or refinished.
+- All eight birds keep their marks when any of them is flicked, tuned, picked up, hung, lined up, boxed or put back, and when a pole is turned or refinished.
 - A step moves the clock on by exactly one tick, and none of those other things moves it. A scene is a new toy, with its own clock and a blank tape.
 
 **Only tested:** the lean at which a beak is on the pole, and that the drawn beak is on the drawn pole there. So are the number of steps that the page takes in a second, that the marks are drawn and sounded at the right times, and the figures beside them.
@@ -158,6 +158,17 @@ A bird is hung at rest in the free place nearest to where it's aimed, and is ref
 ### Timing never changes how a bird moves or marks
 
 **Proved.** A step, and each thing that can be done to the timed toy, leaves the toy exactly as it would leave one with no stopwatches.
+
+### After Line up, each pole has the same birds in the same order, as if hung by hand
+
+**Proved:**
+
+- Each pole has the birds that it had, in the same order, with their tunings and their marks. They're at rest, 88 mm apart from the top. Finishes, which way up each pole is, the box, the hand and the clock are unchanged.
+- Each of those birds is in every way as hanging it by hand would leave it. A pole's step depends only on that pole and the time, so they run the same.
+- Their runs are scrapped by moving, and their results go. No run is under way afterward, and the runs that wait for the logbook are unchanged.
+- With no bird on any pole, the toy and its stopwatches are unchanged.
+
+**Only tested:** that they then wait on bare wood and wax and slide on oil, and that a run comes out the same however long they waited. So are the Undo, and that the logbook, the pause, the speed, Keep turning and the chosen bird are left alone.
 
 ### Everything else
 

@@ -166,10 +166,35 @@ fn turned(rider: Rider) -> Rider {
 
 // Hangs its birds at rest, fender to fender from the top, in the order that they're in.
 pub fn Pole.line_up(edit self) {
+  claim is_lined_up(old self, self)
+  claim every name: Name { @count_of(name) == (old self).count_of(name) }
+
   for i in 0..@riders.size {
     @riders[i].depth = @ceiling(i)
     @riders[i].bird.steady()
   }
+}
+
+// The pole has the same birds in the same order, at rest and 88 mm apart from the top. Nothing in
+// any of them differs from one that was hung by hand.
+pub spec fn is_lined_up(before: Pole, after: Pole) -> Bool {
+  after.finish == before.finish
+    and after.is_turned == before.is_turned
+    and after.riders.size == before.riders.size
+    and every i, now in after.riders {
+      was = before.riders[i].bird
+      now.depth == i * 88_000_000
+        and is_kept(was, now.bird)
+        and identical(now.bird.body, Body(was.body.tuning))
+        and identical(now.bird, hung_by_hand(was))
+    }
+}
+
+// This is only for the claim above.
+fn hung_by_hand(take bird: Bird) -> Bird {
+  var alone = Pole()
+  alone.hang(bird, Spot { index: 0, depth: 0 })
+  alone.take_off(0)
 }
 
 // Moves the pole's birds on to the given tick.

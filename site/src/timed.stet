@@ -197,7 +197,28 @@ pub fn Timed.hang(edit self, name: Name, on: Size, depth: Int) -> Bool {
 }
 
 pub fn Timed.line_up(edit self) {
-  for name in Name.all {
+  claim is_done_truly(old self, self, :line_up) and @ended == old @ended
+  claim every name: Name {
+    if (old @toy).place_of(name) is not none {
+      is_moved((old self).watch(name), @watch(name))
+    } else {
+      @watch(name) == (old self).watch(name)
+    }
+  }
+
+  // No run goes on from before, so none can be logged with part of a pole done twice.
+  claim every name: Name { @watch(name) is not :running(_) }
+
+  for at, name in Name.all {
+    invariant identical(@toy, old @toy) and @ended == old @ended and @watches.size == Name.all.size
+    invariant every each: Name {
+      if Int(each) < at and @toy.place_of(each) is not none {
+        is_moved((old @watches)[Int(each)], @watches[Int(each)])
+      } else {
+        @watches[Int(each)] == (old @watches)[Int(each)]
+      }
+    }
+
     if @toy.place_of(name) is not none { @watches[Int(name)].scrap(:moved) }
   }
 

@@ -374,7 +374,14 @@ pub fn Toy.turn_over(edit self, which: Size) {
 
 // Takes every bird that's on a pole to the top of that pole.
 pub fn Toy.line_up(edit self) {
+  claim is_clock_ready(old self, self) and are_all_kept(old self, self)
+  claim identical(@hand, old @hand) and identical(@box, old @box)
+  claim every i, now in @poles { pole.is_lined_up((old @poles)[i], now) }
+  claim if (old @poles).all(each => each.riders.is_empty()) { identical(self, old self) }
+
   if not @has_riders() { return }
   for edit each in @poles { each.line_up() }
   @wake()
+  proof each_is_found(old self)
+  proof all_are_kept(old self, self)
 }

@@ -14,6 +14,7 @@ type Deed =
   | flick(Name)
   | turn_over(Size)
   | hang(Name, Size, Int)
+  | line_up
   | put_away(Name)
   | pick_up(Name)
   | put_back
@@ -27,6 +28,7 @@ fn untimed(take bare: Toy, deed: Deed) -> Toy {
     :flick(name) => bare.flick(name)
     :turn_over(which) => bare.turn_over(which)
     :hang(name, on, depth) => _ = bare.hang(name, on, depth)
+    :line_up => bare.line_up()
     :put_away(name) => bare.put_away(name)
     :pick_up(name) => bare.pick_up(name)
     :put_back => _ = bare.put_back()
@@ -64,6 +66,11 @@ spec fn is_kept_up(before: Timed, after: Timed, name: Name) -> Bool {
 // A run that was under way has been scrapped, and none has started.
 spec fn is_scrapped(before: Stopwatch, after: Stopwatch, cause: Scrap) -> Bool {
   if before is :running(_) { after == :scrapped(cause) } else { after is not :running(_) }
+}
+
+// A run has been scrapped by moving, and a result has gone, along with any place that it had.
+spec fn is_moved(before: Stopwatch, after: Stopwatch) -> Bool {
+  is_scrapped(before, after, :moved) and after is not :stopped(_)
 }
 
 // A bird on a pole has started a run from just as it is, unless it's down.
