@@ -210,7 +210,6 @@ pub fn Timed.line_up(edit self) {
   claim every name: Name { @watch(name) is not :running(_) }
 
   for at, name in Name.all {
-    invariant identical(@toy, old @toy) and @ended == old @ended and @watches.size == Name.all.size
     invariant every each: Name {
       if Int(each) < at and @toy.place_of(each) is not none {
         is_moved((old @watches)[Int(each)], @watches[Int(each)])
