@@ -80,43 +80,55 @@ The physics is a simplified model. It treats the swing as small, the collar tilt
 
 ## Its rules
 
-The proofs are about the toy: a step of its clock, and each thing that can be done to it or its logbook. That the page's controls call the right one of those, and that it draws what the toy holds, is only tested. A proof says nothing about a call that panics. A tick is half a millisecond of the toy's time.
+The toy moves in steps, and each step is one tick of its clock: half a millisecond of the toy's time. The proofs cover a step, and each thing that can be done to the toy or its logbook, unless it crashes. Three gaps are shared by several rules:
+
+- **The page is only tested.** No proof says that a control does the right thing to the toy, or that what's drawn is what the toy holds.
+- **"At rest" is only tested.** A bird that's hung, put back or lined up is proved to get the one starting pose for its tuning. That it's motionless in that pose isn't proved.
+- **Getting a run into the saved logbook is only tested,** through scenes, Undo, a reload, a second tab and storage that fails. Two tabs that save within a few milliseconds of each other can lose a run, and any record that it set, with no warning.
 
 ### A collar holds only while its tilt and friction are enough to jam it
 
-**Proved,** for each bird after each step:
+A collar's *grip* is the most that friction can bear, and its *load* is the force that friction would need to stop it, less what the stand or a bird below is bearing.
 
-- A collar that has stopped has the grip for its load, to within a nanonewton, and it has no grip unless it's tilted onto the pole.
-- A jammed collar has stopped, and one that has stopped stays put in the next step. One that's slipping down, at anything from 0.01 mm to a kilometer a second, does go down unless it's hard against the bird below or the stand.
-- Nothing takes from a collar's load unless it's meeting the bird below or the stand, and nothing adds to it unless it's meeting what's above. Meeting means that the gap is shut, or that their speeds will shut it in the next tick, to within a micrometer.
-- A straight collar that isn't meeting what's below it speeds up downward at 7 m/s² or more. This covers speeds up to 100 m/s and swings up to 200 radians a second.
+**Proved:**
 
-It's proved too that, however a bird is tuned, its grip as it hangs at rest is enough for its weight on bare wood and on wax, and not on oil. A bird on a pole is never at rest just after a flick.
+- A collar stops only if its grip is enough for its load, and it has no grip unless it's tilted onto the pole.
+- A jammed collar stays put. One that's slipping at 0.01 mm a second or more goes down, unless it's hard against the bird below or the stand.
+- Nothing holds a collar up or pushes it down across a gap. The two have to be touching, or about to touch within a tick.
+- A straight collar with nothing holding it up falls, at 7 m/s² or more.
+- However a bird is tuned, a newly hung collar is jammed on bare wood and on wax, and not on oil.
+- A flick always sets a bird on a pole moving.
+- The toy counts as still, which stops its clock, only after a fifth of a second in which no collar has reached 0.1 mm a second. Any change to a pole starts that count afresh.
+- The magnifier says "Jammed" just when the collar is tilted and has grip to spare.
 
-The forces between birds come from a search that isn't proved. Its answer is checked in every step, and a force that pulls or acts across an open gap is dropped. That check is proved, and so is the fact that it ends.
+These allow for rounding, and some assume speeds up to 100 m/s and swings up to 200 radians a second. The forces between birds come from a search that isn't proved. A proved check in every step drops any that pull or act across a gap.
 
-The toy is proved to count as still, which stops its clock, only after a fifth of a second in which no collar has reached 0.1 mm a second, and any change to a pole is proved to start that count afresh. The magnifier's word is "Jammed" just when the collar is tilted and has over a micronewton of grip to spare.
+**Only tested:**
 
-**Only tested:** the exact size of a tilted collar's grip and of its own load, how hard things push once they meet, and how far a collar goes at its speed. The tests compare them with statics worked out by hand, with free fall, and with the energy that a fall can give. That the motion stays finite and within the bounds above is only tested too, as is that a collar in a pile at rest is called "Jammed" if it would hold by itself, and "Resting" if it wouldn't.
+- The exact grip and load, how hard birds push each other, and how far a collar goes at its speed. The tests compare them with sums done by hand, with free fall, and with the energy that a fall can give.
+- That the motion stays within the limits above.
+- That a collar in a resting pile is called "Jammed" if it would hold by itself, and "Resting" if it wouldn't.
 
 ### Every mark on the tape is exactly one contact between beak and pole
 
 **Proved:**
 
-- In each step, a bird gains one mark, with that step's time, if its beak has come onto the pole over 10 ms after it was last there. Otherwise its marks are unchanged. A mark is dropped only when it's over a minute older than a new one.
+- A bird gains one mark, with the time, whenever its beak comes onto the pole after more than 10 ms away. It gains no others.
+- A mark is dropped only when it's over a minute older than a new one.
 - A lane's marks are always in order, and any two are over 10 ms apart.
 - All eight birds keep their marks when any of them is flicked, tuned, picked up, hung, lined up, boxed or put back, and when a pole is turned or refinished.
 - A step moves the clock on by exactly one tick, and none of those other things moves it. A scene is a new toy, with its own clock and a blank tape.
 
-**Only tested:** the lean at which a beak is on the pole, and that the drawn beak is on the drawn pole there. So are the number of steps that the page takes in a second, that the marks are drawn and sounded at the right times, and the figures beside them.
+**Only tested:** how far a bird has to lean for its beak to touch, that the toy runs at the chosen speed, the timing of the sounds, and the figures beside the marks.
 
 ### Birds sharing a pole never pass one another
 
-**Proved.** On every pole, each bird is at least a fender's length below the one before it, and within the pole's ends, so no two are ever level. A step keeps the birds in their order. Flicking, tuning and refinishing move no bird along its pole. Hanging, lifting or putting back a bird leaves the others as they were, and turning a pole over leaves each where it was on the wood.
+**Proved:**
 
-A bird is hung at rest in the free place nearest to where it's aimed, and is refused just when that pole has no free place.
-
-**Only tested:** how hard they push each other, and that they're drawn where they are.
+- Birds on a pole are always at least a fender's length apart, and within the pole's ends. A step keeps them in their order.
+- Flicking, tuning and refinishing move no bird along its pole, and turning a pole over leaves each where it was on the wood.
+- Hanging, lifting or putting back a bird leaves the others as they were.
+- A bird is hung in the free place nearest to where it's aimed, and is refused just when that pole has no free place.
 
 ### A held bird gains no mark, and has no effect on any other
 
@@ -126,34 +138,32 @@ A bird is hung at rest in the free place nearest to where it's aimed, and is ref
 - A step, a flick, a turn and a new finish leave the bird in the hand exactly as it was. So does hanging, boxing or tuning another bird.
 - Flicking the held bird does nothing. Tuning it leaves its marks, the poles and every other bird as they were.
 - What a pole does in a step depends only on that pole and the time.
-- Putting it back hangs it at rest on the pole that it came from, in the free place nearest to the height that it was taken from. It goes in the box just when it came from there, or that pole has no free place.
+- Putting it back hangs it on the pole that it came from, in the free place nearest to the height that it was taken from. It goes in the box just when it came from there, or that pole has no free place.
 
-**Only tested:** that a drag picks the bird up and every end of a drag lets it go, and what the page shows and says meanwhile.
+**Only tested:** that a drag picks the bird up, and that every end of a drag lets it go.
 
 ### Each of the eight birds is always in exactly one place
 
 **Proved,** whatever is done to the toy: each bird is there once, on a pole, in the box or in the hand.
 
-**Only tested:** that the page draws and names that place.
-
 ### Every completed or stalled run is counted once, with its true time and pecks
 
 **Proved:**
 
-- A flick or a turn starts a run for each bird that it sets off and doesn't leave down, from the clock and that bird's lane as they are then. Nothing else starts one.
+- A flick or a turn starts a run for each bird that it sets off, unless that bird is down. Nothing else starts one.
 - For as long as a run lasts, its bird is on a pole, with the tuning and the finish that it began with.
-- Each handling that should scrap a run does, and no other bird's run is scrapped by it.
-- After each step, and when a bird is hung or put back, a run ends just if its bird is down or has stalled. Its time, pecks and heights are what the clock, the lane and the pole then give. It's marked as shared if its bird had company at the start or at any of those moments.
-- The runs that wait for the logbook gain each run that has just ended, once, and nothing else.
-- Adding a run to the logbook puts it on top and raises its count by one. The other entries keep their counts and their order, only a 51st is dropped, and no two are alike.
+- Picking a bird up, or moving, boxing or retuning it, scraps its run and no other. A new finish scraps just the runs on that pole. Another flick or turn replaces a run.
+- Otherwise a run ends as soon as its bird is down or has stalled, and no sooner. Its time and pecks are what the clock and its lane gained meanwhile, and its heights are the bird's own. It's marked as shared if its bird ever had company.
+- Each run that ends is set aside for the logbook once, and nothing else is.
+- Adding one run to the logbook puts it on top and raises its count by one. The other entries keep their counts and their order, only a 51st is dropped, and no two are alike.
 
-**Only tested:** that the page hands each ended run to the logbook once, through scenes, Undo, a reload, a second tab and storage that fails. So are who is racing, the places, the order of runs that end together, and the wording. The tests have the cases that the owner gave, and compare random play with a plain referee. Two tabs that save within a few milliseconds of each other can lose a run, since browsers have no lock for that.
+**Only tested:** that each run that's set aside is then added just once, who is racing, the places, the order of runs that end together, and the wording. The tests have the cases that the owner gave, and compare random play with a plain referee.
 
 ### No full run of ten pecks or more since the last Clear is quicker than its finish's record
 
-**Proved.** Once such a run has been added, its finish has a record that's at least as quick, whatever is added later. A record changes only to such a run on that finish, and only if that's quicker. The page calls Clear only after a yes.
+**Proved,** of the runs that reach the logbook. Once such a run has been added, its finish has a record that's at least as quick, whatever is added later. Only a quicker run of that kind, on that finish, takes a record. Clear goes ahead only after a yes.
 
-**Only tested:** that records are saved and shown, and that Clear empties them.
+**Only tested:** that Clear empties the records, and that they outlast a scene and a reload.
 
 ### Timing never changes how a bird moves or marks
 
@@ -163,16 +173,16 @@ A bird is hung at rest in the free place nearest to where it's aimed, and is ref
 
 **Proved:**
 
-- Each pole has the birds that it had, in the same order, with their tunings and their marks. They're at rest, 88 mm apart from the top. Finishes, which way up each pole is, the box, the hand and the clock are unchanged.
-- Each of those birds is in every way as hanging it by hand would leave it. A pole's step depends only on that pole and the time, so they run the same.
-- Their runs are scrapped by moving, and their results go. No run is under way afterward, and the runs that wait for the logbook are unchanged.
+- Each pole has the birds that it had, in the same order, with their tunings and their marks. The first is at the top, and the rest follow 88 mm apart. Finishes, which way up each pole is, the box, the hand and the clock are unchanged.
+- Each of those birds is left exactly as hanging it there by hand would leave it.
+- Their runs are scrapped by moving, and their finished stopwatches and places go. No run is under way afterward, and the runs that had already ended are still set aside for the logbook.
 - With no bird on any pole, the toy and its stopwatches are unchanged.
 
 **Only tested:** that they then wait on bare wood and wax and slide on oil, and that a run comes out the same however long they waited. So are the Undo, and that the logbook, the pause, the speed, Keep turning and the chosen bird are left alone.
 
 ### Everything else
 
-The rest is only tested: that each scene does what its story says, and the page's controls, dragging and layout. Nobody has listened to the sound.
+The rest is only tested: that a flicked bird keeps pecking its way down, that each scene does what its story says, and the layout. Nobody has listened to the sound.
 
 ## The code
 
