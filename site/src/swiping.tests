@@ -1,9 +1,10 @@
 // What a finger does on a phone: it scrolls the page, unless it begins on a bird.
-import test_tabs { BrowserTab, css, open_blank_tab, wait }
+import test_tabs { BoundingBox, BrowserTab, css, open_blank_tab, wait }
 import ./readings { depth, timer }
 
 with test_tabs
 
+const page = css("main")
 const stage = css("#poles")
 
 fn paused_phone(width: Int, height: Int, scene: Str) -> BrowserTab {
@@ -26,11 +27,18 @@ fn bring_stage_to(tab: BrowserTab, top: F64) {
   expect stage_top(tab).is_near(top, 1.0)
 }
 
-// Slides a finger from a point of the picture, which is 600 units wide, by some pixels.
+// Puts a finger on a point of the window, and slides it by some pixels. It aims by the whole page,
+// since a test scrolls a smaller target into view before touching it.
+fn slide(tab: BrowserTab, x: F64, y: F64, down: F64, right: F64 = 0.0) {
+  whole = tab.bounding_box(page)
+  tab.finger_down(page, x - whole.x, y - whole.y)
+  tab.finger_move(page, x - whole.x + right, y - whole.y + down)
+}
+
+// Swipes from a point of the picture, which is 600 units wide.
 fn swipe(tab: BrowserTab, x: F64, y: F64, down: F64, right: F64 = 0.0) {
-  units = 600.0 / tab.bounding_box(stage).width
-  tab.finger_down(stage, x, y)
-  tab.finger_move(stage, x + right * units, y + down * units)
+  box = tab.bounding_box(stage)
+  slide(tab, box.x + x * box.width / 600.0, box.y + y * box.width / 600.0, down, right: right)
   tab.finger_up()
 }
 
@@ -63,4 +71,41 @@ test "a finger on a bird drags it without scrolling, and a tap then flicks it" {
   tab.tap("Flick Dash")
   wait(1s)
   expect depth(tab, "Dash") > 130.0 and timer(tab, "Dash").ends_with("running")
+}
+
+// The browser may take a touch that's this near a bird as meant for it.
+const near = 12.0
+
+// Whether a point of the window is in a box, once that has grown by a margin.
+fn is_within(box: BoundingBox, x: F64, y: F64, margin: F64) -> Bool {
+  box.x - margin <= x <= box.x + box.width + margin
+    and box.y - margin <= y <= box.y + box.height + margin
+}
+
+// It goes down the page by swipes alone, which begin at points all over the window.
+test "a swipe scrolls just when it begins on no bird, so every control can be reached" {
+  set_time_limit(120s)
+  (width, height) = each((667, 375), (568, 320), (375, 667))
+  tab = paused_phone(width, height, "Sleepers")
+  controls = css("main :is(a, button, input, select), .reach")
+  tab.scroll_by(page, 0.0, -1000.0)
+  var unseen = List.filled_by(tab.bounding_boxes(controls).size, i => i)
+  for turn in 0..100 {
+    boxes = tab.bounding_boxes(controls)
+    unseen.retain(i => boxes[i].y < 0.0 or boxes[i].y + boxes[i].height > F64(height))
+    if unseen.is_empty() { break }
+
+    x = F64(width) * (0.1 + F64(turn * 7 % 17) / 20.0)
+    y = F64(height) * (0.1 + F64(turn * 5 % 9) / 10.0)
+    held = tab.bounding_boxes(css(".reach, .compartment"))
+    is_on_bird = held.any(box => is_within(box, x, y, -near))
+    if not is_on_bird and held.any(box => is_within(box, x, y, near)) { continue }
+    top = stage_top(tab)
+    slide(tab, x, y, -min(y - 1.0, 120.0))
+    expect tab.count(css(".carried")) == if is_on_bird { 1 } else { 0 }
+    tab.cancel_touch()
+    expect (stage_top(tab) < top) == not is_on_bird
+  }
+
+  expect unseen.is_empty() and not tab.overflows_horizontally(css("html"))
 }
