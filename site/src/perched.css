@@ -6,7 +6,8 @@
 .wire { fill: none; stroke: var(--brass); stroke-width: 0.7; opacity: 0.75 }
 .felt { fill: #d9604c }
 
-.rider { cursor: pointer; outline: none }
+/* A finger on a bird doesn't scroll the page. Chromium ignores touch-action on a shape that's inline. */
+.rider { display: block; cursor: pointer; outline: none; touch-action: none }
 .reach { fill: transparent }
 .rider:hover .reach { fill: rgb(255 255 255 / 0.07) }
 .rider:focus-visible .reach { stroke: var(--cream); stroke-width: 1.5 }

@@ -23,7 +23,6 @@ svg {
   width: 100%;
   background: linear-gradient(#14383c, #235c58 75%, #2c6a5f);
   user-select: none;
-  touch-action: none;
 }
 
 .wood { fill: var(--wood) }
