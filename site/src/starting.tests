@@ -1,0 +1,51 @@
+// A bird that's flicked at the top starts from rest. These are the cases that the owner gave.
+import test_tabs { BrowserTab, css, open_tab, wait }
+import ./readings { entries }
+
+with test_tabs
+
+fn two_seconds_into_a_race() -> BrowserTab {
+  tab = open_tab("/")
+  tab.set_frame_rate(20)
+  tab.click("Full speed")
+  tab.click("A race")
+  wait(2s)
+  tab
+}
+
+fn bare_record(tab: BrowserTab) -> Text { tab.texts(css(".record h3 + p"))[0] }
+
+test "a double click on Flick all gives the same race as one click" {
+  set_time_limit(120s)
+  tab = two_seconds_into_a_race()
+  tab.click("Line up")
+  tab.set_frame_rate(50)
+  tab.click("Slow motion")
+  tab.click("Flick all")
+  wait(each(25ms, 35ms, 55ms) * 8)
+  tab.click("Flick all")
+  tab.set_frame_rate(20)
+  tab.click("Full speed")
+  wait(16s)
+  expect entries(tab) == [
+    "Bruno: 15.00 s, 68 pecks, 4th",
+    "Pip: 9.07 s, 68 pecks, 3rd",
+    "Ziggy: 7.19 s, 39 pecks, 2nd",
+    "Dash: 5.47 s, 32 pecks, 1st",
+  ]
+  expect bare_record(tab) == "Dash, 5.47 s, 32 pecks"
+}
+
+test "a bird that's tuned at the top has the same run, however soon it's flicked" {
+  set_time_limit(120s)
+  (is_paused, delay) = each((false, 200ms), (false, 1s), (false, 5s), (true, 1s))
+  tab = two_seconds_into_a_race()
+  if is_paused { tab.click("Pause") }
+  tab.click("Line up")
+  tab.type("Collar gap", "10")
+  wait(delay)
+  tab.click("Flick all")
+  wait(5s)
+  expect entries(tab) == ["Ziggy: 4.33 s, 21 pecks, 1st"]
+  expect bare_record(tab) == "Ziggy, 4.33 s, 21 pecks"
+}
