@@ -66,6 +66,15 @@ pub fn Body.flick(edit self) {
   @motion.swing = flick_reach * (@tuning.stiffness() / @tuning.masses().inertia).sqrt()
 }
 
+// Whether it has had one flick from rest, and nothing since. Each tuning has just one such pose.
+pub spec fn Body.is_fresh(self) -> Bool { identical(self, flicked(Body(@tuning))) }
+
+// This is only for claims.
+pub fn flicked(take body: Body) -> Body {
+  body.flick()
+  body
+}
+
 // Leans on for one tick, as far as the pole allows.
 pub fn Body.rock(edit self) {
   @lean = (@lean + @motion.swing * tick_seconds).clamp(deepest_lean, tail_lean)

@@ -134,13 +134,25 @@ pub fn Pole.take_off(edit self, index: Size) -> Bird {
   @riders.remove(index).bird
 }
 
-pub fn Pole.flick(edit self, index: Size) { @riders[index].bird.flick() }
+pub fn Pole.flick(edit self, index: Size) {
+  claim is_flicked_truly((old @riders)[index], @riders[index].bird)
+
+  @riders[index].bird.flick()
+}
+
+// Under a millimeter from the top, a bird is flicked as if it had just been hung there by hand.
+// Lower down, it's flicked as it is.
+pub spec fn is_flicked_truly(before: Rider, after: Bird) -> Bool {
+  was = if before.depth < 1_000_000 { hung_by_hand(before.bird) } else { before.bird }
+  identical(after.body, body.flicked(was.body)) and is_kept(was, after)
+}
 
 pub fn Pole.retune(edit self, index: Size, tuning: Tuning) { @riders[index].bird.retune(tuning) }
 
 // Turns the pole end for end. Each bird swivels upright on its spring, and the jolt sets it off.
 pub fn Pole.turn_over(edit self) {
   claim is_end_for_end(old self, self) and @finish == old @finish
+  claim every rider in @riders { rider.bird.body.is_fresh() }
   claim every name: Name { @count_of(name) == (old self).count_of(name) }
 
   @riders = @riders.reversed().map(turned)
@@ -190,7 +202,7 @@ pub spec fn is_lined_up(before: Pole, after: Pole) -> Bool {
     }
 }
 
-// This is only for the claim above.
+// This is only for claims.
 fn hung_by_hand(take bird: Bird) -> Bird {
   var alone = Pole()
   alone.hang(bird, Spot { index: 0, depth: 0 })

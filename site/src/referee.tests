@@ -140,6 +140,11 @@ fn make(edit timed: Timed, edit referee: Referee, move: Move) {
     :put_back => expect timed.put_back() == referee.toy.put_back()
     :flick(name) => {
       timed.flick(name)
+      if referee.toy.place_of(name) is some(place) {
+        depth = referee.toy.poles[place.pole].riders[place.index].depth
+        if depth < mm { expect referee.toy.hang(name, place.pole, depth) }
+      }
+
       referee.toy.flick(name)
       referee.start(name)
     }

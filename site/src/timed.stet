@@ -158,7 +158,13 @@ pub fn Timed.turn_over(edit self, which: Size) {
   }
 }
 
+// Every run starts here.
 fn Timed.set_off(edit self, name: Name, cause: Scrap) {
+  // No bird gets a flying start at a place or a record.
+  proved require if sighting(@toy, name) is some(start) and start.depth < 1_000_000 {
+    @toy.bird(name).body.is_fresh()
+  }
+
   claim identical(@toy, old @toy)
     and @ended == old @ended
     and is_set_off(old self, self, name, cause)

@@ -225,3 +225,34 @@ test "a race that's lined up in mid-peck comes out the same, with or without a w
   for name in Name.all { timed.flick(name) }
   expect run_out(edit timed) == run_out(edit undisturbed)
 }
+
+// What can happen to Dash at the top of the first pole, before the flick that counts.
+type Fidget = flick | retune(Tuning) | refinish(Finish) | turn_twice | wait(u8)
+
+test "a bird that's flicked at the top runs as one that was hung there, whatever it was doing" (
+  fidgets: [Fidget; 6],
+) {
+  var timed = hung([(:dash, 0, 0)])
+  for fidget in fidgets {
+    match fidget {
+      :flick => timed.flick(:dash)
+      :retune(tuning) => timed.retune(:dash, tuning)
+      :refinish(finish) => timed.refinish(0, finish)
+      :turn_twice => for _ in 0..2 { timed.turn_over(0) }
+      :wait(ticks) => for _ in 0..ticks {
+        if timed.toy.poles[0].riders[0].depth < millimeter / 2 { timed.step() }
+      }
+    }
+  }
+
+  (on, marks) = (copy timed.toy.poles[0], copy timed.toy.bird(:dash).tape)
+  var fresh = Timed(Toy())
+  fresh.refinish(0, on.finish)
+  fresh.retune(:dash, on.riders[0].bird.body.tuning)
+  _ = fresh.hang(:dash, 0, on.riders[0].depth)
+  fresh.flick(:dash)
+  _ = timed.take_ended()
+  timed.flick(:dash)
+  expect on.riders[0].depth < millimeter and timed.toy.bird(:dash).tape == marks
+  expect run_out(edit timed) == run_out(edit fresh)
+}

@@ -300,6 +300,10 @@ pub fn Toy.flick(edit self, name: Name) {
   claim are_all_kept(old self, self) and are_all_in_place(old self, self)
   claim if @held() == name { identical(self, old self) }
   claim if @place_of(name) is not none { not @bird(name).body.is_quiet() }
+  claim if (old self).place_of(name) is some(at) {
+    pole.is_flicked_truly((old @poles)[at.pole].riders[at.index], @bird(name))
+  }
+
   claim every each: Name { is_undisturbed(old self, self, each) }
 
   place = @place_of(name) else return
@@ -361,6 +365,10 @@ pub fn Toy.turn_over(edit self, which: Size) {
   claim is_clock_ready(old self, self) and identical(@hand, old @hand)
   claim are_all_kept(old self, self)
   claim pole.is_end_for_end((old @poles)[which], @poles[which])
+  claim every name: Name {
+    if @place_of(name)?.pole == which { @bird(name).body.is_fresh() }
+  }
+
   claim every i, now in @poles { i == which or identical(now, (old @poles)[i]) }
   claim every each: Name { is_undisturbed(old self, self, each) }
 
