@@ -50,6 +50,7 @@ Line up takes every bird that's on a pole to the top of that pole, whichever way
 Times are the toy's own, rounded down to hundredths of a second and compared as shown. Heights are millimeters down from the top, rounded down, so "from 0 mm" is under 1 mm from the top.
 
 - A run **starts** when a bird on a pole is flicked, by you or a scene, or its pole is turned over, unless that leaves it down. Sliding or being knocked awake starts none.
+- A bird that's flicked under 1 mm from the top is first **brought to rest** where it is, as if you had hung it there. It keeps its marks. So a double click, or a dial that has set it swinging, gives it no head start. Lower down, a flick takes the bird as it is.
 - It's **complete** when the bird is down: under 1 mm above where it would be if it and the birds below were piled on the stand. Hanging a bird just beneath it can bring that about.
 - It **stalls** if two seconds pass without the bird getting another millimeter lower, or if the whole toy comes to rest first. Each millimeter is counted from where the bird was when it gained the last.
 - It's **scrapped,** with no entry, if the bird is picked up, moved, boxed or retuned, or its pole's finish changes. Another flick or turn scraps it and starts afresh. Handling other birds doesn't scrap it, and nor does a move that's refused or a setting that changes nothing.
@@ -84,7 +85,7 @@ The physics is a simplified model. It treats the swing as small, the collar tilt
 The toy moves in steps, and each step is one tick of its clock: half a millisecond of the toy's time. The proofs cover a step, and each thing that can be done to the toy or its logbook, unless it crashes. Three gaps are shared by several rules:
 
 - **The page is only tested.** No proof says that a control does the right thing to the toy, or that what's drawn is what the toy holds.
-- **"At rest" is only tested.** A bird that's hung, put back or lined up is proved to get the one starting pose for its tuning. That it's motionless in that pose isn't proved.
+- **"At rest" is only tested.** A bird that's hung, put back, lined up or about to be flicked at the top is proved to get the one starting pose for its tuning. That it's motionless in that pose isn't proved.
 - **Getting a run into the saved logbook is only tested,** through scenes, Undo, a reload, a second tab and storage that fails. Two tabs that save within a few milliseconds of each other can lose a run, and any record that it set, with no warning.
 
 ### A collar holds only while its tilt and friction are enough to jam it
@@ -165,6 +166,15 @@ These allow for rounding, and some assume speeds up to 100 m/s and swings up to 
 **Proved,** of the runs that reach the logbook. Once such a run has been added, its finish has a record that's at least as quick, whatever is added later. Only a quicker run of that kind, on that finish, takes a record. Clear goes ahead only after a yes.
 
 **Only tested:** that Clear empties the records, and that they outlast a scene and a reload.
+
+### A bird that's flicked at the top runs as one that was hung there and flicked once
+
+**Proved:**
+
+- A flick leaves a bird that's under 1 mm from the top leaning and moving exactly as hanging it there and flicking it would. It stays at its height, and keeps its marks and its tuning. A bird that's lower down just gets the flick.
+- Every run that starts under 1 mm from the top, by a flick or a turn, starts in the one pose that its tuning gives.
+
+**Only tested:** that the whole run then has the same time and pecks, for a bird that's alone on its pole.
 
 ### Timing never changes how a bird moves or marks
 

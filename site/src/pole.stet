@@ -137,6 +137,7 @@ pub fn Pole.take_off(edit self, index: Size) -> Bird {
 pub fn Pole.flick(edit self, index: Size) {
   claim is_flicked_truly((old @riders)[index], @riders[index].bird)
 
+  if @riders[index].depth < millimeter { @riders[index].bird.steady() }
   @riders[index].bird.flick()
 }
 
