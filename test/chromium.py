@@ -40,9 +40,9 @@ class Window:
         assert "exceptionDetails" not in reply, reply["exceptionDetails"]
         return reply["result"].get("value")
 
-    def load(self, address=None):
+    def load(self):
         self.run("window.isStale = true")
-        self.send("Page.navigate", url=address or self.browser.address)
+        self.send("Page.navigate", url=self.browser.address)
         expect_soon(lambda: self.run("!window.isStale && !!document.querySelector('#poles')"), True)
 
     def click(self, label):
@@ -103,8 +103,9 @@ class QuietHandler(http.server.SimpleHTTPRequestHandler):
 
 
 @contextlib.contextmanager
-def open_browser():
-    """Serves SITE on the loopback address, and starts a browser with nothing saved."""
+def open_browser(is_secure=True):
+    """Serves SITE on the loopback address, and starts a browser with nothing saved. If it isn't to
+    be secure, the site has a made-up name, and is treated as any other on plain http."""
     handler = functools.partial(QuietHandler, directory=os.environ["SITE"])
     server = http.server.ThreadingHTTPServer(("127.0.0.1", 0), handler)
     threading.Thread(target=server.serve_forever, daemon=True).start()
@@ -113,10 +114,12 @@ def open_browser():
         # Chromium reads commands from descriptor 3, and replies on 4.
         process = subprocess.Popen(
             ["sh", "-c", 'exec "$@" 3<&0 4>&1 >/dev/null 2>&1', "sh", program, "--headless",
-             "--no-sandbox", "--remote-debugging-pipe", f"--user-data-dir={profile}"],
+             "--no-sandbox", "--remote-debugging-pipe", f"--user-data-dir={profile}",
+             "--host-resolver-rules=MAP *.test 127.0.0.1"],
             stdin=subprocess.PIPE, stdout=subprocess.PIPE)
+        host = "127.0.0.1" if is_secure else "woodpeckers.test"
         try:
-            yield Browser(f"http://127.0.0.1:{server.server_port}/", process.stdin, process.stdout)
+            yield Browser(f"http://{host}:{server.server_port}/", process.stdin, process.stdout)
         finally:
             # It quits when the pipe is closed.
             process.stdin.close()

@@ -1,5 +1,7 @@
 #!/usr/bin/env python3
 """Windows that really run at the same time lose none of each other's runs."""
+import collections
+import random
 import sys
 import time
 
@@ -46,6 +48,61 @@ def two_windows_race_at_once(browser):
         expect_soon(lambda: logbook(window), ([], ["None yet"] * 3), seconds=10)
 
 
-for case in [two_windows_race_at_once]:
-    with open_browser() as browser:
-        case(browser)
+def set_dial(window, label, value):
+    window.run(f"""{{
+      const dial = document.querySelector("input[aria-label='{label}']")
+      dial.value = {value}
+      dial.dispatchEvent(new Event("input", {{ bubbles: true }}))
+    }}""")
+
+
+def ready_to_end_runs(browser, name):
+    """Opens a window in which `endRun()` has this bird make a run at once. It's just above Tock's
+    place on the stand, so it's down as soon as he's hung there."""
+    window = opened(browser)
+    for each in ["Ruby", "Pip", "Bruno", "Dash", "Olive"]:
+        window.click(f"Choose {each}")
+        window.click("Put in the box")
+
+    set_dial(window, "Hang at", 440)
+    for each in ["Tock", name]:
+        window.click(f"Choose {each}")
+        window.click("Hang on pole 1")
+
+    window.click("Choose Tock")
+    clicks = ", ".join(map(button, ["Put in the box", "Flick all", "Play", "Hang on pole 1"]))
+    window.run(f"{{ const all = [{clicks}]; endRun = () => all.forEach(each => each.click()) }}")
+    return window
+
+
+def every_run_is_counted_once(browser, seed, most_runs):
+    """Some windows end runs a few milliseconds apart. Each then stays, or leaves that instant."""
+    draw = random.Random(seed)
+    names = [draw.choice(["Ruby", "Pip"]) for _ in range(draw.randint(3, 4))]
+    windows = [ready_to_end_runs(browser, name) for name in names]
+    counts, start = collections.Counter(), time.time() * 1000 + 500
+    for i, window in enumerate(windows):
+        gaps = [draw.choice([0, 1, 5, 20]) for _ in range(draw.randint(2, most_runs))]
+        counts[names[i]] += len(gaps)
+        window.run(f"""void setTimeout(async () => {{
+          for (const gap of {gaps}) {{
+            await new Promise(resume => setTimeout(resume, gap))
+            endRun()
+          }}
+          if ({i} >= 2) location.replace("/icon.svg")
+        }}, {start} - Date.now())""")
+
+    expected = sorted(f"{name} ×{count}" for name, count in counts.items())
+    expect_soon(lambda: sorted(windows[0].texts(".runner")), expected, seconds=20)
+    for window in [windows[1], opened(browser)]:
+        expect_soon(lambda: window.texts(".runner") == windows[0].texts(".runner"), True)
+        assert sorted(window.texts(".runner")) == expected
+
+
+with open_browser() as browser:
+    two_windows_race_at_once(browser)
+
+for seed, (is_secure, most_runs) in enumerate([(True, 10), (True, 100), (False, 12), (False, 12)]):
+    print(f"seed {seed}", flush=True)
+    with open_browser(is_secure) as browser:
+        every_run_is_counted_once(browser, seed, most_runs)
