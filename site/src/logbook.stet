@@ -44,7 +44,7 @@ spec fn Logbook.times(self, run: Run) -> Int {
 }
 
 // Whether a run that could hold a record is no quicker than the record for its finish.
-spec fn Logbook.has_matched(self, run: Run) -> Bool {
+pub spec fn Logbook.has_matched(self, run: Run) -> Bool {
   if run.record_time() is some(time) {
     @record(run.finish)?.record_time() is some(best) and best <= time
   }
