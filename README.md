@@ -5,7 +5,7 @@ Four poles and a box of eight wooden birds. Each bird is joined by a spring to a
 It's written in Stet, whose pages are experimental. It has only been tried in Chromium.
 
     stet run --watch    # serves it at http://127.0.0.1:8080 (needs Node 22.15 or later)
-    stet test           # runs the tests
+    stet test           # runs the tests, and with --scripts those in test/, which need Python
     stet prove          # proves the claims
     stet release        # writes the site to site/dist
 
@@ -66,7 +66,9 @@ A scene drops the runs of the set-up that it replaces, and an Undo resumes them.
 - Each finish has a **record:** the quickest full run with ten pecks or more. An equal time doesn't take it, and it outlasts its entry.
 - **Tune like this** chooses that bird and gives it those three settings, as the dials would.
 - **Clear** asks first, and then empties entries and records. Runs that are under way go on, and places stay on the poles.
-- Entries and records are saved in the browser, and its tabs share them. If they can't be saved, or can't be read back, the page says so once in that visit and works on.
+- Entries and records are saved in the browser, and its windows share them. Each run is counted once, however close together windows finish, and they all show the same order.
+- If the logbook can't be saved, or can't be read back, the page says so once in that visit and works on. What a window couldn't save goes in once it can, unless a Clear has come since.
+- A logbook that an earlier version of the page saved carries over whole, with the first run that's saved. A window that still has that version open has to be reloaded, or its later runs aren't counted.
 
 ### What the brief leaves open
 
@@ -86,7 +88,7 @@ The toy moves in steps, and each step is one tick of its clock: half a milliseco
 
 - **The page is only tested.** No proof says that a control does the right thing to the toy, or that what's drawn is what the toy holds.
 - **"At rest" is only tested.** A bird that's hung, put back, lined up or about to be flicked at the top is proved to get the one starting pose for its tuning. That it's motionless in that pose isn't proved.
-- **Getting a run into the saved logbook is only tested,** through scenes, Undo, a reload, a second tab and storage that fails. Two tabs that save within a few milliseconds of each other can lose a run, and any record that it set, with no warning.
+- **Getting a run into the saved logbook is only tested,** through scenes, Undo, a reload, storage that fails, and real windows that finish within milliseconds of each other or leave that instant. Windows take turns by the browser's lock. Plain http has none, so there a save that another has undone is made good from the last 50 changes, and a window that fell further behind in mid-save could lose a run.
 
 ### A collar holds only while its tilt and friction are enough to jam it
 
@@ -158,14 +160,15 @@ These allow for rounding, and some assume speeds up to 100 m/s and swings up to 
 - Otherwise a run ends as soon as its bird is down or has stalled, and no sooner. Its time and pecks are what the clock and its lane gained meanwhile, and its heights are the bird's own. It's marked as shared if its bird ever had company.
 - Each run that ends is set aside for the logbook once, and nothing else is.
 - Adding one run to the logbook puts it on top and raises its count by one. The other entries keep their counts and their order, only a 51st is dropped, and no two are alike.
+- Windows pass runs to the saved logbook in notes. A note adds its runs, unless the logbook remembers having had it or a later Clear has gone in. It remembers every note that it was last given, and at most 200 others.
 
-**Only tested:** that each run that's set aside is then added just once, who is racing, the places, the order of runs that end together, and the wording. The tests have the cases that the owner gave, and compare random play with a plain referee.
+**Only tested:** that each run that's set aside is put in just one note, that windows take turns and see every note, who is racing, the places, the order of runs that end together, and the wording. The tests have the cases that the owner gave, and compare random play with a plain referee.
 
 ### No full run of ten pecks or more since the last Clear is quicker than its finish's record
 
-**Proved,** of the runs that reach the logbook. Once such a run has been added, its finish has a record that's at least as quick, whatever is added later. Only a quicker run of that kind, on that finish, takes a record. Clear goes ahead only after a yes.
+**Proved,** of the runs that reach the logbook. Once such a run has been added, its finish has a record that's at least as quick, whatever is added later. Only a quicker run of that kind, on that finish, takes a record. No note but a Clear's loses a record, and Clear goes ahead only after a yes.
 
-**Only tested:** that Clear empties the records, and that they outlast a scene and a reload.
+**Only tested:** that the button empties the records, and that they outlast a scene, a reload and another window's save.
 
 ### A bird that's flicked at the top runs as one that was hung there and flicked once
 
@@ -201,10 +204,10 @@ All of it is in site/src. The folder saved/ records the logbook's saved form, so
 
 | Part | Files |
 |-|-|
-| The rules, with no vars or views | `collar`, `tuning`, `body`, `tape`, `bird`, `crowd`, `pole`, `toy`, `stopwatch`, `timed`, `run`, `logbook`, `scenes` |
+| The rules, with no vars or views | `collar`, `tuning`, `body`, `tape`, `bird`, `crowd`, `pole`, `toy`, `stopwatch`, `timed`, `run`, `logbook`, `ledger`, `scenes` |
 | Lemmas and definitions for their claims | `proofs/body`, `proofs/pole`, `proofs/toy`, `proofs/timed` |
 | What's worked out for showing them | `scope`, `paper`, `knocks`, `outline`, `layout`, `wording` |
-| The page's state | `bench`, `hand`, `journal`, `sound` |
+| The page's state | `bench`, `hand`, `journal`, `outbox`, `sound` |
 | The views | `app`, `controls`, `stage`, `backdrop`, `perched`, `figure`, `pecks`, `box`, `workshop`, `magnifier`, `lens`, `ticker`, `timers`, `results`, `primer` |
 
 It uses Stet's look, icons, toasts and dialog, and extra/data_table for the logbook. These parts might seem to fit, and were left:

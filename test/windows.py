@@ -9,10 +9,10 @@ sys.dont_write_bytecode = True
 from chromium import Window, button, expect_soon, open_browser
 
 RACE = ["Bruno", "Pip", "Ziggy", "Dash"]
+NOTES = "Object.keys(localStorage).filter(key => key.startsWith('logbook')).length"
 
 
-def opened(browser):
-    window = Window(browser)
+def opened(window):
     window.load()
     window.click("Pause")
     window.click("Full speed")
@@ -30,7 +30,7 @@ def logbook(window):
 
 
 def two_windows_race_at_once(browser):
-    windows = [opened(browser), opened(browser)]
+    windows = [opened(Window(browser)), opened(Window(browser))]
     click_together(windows, "A race")
     for window in windows:
         expect_soon(lambda: len(window.texts(".placing")), 4)
@@ -56,10 +56,10 @@ def set_dial(window, label, value):
     }}""")
 
 
-def ready_to_end_runs(browser, name):
-    """Opens a window in which `endRun()` has this bird make a run at once. It's just above Tock's
+def ready_to_end_runs(window, name):
+    """Opens the page so that `endRun()` has this bird make a run at once. It's just above Tock's
     place on the stand, so it's down as soon as he's hung there."""
-    window = opened(browser)
+    opened(window)
     for each in ["Ruby", "Pip", "Bruno", "Dash", "Olive"]:
         window.click(f"Choose {each}")
         window.click("Put in the box")
@@ -79,7 +79,7 @@ def every_run_is_counted_once(browser, seed, most_runs):
     """Some windows end runs a few milliseconds apart. Each then stays, or leaves that instant."""
     draw = random.Random(seed)
     names = [draw.choice(["Ruby", "Pip"]) for _ in range(draw.randint(3, 4))]
-    windows = [ready_to_end_runs(browser, name) for name in names]
+    windows = [ready_to_end_runs(Window(browser), name) for name in names]
     counts, start = collections.Counter(), time.time() * 1000 + 500
     for i, window in enumerate(windows):
         gaps = [draw.choice([0, 1, 5, 20]) for _ in range(draw.randint(2, most_runs))]
@@ -94,15 +94,43 @@ def every_run_is_counted_once(browser, seed, most_runs):
 
     expected = sorted(f"{name} ×{count}" for name, count in counts.items())
     expect_soon(lambda: sorted(windows[0].texts(".runner")), expected, seconds=20)
-    for window in [windows[1], opened(browser)]:
+    for window in [windows[1], opened(Window(browser))]:
         expect_soon(lambda: window.texts(".runner") == windows[0].texts(".runner"), True)
         assert sorted(window.texts(".runner")) == expected
 
 
-with open_browser() as browser:
-    two_windows_race_at_once(browser)
+def what_is_saved_stops_growing(browser, notes_left):
+    window = ready_to_end_runs(Window(browser), "Ruby")
+    window.run("for (let i = 0; i < 500; i++) endRun()")
+    expect_soon(lambda: window.run(NOTES), notes_left)
+    window.load()
+    expect_soon(lambda: window.texts(".runner"), ["Ruby ×500"])
+
+
+def notes_do_not_pile_up_if_files_are_refused(browser):
+    for _ in range(3):
+        window = Window(browser)
+        window.send("Page.enable")
+        window.send("Page.addScriptToEvaluateOnNewDocument",
+                    source="indexedDB.open = () => { throw new DOMException('', 'SecurityError') }")
+        ready_to_end_runs(window, "Ruby")
+        for _ in range(2):
+            window.run("endRun()")
+            expect_soon(lambda: "can't be saved" in "".join(window.texts(".toast")), True)
+
+        assert window.run(NOTES) == 1
+        window.close()
+
+
+for case in [two_windows_race_at_once, notes_do_not_pile_up_if_files_are_refused]:
+    with open_browser() as browser:
+        case(browser)
 
 for seed, (is_secure, most_runs) in enumerate([(True, 10), (True, 100), (False, 12), (False, 12)]):
     print(f"seed {seed}", flush=True)
     with open_browser(is_secure) as browser:
         every_run_is_counted_once(browser, seed, most_runs)
+
+for is_secure, notes_left in [(True, 0), (False, 50)]:
+    with open_browser(is_secure) as browser:
+        what_is_saved_stops_growing(browser, notes_left)
