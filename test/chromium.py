@@ -1,6 +1,5 @@
 """Drives the built site in Chromium, for what a page test can't do: windows that really run at the
 same time, and forced colors. It speaks the DevTools protocol over a pipe."""
-import base64
 import contextlib
 import functools
 import http.server
@@ -20,14 +19,11 @@ class Window:
         self.target = target["targetId"]
         attached = browser.send("Target.attachToTarget", targetId=self.target, flatten=True)
         self.session = attached["sessionId"]
-        self.resize(1366, 768)
+        self.send("Emulation.setDeviceMetricsOverride",
+                  width=1366, height=768, deviceScaleFactor=1, mobile=False)
 
     def send(self, method, **params):
         return self.browser.send(method, self.session, **params)
-
-    def resize(self, width, height):
-        self.send("Emulation.setDeviceMetricsOverride",
-                  width=width, height=height, deviceScaleFactor=1, mobile=False)
 
     def set_media(self, features):
         listed = [{"name": name, "value": value} for name, value in features.items()]
