@@ -4,7 +4,7 @@ painted can differ from what the styles say."""
 import sys
 
 sys.dont_write_bytecode = True
-from chromium import Window, expect_soon, open_browser
+from chromium import Window, button, expect_soon, open_browser
 
 # `light(box)` has the luminance of each of a box's pixels. Contrast is as WCAG has it.
 LOOK = """
@@ -65,9 +65,53 @@ def a_lined_up_race_can_be_read(window):
     assert not (faint := faint_words(window, ".compartment strong")), faint
 
 
+def every_word_can_be_read(window):
+    """The poles are left out, since a picture keeps its own colors."""
+    words = "main :not(svg *, :disabled, option, .sr-only, .sr-only *)"
+    window.click("Pause")
+    for label in [f"Choose {name}" for name in window.texts(".compartment strong")] + [
+        "Sound", "Full speed", "Put in the box", "Hang on pole 1", "Line up",
+    ]:
+        window.click(label)
+        assert not (faint := faint_words(window, words)), (label, faint)
+
+
+def the_magnifier_looks_as_it_reads(window):
+    """On oil, Olive does everything that a collar can."""
+    window.click("Slow motion")
+    window.click("Wood, wax, oil")
+    window.click("Choose Olive")
+    window.click("Flick")
+    for hold in ["Loose", "Jammed", "Scraping", "Resting"]:
+        if hold == "Resting":
+            window.click("Full speed")
+
+        window.run(f"""new Promise(done => new MutationObserver((_, observer) => {{
+          if (document.querySelector("[aria-current=true] strong").textContent != "{hold}") return
+          observer.disconnect()
+          done({button("Pause")}.click())
+        }}).observe(document.body, {{ attributes: true, subtree: true }}))""")
+        assert (lit := lamps_that_look_lit(window)) == [hold], (hold, lit)
+        for filled, force in zip(bars(window), window.texts(".force"), strict=True):
+            expected = min(0.7 * float(force.removesuffix(" N")) ** 0.5, 1)
+            assert abs(filled - expected) < 0.08, (hold, force, filled)
+
+        window.click("Play")
+
+
+def a_pole_that_has_run_down_asks_to_be_turned(window):
+    window.click("Full speed")
+    window.click("Wood, wax, oil")
+    expect_soon(lambda: len(window.texts(".plinth .ready")), 1)
+    window.click("Pause")
+    inks = look(window, """all(".plinth button").map(each => inked(each.getBoundingClientRect()))""")
+    assert inks[2] > 1.5 * inks[3], inks
+
+
 with open_browser() as browser:
     for scheme in ["light", "dark"]:
-        for case in [a_lined_up_race_can_be_read]:
+        for case in [a_lined_up_race_can_be_read, every_word_can_be_read,
+                     the_magnifier_looks_as_it_reads, a_pole_that_has_run_down_asks_to_be_turned]:
             print(scheme, case.__name__, flush=True)
             window = Window(browser)
             window.set_media({"forced-colors": "active", "prefers-color-scheme": scheme})
