@@ -45,3 +45,10 @@
   .box { grid-template-columns: repeat(4, minmax(0, 1fr)) }
   .compartment svg { height: 44px }
 }
+
+/* The look exempts a pressed button from forced colors, so these have to be the system's own. */
+@media (forced-colors: active) {
+  .compartment { color: ButtonText }
+  .compartment[aria-pressed="true"] { background: Highlight; box-shadow: none; color: HighlightText }
+  .compartment small { color: inherit }
+}

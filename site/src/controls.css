@@ -26,6 +26,10 @@
 /* A pole whose birds are all down asks to be turned. */
 .plinth button.ready { background-color: var(--brass); color: var(--ink) }
 
+@media (forced-colors: active) {
+  .plinth button.ready { border: 3px solid Highlight }
+}
+
 .scenes { display: flex; flex-wrap: wrap; width: 100%; height: auto; background: color-mix(in srgb, var(--wall), #8e5a30 14%) }
 .scenes button { flex: 1 1 auto; padding-inline: 6px; white-space: nowrap }
 

@@ -43,3 +43,10 @@
 .beak-line { stroke: var(--muted-foreground); stroke-dasharray: 3 3; vector-effect: non-scaling-stroke }
 polyline { fill: none; stroke: var(--hold); stroke-width: 2.5; stroke-linecap: round; stroke-linejoin: round; vector-effect: non-scaling-stroke }
 .pecks { stroke: var(--foreground); stroke-width: 7; stroke-linecap: round; vector-effect: non-scaling-stroke }
+
+/* Forced colors take away any background that isn't one of the system's own. */
+@media (forced-colors: active) {
+  .lamps li[aria-current="true"]::before { background: CanvasText; outline: 2px solid CanvasText; outline-offset: 1px }
+  .bar { outline: 1px solid CanvasText }
+  .bar div { background: CanvasText }
+}
