@@ -72,3 +72,16 @@ test "the keyboard can hang a bird partway down a pole" {
   tab.press_in("Hang on pole 4", "enter")
   expect (depth(tab, "Hush"), depth(tab, "Ziggy")) == (88.0, 300.0)
 }
+
+test "the hints for Spring and Weight speak of pecking, and fit a phone and a laptop" {
+  tab = open_tab("/")
+  tab.type("Spring", "100")
+  expect tab.texts(css(".dial small"))[..2].all(hint => hint.contains("peck"))
+  for (width, height) in [(320, 568), (1366, 768)] {
+    tab.resize(width, height)
+    (hints, readings) =
+      (tab.bounding_boxes(css(".dial small")), tab.bounding_boxes(css(".dial output")))
+    for i, hint in hints { expect hint.x + hint.width <= readings[i].x }
+    expect not tab.overflows_horizontally(css(".workshop, .dial span, .dial small, html"))
+  }
+}
