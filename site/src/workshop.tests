@@ -1,5 +1,8 @@
 import test_tabs { css, open_tab, wait }
+import ./run { Completion }
 import ./readings { depth }
+import ./timed { Timed }
+import ./toy { Toy }
 
 with test_tabs
 
@@ -83,5 +86,42 @@ test "the hints for Spring and Weight speak of pecking, and fit a phone and a la
       (tab.bounding_boxes(css(".dial small")), tab.bounding_boxes(css(".dial output")))
     for i, hint in hints { expect hint.x + hint.width <= readings[i].x }
     expect not tab.overflows_horizontally(css(".workshop, .dial span, .dial small, html"))
+  }
+}
+
+fn run_with(tuning: Tuning) -> Completion {
+  var alone = Timed(Toy())
+  alone.retune(:ruby, tuning)
+  _ = alone.hang(:ruby, 0, 0)
+  alone.flick(:ruby)
+  while alone.watch(:ruby) is :running(_) { alone.step() }
+  if alone.take_ended()[0].ending is :completed(done) { done } else { panic("it stalled") }
+}
+
+// A hint that doesn't mention pecks will be taken to mean the time down the pole.
+fn bears_out(hint: Str, lower: Completion, higher: Completion) -> Bool {
+  is_faster = if hint.contains("peck") {
+    higher.pecks * lower.hundredths > lower.pecks * higher.hundredths
+  } else {
+    higher.hundredths < lower.hundredths
+  }
+
+  is_faster == (hint.contains("faster") or hint.contains("quicker"))
+}
+
+test "what a hint says of speed is true of each bird, as its dial is turned up" {
+  set_time_limit(120s)
+  hints = open_tab("/").texts(css(".dial small"))
+
+  // Hush comes down without pecking.
+  for name in Name.all.filter(each => each != :hush) {
+    made = name.as_made
+    turns = [
+      (Tuning { ..made, spring: 25 }, Tuning { ..made, spring: 50 }),
+      (Tuning { ..made, weight: 1 }, Tuning { ..made, weight: 5 }),
+    ]
+    for i, (lower, higher) in turns {
+      expect bears_out(hints[i], run_with(lower), run_with(higher))
+    }
   }
 }
