@@ -13,7 +13,7 @@ It's written in Stet, whose pages are experimental. It has only been tried in Ch
 
 - **Click a bird** to flick it. **Drag** one to hang it on a pole, stack it on another or put it in the box. From the keyboard, choose a bird, set "Hang at" to a height, and press a Pole button or Box.
 - **On a touch screen,** a swipe scrolls the page unless it begins on a bird. That takes in the bird's name and the space around its fender, and its compartment in the box.
-- **Tune** the chosen bird's spring, weight and collar gap, even while it's moving. The dials' hints are trends: most birds fall furthest for each peck with a gap near 1.1 mm, and at the ends of a dial some miss pecks or stall.
+- **Tune** the chosen bird's spring, weight and collar gap, even while it's moving. The hints for Spring and Weight are about how fast it pecks, and not how soon it's down. All three are trends: most birds fall furthest for each peck with a gap near 1.1 mm, and at the ends of a dial some miss pecks or stall.
 - **Turn a pole over,** or wax or oil it, with the controls at its foot.
 - **Line up** takes the birds back to the tops of their poles, tuned as they are, to start over.
 - **The magnifier** shows the chosen bird's collar, the forces on it and its last few swings. It's best at 1/32 speed.

@@ -31,7 +31,7 @@ pub view Workshop() {
     </header>
     <Dial
       label="Spring"
-      hint="stiffer is quicker"
+      hint="stiffer pecks faster"
       reading="{@now.spring} mN·m/rad"
       low={20}
       high={100}
@@ -41,7 +41,7 @@ pub view Workshop() {
     />
     <Dial
       label="Weight"
-      hint="heavier is slower"
+      hint="heavier pecks slower"
       reading="+{@now.weight} g"
       low={0}
       high={8}
