@@ -1,20 +1,11 @@
 // How the logbook is saved. Windows that really overlap are in test/windows.py.
 import test_tabs { BrowserTab, css, open_blank_tab, open_tab, wait }
-import ./readings { entries }
+import ./readings { entries, play, records }
 
 with test_tabs
 
 // What the page saved after "A race" and "Wood, wax, oil", before it had a ledger.
 const earlier_logbook: Str = embed "samples/earlier_logbook.json"
-
-fn play(tab: BrowserTab, scene: Str, time: Duration) {
-  tab.set_frame_rate(20)
-  tab.click("Full speed")
-  tab.click(scene)
-  wait(time)
-}
-
-fn records(tab: BrowserTab) -> List<Text> { tab.texts(css(".record h3 + p")) }
 
 fn clear_in(tab: BrowserTab) {
   tab.click("Clear")

@@ -1,7 +1,14 @@
-// What the page tests read off the page.
-import test_tabs { BrowserTab, css }
+// What the page tests read off the page, and how they play a scene.
+import test_tabs { BrowserTab, css, wait }
 
 with test_tabs
+
+pub fn play(tab: BrowserTab, scene: Str, time: Duration) {
+  tab.set_frame_rate(20)
+  tab.click("Full speed")
+  tab.click(scene)
+  wait(time)
+}
 
 // How many millimeters a bird is drawn below the top of its pole's travel of 440.
 pub fn depth(tab: BrowserTab, name: Str) -> F64 {
@@ -46,3 +53,6 @@ pub fn entries(tab: BrowserTab) -> List<Text> {
   for i in 0..lines.size { lines[i].add(": {results[i]}") }
   lines
 }
+
+// The bare, waxed and oiled records.
+pub fn records(tab: BrowserTab) -> List<Text> { tab.texts(css(".record h3 + p")) }

@@ -1,20 +1,10 @@
 import test_tabs { BrowserTab, css, open_blank_tab, open_tab, wait }
 import ./bird { Name }
 import ./logbook { Logbook }
-import ./readings { entries }
+import ./readings { entries, play, records }
 import ./run { Completion }
 
 with test_tabs
-
-fn play(tab: BrowserTab, scene: Str, time: Duration) {
-  tab.set_frame_rate(20)
-  tab.click("Full speed")
-  tab.click(scene)
-  wait(time)
-}
-
-// The bare, waxed and oiled records.
-fn records(tab: BrowserTab) -> List<Text> { tab.texts(css(".record h3 + p")) }
 
 const no_records: List<Text> = ["None yet", "None yet", "None yet"]
 

@@ -1,23 +1,13 @@
 // A bird that's flicked at the top starts from rest. These are the cases that the owner gave.
-import test_tabs { BrowserTab, css, open_tab, wait }
-import ./readings { entries }
+import test_tabs { open_tab, wait }
+import ./readings { entries, play, records }
 
 with test_tabs
 
-fn two_seconds_into_a_race() -> BrowserTab {
-  tab = open_tab("/")
-  tab.set_frame_rate(20)
-  tab.click("Full speed")
-  tab.click("A race")
-  wait(2s)
-  tab
-}
-
-fn bare_record(tab: BrowserTab) -> Text { tab.texts(css(".record h3 + p"))[0] }
-
 test "a double click on Flick all gives the same race as one click" {
   set_time_limit(120s)
-  tab = two_seconds_into_a_race()
+  tab = open_tab("/")
+  play(tab, "A race", 2s)
   tab.click("Line up")
   tab.set_frame_rate(50)
   tab.click("Slow motion")
@@ -33,13 +23,14 @@ test "a double click on Flick all gives the same race as one click" {
     "Ziggy: 7.19 s, 39 pecks, 2nd",
     "Dash: 5.47 s, 32 pecks, 1st",
   ]
-  expect bare_record(tab) == "Dash, 5.47 s, 32 pecks"
+  expect records(tab)[0] == "Dash, 5.47 s, 32 pecks"
 }
 
 test "a bird that's tuned at the top has the same run, however soon it's flicked" {
   set_time_limit(120s)
   (is_paused, delay) = each((false, 200ms), (false, 1s), (false, 5s), (true, 1s))
-  tab = two_seconds_into_a_race()
+  tab = open_tab("/")
+  play(tab, "A race", 2s)
   if is_paused { tab.click("Pause") }
   tab.click("Line up")
   tab.type("Collar gap", "10")
@@ -47,5 +38,5 @@ test "a bird that's tuned at the top has the same run, however soon it's flicked
   tab.click("Flick all")
   wait(5s)
   expect entries(tab) == ["Ziggy: 4.33 s, 21 pecks, 1st"]
-  expect bare_record(tab) == "Ziggy, 4.33 s, 21 pecks"
+  expect records(tab)[0] == "Ziggy, 4.33 s, 21 pecks"
 }
