@@ -39,7 +39,8 @@ Choosing a scene ends a drag, and sets the scene out as usual. If you undo that,
 Line up takes every bird that's on a pole to the top of that pole, whichever way up it is. Birds that share a pole hang fender to fender from the top, in the order that they're in.
 
 - Each hangs at rest, even if it was at the top already, just as if you had hung it there by hand. On bare wood and wax it waits until it's set off.
-- **On oil it doesn't wait.** A collar holds only while friction can jam it, and oil can't hold a bird at rest, so it slides as soon as the clock runs. To race from the top of an oiled pole, pause, press Line up, and then Flick all.
+- **On oil it doesn't wait,** and the pole has no catch. A collar holds only while friction can jam it, and oil can't hold a bird at rest, so it slides as soon as the clock runs. To race from the top of an oiled pole, pause, press Line up, and then Flick all.
+- **A big jump of a dial can set a waiting bird off,** untimed. Pressing Line up after tuning puts that right.
 - It counts as moving those birds. Their runs are scrapped "by moving", their finished stopwatches and places go, and a scene that then replaces them offers an Undo. It starts no run. A stopwatch that already says why its run was scrapped goes on saying so.
 - Tunings, finishes, which way up each pole is, the box, the tape, the logbook, the chosen bird, the speed and Keep turning stay as they were. It neither starts nor ends a pause. Unless the toy is paused, a tape that was wound back returns to the present, as it does when you hang a bird.
 - A bird in your hand is on no pole, so it stays in your hand.
@@ -78,7 +79,7 @@ These were decided here:
 - When a pole is turned over, its birds swivel upright, and the jolt sets them off.
 - A bird that's lifted off can be hung anywhere that there's room, including below one that it was above.
 - A beak can sink 0.05 mm into the wood, and can rattle there when two birds collide in mid-peck. So a contact lasts until the beak has been off the pole for 10 ms of the toy's time. A beak that's knocked back sooner gets no second mark, though it may have bounced most of a millimeter clear.
-- The toy starts at half speed, or paused if the device asks for less motion. A flick, a turn or a scene ends a pause. Only the logbook is saved over a reload.
+- The toy starts at half speed, or paused if the device asks for less motion. A flick, a turn or a scene ends a pause, and so does an Undo. Only the logbook is saved over a reload.
 
 The physics is a simplified model. It treats the swing as small, the collar tilts without inertia, and a beak has no friction. Its numbers are plausible, and weren't measured from a real toy.
 
@@ -196,7 +197,7 @@ These allow for rounding, and some assume speeds up to 100 m/s and swings up to 
 
 ### Everything else
 
-The rest is only tested: that a flicked bird keeps pecking its way down, that each scene does what its story says, and the layout. Nobody has listened to the sound.
+The rest is only tested: that a flicked bird keeps pecking its way down, that each scene does what its story says, that the hints are true, that swipes can reach every control, the layout, and that it can be read in forced colors. Touch has only been emulated. Nobody has listened to the sound.
 
 ## The code
 

@@ -140,3 +140,21 @@ test "on oil a lined-up bird slides untimed, but in a pause it waits and can joi
   wait(5s)
   expect placings(tab).size == 1 and placings(tab)[0].starts_with("Pole 3: 1st")
 }
+
+test "a big jump of a dial sets a waiting bird off untimed, and Line up puts that right" {
+  set_time_limit(120s)
+  tab = playing("A race", 0s)
+  for button in ["Line up", "Choose Pip"] { tab.click(button) }
+  tab.type("Collar gap", "13")
+  wait(2s)
+  expect depth(tab, "Pip") > 10.0 and timer(tab, "Pip") == "Scrapped by moving"
+  tab.click("Line up")
+  wait(2s)
+  expect depth(tab, "Pip") == 0.0
+}
+
+test "an Undo ends a pause" {
+  tab = playing("A race", 0s)
+  for button in ["Pause", "Line up", "Sleepers", "Pause", "Undo"] { tab.click(button) }
+  expect tab.is_visible("Pause") and tab.attribute("A race", "aria-pressed") == "true"
+}
