@@ -161,9 +161,9 @@ These allow for rounding, and some assume speeds up to 100 m/s and swings up to 
 - Otherwise a run ends as soon as its bird is down or has stalled, and no sooner. Its time and pecks are what the clock and its lane gained meanwhile, and its heights are the bird's own. It's marked as shared if its bird ever had company.
 - Each run that ends is set aside for the logbook once, and nothing else is.
 - Adding one run to the logbook puts it on top and raises its count by one. The other entries keep their counts and their order, only a 51st is dropped, and no two are alike.
-- Windows pass runs to the saved logbook in notes. A note adds its runs, unless the logbook remembers having had it or a later Clear has gone in. It remembers every note that it was last given, and at most 200 others.
+- Windows pass runs to the saved logbook in notes. Entering a note adds its runs, unless the logbook remembers that note or a later Clear has gone in. It remembers all the notes that it was last given, and at most 200 others, and being given those again changes no entry.
 
-**Only tested:** that each run that's set aside is put in just one note, that windows take turns and see every note, who is racing, the places, the order of runs that end together, and the wording. The tests have the cases that the owner gave, and compare random play with a plain referee.
+**Only tested:** that each run that's set aside is put in just one note, that windows take turns and enter every note in order, who is racing, the places, the order of runs that end together, and the wording. The tests have the cases that the owner gave, and compare random play with a plain referee.
 
 ### No full run of ten pecks or more since the last Clear is quicker than its finish's record
 
