@@ -97,6 +97,7 @@ def every_run_is_counted_once(browser, seed, most_runs):
     for window in [windows[1], opened(Window(browser))]:
         expect_soon(lambda: window.texts(".runner") == windows[0].texts(".runner"), True)
         assert sorted(window.texts(".runner")) == expected
+        assert window.texts(".toast") == []
 
 
 def what_is_saved_stops_growing(browser, notes_left):
