@@ -100,12 +100,10 @@ def the_magnifier_looks_as_it_reads(window):
 
 
 def a_pole_that_has_run_down_asks_to_be_turned(window):
-    window.click("Full speed")
-    window.click("Wood, wax, oil")
-    expect_soon(lambda: len(window.texts(".plinth .ready")), 1)
-    window.click("Pause")
+    """Ruby waits at the top of the first pole, so a turn leaves her down."""
+    window.run(f"{button('Turn pole 1 over')}.click(); {button('Pause')}.click()")
     inks = look(window, """all(".plinth button").map(each => inked(each.getBoundingClientRect()))""")
-    assert inks[2] > 1.5 * inks[3], inks
+    assert inks[0] > 1.5 * inks[1], inks
 
 
 with open_browser() as browser:
