@@ -69,6 +69,7 @@ A scene drops the runs of the set-up that it replaces, and an Undo resumes them.
 - **Clear** asks first, and then empties entries and records. Runs that are under way go on, and places stay on the poles.
 - Entries and records are saved in the browser, and its windows share them. Each run is counted once, however close together windows finish, and they all show the same order.
 - If the logbook can't be saved, or can't be read back, the page says so once in that visit and works on. What a window couldn't save goes in once it can, unless a Clear has come since.
+- A Clear that couldn't be saved goes in at its window's next save, and takes with it any runs that another window has saved meanwhile.
 - A logbook that an earlier version of the page saved carries over whole, with the first run that's saved. A window that still has that version open has to be reloaded, or its later runs aren't counted.
 
 ### What the brief leaves open
