@@ -1,5 +1,6 @@
 import test_tabs { becomes_true, css, open_blank_tab, open_tab, wait }
-import ./readings { depth, figures }
+import ./helpers/readings { depth, figures }
+import ./helpers/steps { move_birds, paused_tab, play, speed_up, touch_tab }
 
 with test_tabs
 
@@ -111,7 +112,7 @@ test "Line up works from the keyboard, and comes after Turn all" {
 
 test "a scene sets out its own birds and poles, on a fresh tape" {
   tab = open_tab("/")
-  tab.click("Full speed")
+  speed_up(tab, frame_rate: 60)
   wait(5s)
   tab.type("Wind back", "-1000")
   tab.click("Wood, wax, oil")
@@ -141,8 +142,7 @@ test "the offer stands while someone looks through other scenes" {
 }
 
 test "a scene offers back a stack of birds and a waxed pole, though no bird was tuned" {
-  tab = open_tab("/")
-  tab.click("Pause")
+  tab = paused_tab()
   tab.type("Finish of pole 1", "Waxed")
   tab.click("Choose Ziggy")
   tab.click("Hang on pole 1")
@@ -186,29 +186,21 @@ test "the sound is off until it's asked for, and the toy runs on while it plays"
 
 test "a sleeping bird asks for a flick, but not once it has nowhere to go" {
   tab = open_tab("/")
-  tab.set_frame_rate(20)
   expect tab.texts(css(".invitation")) == ["Flick me"] and tab.count(css("#pole-1 .eyelid")) == 1
   tab.click("Flick Ruby")
   expect tab.count(css(".invitation, .eyelid")) == 0
-  tab.click("Full speed")
+  speed_up(tab)
   wait(25s)
   expect tab.count(css(".invitation")) == 0 and tab.count(css("#pole-1 .eyelid")) == 1
 }
 
 test "the stage says what to do when every bird is down, or when there are none" {
   tab = open_tab("/")
-  tab.set_frame_rate(20)
-  tab.click("Full speed")
-  tab.click("Wood, wax, oil")
-  wait(5s)
+  play(tab, "Wood, wax, oil", 5s)
   expect not tab.has_text(css(".stage"), "All down.")
   wait(7s)
   expect tab.has_text(css(".stage"), "All down.")
-  for name in ["Ruby", "Pip", "Olive"] {
-    tab.click("Choose {name}")
-    tab.click("Put in the box")
-  }
-
+  move_birds(tab, ["Ruby", "Pip", "Olive"], "Put in the box")
   expect tab.is_visible("Drag a bird from the box onto a pole.")
   tab.click("Flick all")
   tab.click("Turn all")
@@ -231,9 +223,7 @@ test "the page fits a phone, a tablet and a small laptop" {
 test "Line up is beside Flick all on any screen, and a laptop's toolbar is one row" {
   set_time_limit(120s)
   has_touch = each(false, true)
-  tab = open_blank_tab()
-  if has_touch { tab.add_touch_screen() }
-  tab.visit("/")
+  tab = if has_touch { touch_tab() } else { open_tab("/") }
   for (width, height) in [(340, 700), (390, 800), (768, 800), (1366, 768), (1440, 880)] {
     tab.resize(width, height)
     row = tab.bounding_box("Flick all").y

@@ -1,5 +1,5 @@
 import test_tabs { BrowserTab, css, open_tab }
-import ./readings { depth }
+import ./helpers/readings { depth }
 
 with test_tabs
 

@@ -1,35 +1,12 @@
-import test_tabs { BrowserTab, css, open_blank_tab, open_tab, wait }
+import test_tabs { BrowserTab, css, open_tab, wait }
 import ./bird { Name }
-import ./readings { depth, figures }
+import ./helpers/readings { depth, figures }
+import ./helpers/steps { carry, move_birds, paused_tab, play, point, speed_up, touch_tab }
 import ./scenes { Scene }
 
 with test_tabs
 
 const stage = "#poles"
-
-fn paused_tab() -> BrowserTab {
-  tab = open_tab("/")
-  tab.click("Pause")
-  tab
-}
-
-fn full_speed_tab() -> BrowserTab {
-  tab = open_tab("/")
-  tab.click("Full speed")
-  tab
-}
-
-// In the stage's own units, the poles are 150 apart and a depth of 0 is 78 from the top.
-fn point(pole: Int, millimeters: F64) -> (F64, F64) {
-  (150.0 * F64(pole) - 75.0, 78.0 + millimeters)
-}
-
-fn carry(tab: BrowserTab, from: Str, pole: Int, millimeters: F64) {
-  tab.hover(from)
-  tab.pointer_down()
-  (x, y) = point(pole, millimeters)
-  tab.point_at(css(stage), x, y)
-}
 
 test "a bird that's dragged from the box hangs where it's dropped, and waits for a flick" {
   tab = open_tab("/")
@@ -79,9 +56,7 @@ test "Escape ends a carry, and letting go then does nothing" {
 
 test "a finger carries a bird too, and a touch that's interrupted leaves it where it was" {
   is_interrupted = each(false, true)
-  tab = open_blank_tab()
-  tab.add_touch_screen()
-  tab.visit("/")
+  tab = touch_tab()
   tab.finger_down("Choose Hush", 30.0, 30.0)
   (x, y) = point(1, 300.0)
   tab.finger_move(css(stage), x, y)
@@ -91,9 +66,7 @@ test "a finger carries a bird too, and a touch that's interrupted leaves it wher
 }
 
 test "a second finger doesn't steal or drop the bird that the first is carrying" {
-  tab = open_blank_tab()
-  tab.add_touch_screen()
-  tab.visit("/")
+  tab = touch_tab()
   tab.finger_down("Choose Hush", 30.0, 30.0)
   (x, y) = point(1, 300.0)
   tab.finger_move(css(stage), x, y)
@@ -105,7 +78,8 @@ test "a second finger doesn't steal or drop the bird that the first is carrying"
 }
 
 test "a held bird is off its pole and makes no mark, while the others peck on" {
-  tab = full_speed_tab()
+  tab = open_tab("/")
+  speed_up(tab, frame_rate: 60)
   wait(500ms)
   expect tab.count(css("#pole-4 .dent")) == 1
   carry(tab, "Flick Olive", 1, 300.0)
@@ -116,7 +90,8 @@ test "a held bird is off its pole and makes no mark, while the others peck on" {
 }
 
 test "a held bird doesn't stop the one that was above it" {
-  tab = full_speed_tab()
+  tab = open_tab("/")
+  speed_up(tab, frame_rate: 60)
   tab.click("Sleepers")
   carry(tab, "Flick Tock", 2, 400.0)
   wait(5s)
@@ -154,9 +129,7 @@ test "whatever is done while a bird is held, the page goes on as it does with th
   scene = Scene.all[Int(name) % Scene.all.size]
   (holding, boxing) = (open_tab("/"), open_tab("/"))
   for tab in [holding, boxing] {
-    tab.set_frame_rate(20)
-    tab.click("Full speed")
-    tab.click(scene.title)
+    play(tab, scene.title)
     tab.click("Choose {name.label}")
   }
 
@@ -224,7 +197,8 @@ fn is_asleep(tab: BrowserTab, name: Str) -> Bool {
 }
 
 test "a bird whose place has been taken goes back to the nearest free one" {
-  tab = full_speed_tab()
+  tab = open_tab("/")
+  speed_up(tab, frame_rate: 60)
   carry(tab, "Flick Bruno", 4, 300.0)
   while depth(tab, "Dash") < 150.0 { wait(50ms) }
   tab.press("escape")
@@ -234,16 +208,14 @@ test "a bird whose place has been taken goes back to the nearest free one" {
 
 // Ruby is at the top of pole 1 already, so Ziggy ends up lowest.
 fn fill_first_pole(tab: BrowserTab) {
-  for name in ["Pip", "Bruno", "Dash", "Hush", "Ziggy"] {
-    tab.click("Choose {name}")
-    tab.click("Hang on pole 1")
-  }
+  move_birds(tab, ["Pip", "Bruno", "Dash", "Hush", "Ziggy"], "Hang on pole 1")
 }
 
 const gone_in_the_box = "Pole 1 has no free place now, so Ziggy has gone in the box."
 
 test "a bird whose pole has no free place goes in the box, with a reason" {
-  tab = full_speed_tab()
+  tab = open_tab("/")
+  speed_up(tab, frame_rate: 60)
   fill_first_pole(tab)
   tab.type("Finish of pole 1", "Oiled")
   carry(tab, "Flick Ziggy", 4, 300.0)
@@ -254,7 +226,8 @@ test "a bird whose pole has no free place goes in the box, with a reason" {
 }
 
 test "a bird goes back to the top of its pole once the others are piled on the stand" {
-  tab = full_speed_tab()
+  tab = open_tab("/")
+  speed_up(tab, frame_rate: 60)
   fill_first_pole(tab)
   tab.type("Finish of pole 1", "Oiled")
   carry(tab, "Flick Ziggy", 4, 300.0)
@@ -274,7 +247,8 @@ test "a bird that's dropped on a full pole goes back to its own" {
 }
 
 test "a press that keeps still leaves the bird on its pole, and flicks it" {
-  tab = full_speed_tab()
+  tab = open_tab("/")
+  speed_up(tab, frame_rate: 60)
   tab.hover("Flick Ruby")
   tab.pointer_down()
   for _ in 0..4 {
@@ -288,7 +262,8 @@ test "a press that keeps still leaves the bird on its pole, and flicks it" {
 }
 
 test "choosing a scene ends a carry, and letting go then does nothing" {
-  tab = full_speed_tab()
+  tab = open_tab("/")
+  speed_up(tab, frame_rate: 60)
   carry(tab, "Flick Olive", 3, 300.0)
   tab.press_in("A race", "enter")
   expect tab.count(css(".carried, .landing")) == 0
@@ -323,9 +298,7 @@ test "a Pole button takes a bird out of the hand, and letting go then does nothi
 
 test "a finger carries a bird off a pole, and a touch that's interrupted puts it back" {
   is_interrupted = each(false, true)
-  tab = open_blank_tab()
-  tab.add_touch_screen()
-  tab.visit("/")
+  tab = touch_tab()
   (from, to) = (point(1, 0.0), point(4, 300.0))
   tab.finger_down(css(stage), from.0, from.1)
   tab.finger_move(css(stage), to.0, to.1)
@@ -384,16 +357,9 @@ test "however the stage moves under a still pointer, the outline stays under it,
   expect depth(tab, "Ruby").is_near(under_pointer, 1.5)
 }
 
-fn touch_tab() -> BrowserTab {
-  tab = open_blank_tab()
-  tab.add_touch_screen()
-  tab.visit("/")
-  tab.click("Pause")
-  tab
-}
-
 test "a stray touch that's interrupted doesn't drop the bird that the mouse is carrying" {
   tab = touch_tab()
+  tab.click("Pause")
   carry(tab, "Flick Ruby", 4, 300.0)
   tab.finger_down(css("h1"), 5.0, 5.0)
   tab.cancel_touch()
@@ -418,6 +384,7 @@ test "whatever else happens after a press, a bird is held only until its pointer
   set_time_limit(120s)
   (distraction, is_moved_first) = (each(Distraction.all), each(false, true))
   tab = touch_tab()
+  tab.click("Pause")
   tab.resize(1280, 2000)
   tab.click("Choose Ruby")
   tab.hover("Flick Ruby")

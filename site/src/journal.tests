@@ -1,16 +1,12 @@
 // How the logbook is saved. Windows that really overlap are in test/windows.py.
 import test_tabs { BrowserTab, css, open_blank_tab, open_tab, wait }
-import ./readings { entries, play, records }
+import ./helpers/readings { entries, records }
+import ./helpers/steps { clear_logbook, play }
 
 with test_tabs
 
 // What the page saved after "A race" and "Wood, wax, oil", before it had a ledger.
 const earlier_logbook: Str = embed "samples/earlier_logbook.json"
-
-fn clear_in(tab: BrowserTab) {
-  tab.click("Clear")
-  tab.click("Clear it")
-}
 
 fn upgraded_tab() -> BrowserTab {
   tab = open_blank_tab()
@@ -37,7 +33,7 @@ test "an earlier logbook carries over whole and just once, until it's cleared" {
     tab.reload()
   }
 
-  clear_in(tab)
+  clear_logbook(tab)
   tab.reload()
   expect entries(tab).is_empty() and records(tab) == ["None yet"; 3]
 }
@@ -50,7 +46,7 @@ test "an earlier logbook is kept until it has been carried over, or cleared" {
   tab.set_storage_full(false)
   tab.reload()
   expect entries(tab).size == 6
-  clear_in(tab)
+  clear_logbook(tab)
   tab.reload()
   expect entries(tab).is_empty() and tab.stored_keys(:local).is_empty()
 }
@@ -74,7 +70,7 @@ test "a Clear takes the runs that another tab couldn't save" {
   play(racing, "A race", 6s)
   expect entries(racing).size == 1 and entries(clearing).is_empty()
   racing.set_storage_full(false)
-  clear_in(clearing)
+  clear_logbook(clearing)
   wait(2s)
   for tab in [racing, clearing] { expect entries(tab) == ["Ziggy: 7.19 s, 39 pecks, 2nd"] }
 }

@@ -1,17 +1,9 @@
 // What Line up does on the page, beginning with the cases that the owner gave.
 import test_tabs { BrowserTab, css, open_tab, wait }
-import ./readings { depth, entries, figures, placings, timer }
+import ./helpers/readings { depth, entries, figures, placings, timer }
+import ./helpers/steps { play }
 
 with test_tabs
-
-fn playing(scene: Str, time: Duration) -> BrowserTab {
-  tab = open_tab("/")
-  tab.set_frame_rate(20)
-  tab.click("Full speed")
-  tab.click(scene)
-  wait(time)
-  tab
-}
 
 fn depths(tab: BrowserTab, names: [Text]) -> List<F64> { names.map(name => depth(tab, name)) }
 
@@ -19,7 +11,8 @@ const racers: List<Text> = ["Pip", "Bruno", "Dash", "Ziggy"]
 
 test "a finished race that's lined up waits, and then comes out the same" {
   set_time_limit(120s)
-  tab = playing("A race", 20s)
+  tab = open_tab("/")
+  play(tab, "A race", 20s)
   expect placings(tab).size == 4
   tab.click("Line up")
   expect depths(tab, racers) == [0.0; 4] and placings(tab).is_empty()
@@ -39,7 +32,8 @@ test "a finished race that's lined up waits, and then comes out the same" {
 
 test "lining up in mid-race scraps the runs that are under way" {
   set_time_limit(120s)
-  tab = playing("A race", 6s)
+  tab = open_tab("/")
+  play(tab, "A race", 6s)
   tab.click("Line up")
   wait(3s)
   for name in ["Pip", "Bruno", "Ziggy"] { expect timer(tab, name) == "Scrapped by moving" }
@@ -48,7 +42,8 @@ test "lining up in mid-race scraps the runs that are under way" {
 
 test "a race starts over with a bird's new tuning" {
   set_time_limit(120s)
-  tab = playing("A race", 2s)
+  tab = open_tab("/")
+  play(tab, "A race", 2s)
   tab.click("Choose Dash")
   tab.type("Weight", "1")
   tab.click("Line up")
@@ -65,7 +60,8 @@ test "a race starts over with a bird's new tuning" {
 
 test "a pause outlasts Line up, and a bird that's then flicked alone isn't racing" {
   set_time_limit(120s)
-  tab = playing("A race", 2s)
+  tab = open_tab("/")
+  play(tab, "A race", 2s)
   tab.click("Pause")
   tab.click("Line up")
   expect depths(tab, racers) == [0.0; 4] and tab.is_visible("Play")
@@ -77,7 +73,8 @@ test "a pause outlasts Line up, and a bird that's then flicked alone isn't racin
 
 test "a queue lines up fender to fender, and the box keeps its birds" {
   set_time_limit(120s)
-  tab = playing("Traffic jam", 1m)
+  tab = open_tab("/")
+  play(tab, "Traffic jam", 1m)
   expect tab.has_text(css(".stage"), "All down.")
   tab.click("Line up")
   expect tab.texts(css("#pole-2 .name")) == ["Dash", "Pip", "Ruby", "Hush"]
@@ -87,7 +84,8 @@ test "a queue lines up fender to fender, and the box keeps its birds" {
 
 test "of the birds that are lined up, only those with a pole to themselves race" {
   set_time_limit(120s)
-  tab = playing("Catching up", 2s)
+  tab = open_tab("/")
+  play(tab, "Catching up", 2s)
   tab.click("Line up")
   tab.click("Flick all")
   wait(13s)
@@ -104,7 +102,8 @@ test "of the birds that are lined up, only those with a pole to themselves race"
 
 test "an Undo brings back birds as they were lined up, on the finishes that they had" {
   set_time_limit(120s)
-  tab = playing("Sleepers", 15s)
+  tab = open_tab("/")
+  play(tab, "Sleepers", 15s)
   tab.click("Line up")
   for _ in 0..2 {
     wait(2s)
@@ -118,7 +117,8 @@ test "an Undo brings back birds as they were lined up, on the finishes that they
 
 test "the chosen bird, the speed and Keep turning stay, and no lined-up pole is turned" {
   set_time_limit(120s)
-  tab = playing("A race", 6s)
+  tab = open_tab("/")
+  play(tab, "A race", 6s)
   for button in ["Choose Hush", "Slow motion", "Keep turning", "Line up"] { tab.click(button) }
   wait(1m)
   expect depths(tab, racers) == [0.0; 4] and tab.count(css(".turned")) == 0
@@ -128,7 +128,8 @@ test "the chosen bird, the speed and Keep turning stay, and no lined-up pole is 
 
 test "on oil a lined-up bird slides untimed, but in a pause it waits and can join a race" {
   set_time_limit(120s)
-  tab = playing("Wood, wax, oil", 2s)
+  tab = open_tab("/")
+  play(tab, "Wood, wax, oil", 2s)
   tab.click("Line up")
   wait(3s)
   expect depths(tab, ["Ruby", "Pip"]) == [0.0; 2] and depth(tab, "Olive") > 439.0
@@ -143,7 +144,8 @@ test "on oil a lined-up bird slides untimed, but in a pause it waits and can joi
 
 test "a big jump of a dial sets a waiting bird off untimed, and Line up puts that right" {
   set_time_limit(120s)
-  tab = playing("A race", 0s)
+  tab = open_tab("/")
+  play(tab, "A race")
   for button in ["Line up", "Choose Pip"] { tab.click(button) }
   tab.type("Collar gap", "13")
   wait(2s)
@@ -154,7 +156,8 @@ test "a big jump of a dial sets a waiting bird off untimed, and Line up puts tha
 }
 
 test "an Undo ends a pause" {
-  tab = playing("A race", 0s)
+  tab = open_tab("/")
+  play(tab, "A race")
   for button in ["Pause", "Line up", "Sleepers", "Pause", "Undo"] { tab.click(button) }
   expect tab.is_visible("Pause") and tab.attribute("A race", "aria-pressed") == "true"
 }

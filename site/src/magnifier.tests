@@ -1,5 +1,6 @@
 import test_tabs { BrowserTab, css, open_tab, wait }
-import ./readings { depth, lit_lamp, number, places_in }
+import ./helpers/readings { depth, lit_lamp, number, places_in }
+import ./helpers/steps { play }
 
 with test_tabs
 
@@ -95,9 +96,7 @@ test "the chart has a dot for each peck, and none for Hush's near misses" {
 
 test "a bird that oil has let slide to the stand is said to be resting there" {
   tab = open_tab("/")
-  tab.set_frame_rate(20)
-  tab.click("Full speed")
-  tab.click("Wood, wax, oil")
+  play(tab, "Wood, wax, oil")
   tab.click("Choose Olive")
   wait(8s)
   expect depth(tab, "Olive") == 440.0 and lit_lamp(tab) == "Resting"

@@ -1,7 +1,8 @@
 import test_tabs { BrowserTab, css, open_blank_tab, open_tab, wait }
 import ./bird { Name }
+import ./helpers/readings { entries, records }
+import ./helpers/steps { clear_logbook, move_birds, play, speed_up }
 import ./logbook { Logbook }
-import ./readings { entries, play, records }
 import ./run { Completion }
 
 with test_tabs
@@ -76,7 +77,7 @@ test "entries and records outlast a scene and a reload" {
 test "an Undo resumes the runs of the set-up that it brings back" {
   set_time_limit(120s)
   tab = open_tab("/")
-  play(tab, "A race", 0s)
+  play(tab, "A race")
   tab.click("Choose Ruby")
   tab.type("Weight", "4")
   wait(2s)
@@ -94,7 +95,7 @@ test "an Undo resumes the runs of the set-up that it brings back" {
 test "two tabs that run at once lose none of each other's runs" {
   set_time_limit(120s)
   tabs = [open_tab("/"), open_tab("/")]
-  for tab in tabs { play(tab, "Wood, wax, oil", 0s) }
+  for tab in tabs { play(tab, "Wood, wax, oil") }
   wait(11s)
   for tab in tabs { expect tab.texts(css(".runner")) == ["Ruby ×2", "Pip ×2"] }
 }
@@ -191,8 +192,7 @@ test "Clear works though nothing can be saved" {
   tab = open_tab("/")
   play(tab, "Wood, wax, oil", 7s)
   tab.set_storage_full(true)
-  tab.click("Clear")
-  tab.click("Clear it")
+  clear_logbook(tab)
   wait(4s)
   expect entries(tab) == finishes_entries[..1] and records(tab)[1] == "None yet"
 }
@@ -200,13 +200,8 @@ test "Clear works though nothing can be saved" {
 // Ruby is left as the chosen bird.
 fn empty_poles() -> BrowserTab {
   tab = open_tab("/")
-  tab.set_frame_rate(20)
-  tab.click("Full speed")
-  for name in ["Pip", "Bruno", "Dash", "Olive", "Tock", "Ruby"] {
-    tab.click("Choose {name}")
-    tab.click("Put in the box")
-  }
-
+  speed_up(tab)
+  move_birds(tab, ["Pip", "Bruno", "Dash", "Olive", "Tock", "Ruby"], "Put in the box")
   tab
 }
 
@@ -253,11 +248,7 @@ test "a dead heat shares first place, and the record goes to the first pole" {
 test "a run that's ended by a bird hung beneath it is logged, even in a pause" {
   tab = empty_poles()
   tab.type("Hang at", "440")
-  for name in ["Tock", "Ruby"] {
-    tab.click("Choose {name}")
-    tab.click("Hang on pole 1")
-  }
-
+  move_birds(tab, ["Tock", "Ruby"], "Hang on pole 1")
   tab.click("Choose Tock")
   tab.click("Put in the box")
   tab.click("Flick all")

@@ -1,6 +1,7 @@
 // A bird that's flicked at the top starts from rest. These are the cases that the owner gave.
 import test_tabs { open_tab, wait }
-import ./readings { entries, play, records }
+import ./helpers/readings { entries, records }
+import ./helpers/steps { play, speed_up }
 
 with test_tabs
 
@@ -14,8 +15,7 @@ test "a double click on Flick all gives the same race as one click" {
   tab.click("Flick all")
   wait(each(25ms, 35ms, 55ms) * 8)
   tab.click("Flick all")
-  tab.set_frame_rate(20)
-  tab.click("Full speed")
+  speed_up(tab)
   wait(16s)
   expect entries(tab) == [
     "Bruno: 15.00 s, 68 pecks, 4th",

@@ -1,6 +1,7 @@
 // What a finger does on a phone: it scrolls the page, unless it begins on a bird.
-import test_tabs { BoundingBox, BrowserTab, css, open_blank_tab, wait }
-import ./readings { depth, timer }
+import test_tabs { BoundingBox, BrowserTab, css, wait }
+import ./helpers/readings { depth, timer }
+import ./helpers/steps { touch_tab }
 
 with test_tabs
 
@@ -8,10 +9,7 @@ const page = css("main")
 const stage = css("#poles")
 
 fn paused_phone(width: Int, height: Int, scene: Str) -> BrowserTab {
-  tab = open_blank_tab()
-  tab.add_touch_screen()
-  tab.resize(width, height)
-  tab.visit("/")
+  tab = touch_tab(width: width, height: height)
   tab.click(scene)
   tab.click("Pause")
   tab

@@ -1,5 +1,6 @@
 import test_tabs { BrowserTab, css, open_tab, wait }
-import ./readings { depth, figures, marks }
+import ./helpers/readings { depth, figures, marks }
+import ./helpers/steps { speed_up }
 
 with test_tabs
 
@@ -32,7 +33,7 @@ test "a mark appears each time that the drawn beak comes to the pole, and at no 
 
 test "the figures agree with the spacing of the marks and with how far the bird is drawn to fall" {
   tab = open_tab("/")
-  tab.click("Full speed")
+  speed_up(tab, frame_rate: 60)
   wait(3s)
   before = depth(tab, "Olive")
 
@@ -81,7 +82,7 @@ test "a bird keeps its marks when it's flicked, tuned, moved, refinished or turn
 
 test "winding back pauses the toy and shows the tape as it was, until Play" {
   tab = open_tab("/")
-  tab.click("Full speed")
+  speed_up(tab, frame_rate: 60)
   wait(7s)
   now = figures(tab, "Olive")[0].to_int() else 0
   tab.type("Wind back", "-4400")
@@ -96,8 +97,7 @@ test "winding back pauses the toy and shows the tape as it was, until Play" {
 
 test "the last marks stay in view when every bird is down, and winding back finds their rhythm" {
   tab = open_tab("/")
-  tab.set_frame_rate(20)
-  tab.click("Full speed")
+  speed_up(tab)
   wait(25s)
   expect depth(tab, "Tock") > 439.0 and marks(tab, "Tock").size > 10
   expect figures(tab, "Tock")[1] == "–"

@@ -1,18 +1,12 @@
-import test_tabs { BrowserTab, css, open_tab, wait }
-import ./readings { placings, timer }
+import test_tabs { css, open_tab, wait }
+import ./helpers/readings { placings, timer }
+import ./helpers/steps { carry, play }
 
 with test_tabs
 
-fn race() -> BrowserTab {
-  tab = open_tab("/")
-  tab.set_frame_rate(20)
-  tab.click("Full speed")
-  tab.click("A race")
-  tab
-}
-
 test "a stopwatch counts the toy's seconds, and stands still in a pause" {
-  tab = race()
+  tab = open_tab("/")
+  play(tab, "A race")
   tab.click("Half speed")
   wait(2s)
   tab.click("Pause")
@@ -24,8 +18,8 @@ test "a stopwatch counts the toy's seconds, and stands still in a pause" {
 
 test "retuning scraps a run, and the other racers move up" {
   set_time_limit(120s)
-  tab = race()
-  wait(2s)
+  tab = open_tab("/")
+  play(tab, "A race", 2s)
   tab.click("Choose Dash")
   tab.type("Weight", "1")
   expect timer(tab, "Dash") == "Scrapped by retuning" and placings(tab).is_empty()
@@ -40,11 +34,9 @@ test "retuning scraps a run, and the other racers move up" {
 
 test "picking a racer up scraps its run, though Escape puts it back" {
   set_time_limit(120s)
-  tab = race()
-  wait(2s)
-  tab.hover("Flick Dash")
-  tab.pointer_down()
-  tab.point_at(css("#poles"), 100.0, 400.0)
+  tab = open_tab("/")
+  play(tab, "A race", 2s)
+  carry(tab, "Flick Dash", 1, 322.0)
   tab.press("escape")
   tab.pointer_up()
   wait(14s)
@@ -60,14 +52,15 @@ test "the page says what scrapped a run" {
     ("Flick", "0.00 s restarted by a flick"),
     ("Turn pole 4 over", "0.00 s restarted by a turn"),
   )
-  tab = race()
-  wait(500ms)
+  tab = open_tab("/")
+  play(tab, "A race", 500ms)
   if control == "Finish of pole 4" { tab.type(control, "Waxed") } else { tab.click(control) }
   expect timer(tab, "Ziggy") == said and timer(tab, "Dash").ends_with("running")
 }
 
 test "Keep turning starts a run" {
-  tab = race()
+  tab = open_tab("/")
+  play(tab, "A race")
   tab.click("Choose Dash")
   tab.type("Hang at", "440")
   tab.click("Hang on pole 3")
@@ -77,7 +70,8 @@ test "Keep turning starts a run" {
 }
 
 test "on a phone or a laptop, a stopwatch stays within its compartment" {
-  tab = race()
+  tab = open_tab("/")
+  play(tab, "A race")
   tab.type("Finish of pole 1", "Waxed")
   tab.click("Flick")
   for width in [340, 390, 768, 1070, 1280] {

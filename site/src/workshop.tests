@@ -1,6 +1,7 @@
 import test_tabs { css, open_tab, wait }
+import ./helpers/readings { depth }
+import ./helpers/steps { move_birds, paused_tab }
 import ./run { Completion }
-import ./readings { depth }
 import ./timed { Timed }
 import ./toy { Toy }
 
@@ -56,18 +57,13 @@ test "a bird from the box hangs as high as there's room, and can be put back" {
 
 test "a seventh bird is refused with a reason, and stays where it was" {
   tab = open_tab("/")
-  for name in ["Pip", "Bruno", "Dash", "Hush", "Ziggy", "Olive"] {
-    tab.click("Choose {name}")
-    tab.click("Hang on pole 1")
-  }
-
+  move_birds(tab, ["Pip", "Bruno", "Dash", "Hush", "Ziggy", "Olive"], "Hang on pole 1")
   expect tab.is_visible("Pole 1 has no gap that's big enough for Olive.")
   expect tab.count(css("#pole-1 .rider")) == 6 and tab.has_text("Choose Olive", "Pole 4")
 }
 
 test "the keyboard can hang a bird partway down a pole" {
-  tab = open_tab("/")
-  tab.click("Pause")
+  tab = paused_tab()
   tab.press_in("Choose Hush", "enter")
   tab.press_in("Hang on pole 4", "enter")
   tab.press_in("Choose Ziggy", "enter")

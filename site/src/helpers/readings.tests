@@ -1,14 +1,7 @@
-// What the page tests read off the page, and how they play a scene.
-import test_tabs { BrowserTab, css, wait }
+// What the page tests read off the page.
+import test_tabs { BrowserTab, css }
 
 with test_tabs
-
-pub fn play(tab: BrowserTab, scene: Str, time: Duration) {
-  tab.set_frame_rate(20)
-  tab.click("Full speed")
-  tab.click(scene)
-  wait(time)
-}
 
 // How many millimeters a bird is drawn below the top of its pole's travel of 440.
 pub fn depth(tab: BrowserTab, name: Str) -> F64 {
