@@ -1,7 +1,7 @@
 import ./body { Motion, ticks_a_second }
 
-// Runs a bird on an endless pole of bare wood, and returns its lean after each tick.
-fn run(edit bird: Bird, ticks: Int) -> List<F64> {
+// Steps a bird on an endless pole of bare wood, and returns its lean after each tick.
+fn step_ticks(edit bird: Bird, ticks: Int) -> List<F64> {
   var leans = List<F64>()
   for tick in 1..=ticks {
     bird.advance(tick, 0)
@@ -16,7 +16,7 @@ test "the marks are at just the ticks when the beak reached the pole" (tuning: T
   var bird = Bird(:ruby)
   bird.retune(tuning)
   bird.flick()
-  leans = run(edit bird, ticks_a_second)
+  leans = step_ticks(edit bird, ticks_a_second)
 
   var arrivals = List<Int>()
   for i in 1..leans.size {
@@ -59,7 +59,7 @@ test "every bird keeps pecking as it's made, except Hush, who needs a flick for 
   for name in Name.all {
     var bird = Bird(name)
     bird.flick()
-    _ = run(edit bird, 5 * ticks_a_second)
+    _ = step_ticks(edit bird, 5 * ticks_a_second)
     late_pecks = bird.tape.between(4 * ticks_a_second, 5 * ticks_a_second).size
     expect if name == :hush { bird.tape.total == 1 } else { 4 <= late_pecks <= 8 }
   }

@@ -1,7 +1,7 @@
 const plain = Tuning { spring: 40, weight: 3, gap: 8 }
 
-// Runs a body on an endless pole, and returns how many meters it fell.
-fn run(edit body: Body, finish: Finish, ticks: Int) -> F64 {
+// Steps a body on an endless pole, and returns how many meters it fell.
+fn step_ticks(edit body: Body, finish: Finish, ticks: Int) -> F64 {
   var fallen = 0.0
   for _ in 0..ticks {
     fallen += body.motion.speed * tick_seconds
@@ -25,7 +25,7 @@ fn energy(body: Body, fallen: F64) -> F64 {
 test "a bird that's left alone hangs where it is, unless the pole is oiled" (tuning: Tuning) {
   for finish in Finish.all {
     var body = Body(tuning)
-    fallen = run(edit body, finish, 400)
+    fallen = step_ticks(edit body, finish, 400)
     expect body.collar(finish).is_jammed() == (finish != :oiled)
     expect if finish == :oiled { fallen > 0.005 } else { fallen == 0.0 }
   }
@@ -33,19 +33,19 @@ test "a bird that's left alone hangs where it is, unless the pole is oiled" (tun
 
 test "a bird whose collar is straight falls as a stone does" {
   var body = Body { ..Body(plain), lean: 0.0 }
-  expect run(edit body, :bare, 1000).is_near(9.81 * 0.5 * 0.5 / 2.0, 0.002)
+  expect step_ticks(edit body, :bare, 1000).is_near(9.81 * 0.5 * 0.5 / 2.0, 0.002)
 }
 
 test "a flicked bird keeps itself rocking by falling" {
   var body = Body(plain)
   body.flick()
-  _ = run(edit body, :bare, 10 * ticks_a_second)
-  expect 0.03 < run(edit body, :bare, ticks_a_second) < 0.08
+  _ = step_ticks(edit body, :bare, 10 * ticks_a_second)
+  expect 0.03 < step_ticks(edit body, :bare, ticks_a_second) < 0.08
 }
 
 test "a bird that's barely touched never frees its collar, and comes to rest" {
   var body = Body { ..Body(plain), motion: Motion { swing: 1.0 } }
-  expect run(edit body, :bare, 3 * ticks_a_second) == 0.0
+  expect step_ticks(edit body, :bare, 3 * ticks_a_second) == 0.0
   expect body.motion.swing.abs() < 0.01 and body.lean.is_near(Body(plain).lean, 0.001)
 }
 
@@ -54,7 +54,7 @@ test "all of a bird's energy comes from the flick and the fall" (tuning: Tuning,
   body.flick()
   at_start = energy(body, 0.0)
   for _ in 0..10 {
-    fallen += run(edit body, finish, 200)
+    fallen += step_ticks(edit body, finish, 200)
     expect energy(body, fallen) < at_start
     expect deepest_lean <= body.lean <= tail_lean
   }
@@ -73,7 +73,7 @@ test "a pecking bird is never taken to be asleep, even at the end of a swing" {
   expect body.is_asleep()
   body.flick()
   for _ in 0..2 * ticks_a_second {
-    _ = run(edit body, :bare, 1)
+    _ = step_ticks(edit body, :bare, 1)
     expect not body.is_asleep()
   }
 }

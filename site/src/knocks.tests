@@ -1,4 +1,5 @@
 import ./bird { Name }
+import ./helpers/ticking { step_ticks }
 import ./scenes { Scene }
 
 test "however the ticks fall into frames, each mark is heard once, at its own time and note" {
@@ -6,7 +7,7 @@ test "however the ticks fall into frames, each mark is heard once, at its own ti
   var raced = Scene.race.set_up().toy, heard = List<(Int, F64, F64)>()
   while raced.tick < 2100 {
     before = raced.tick
-    for _ in 0..frame { raced.step() }
+    step_ticks(edit raced, frame)
     for knock in since(raced, before) {
       heard.push((before + (knock.delay * 2000.0).round().to_int_clamped(), knock.pitch, knock.pan))
     }

@@ -1,4 +1,5 @@
 import ./bird { Name }
+import ./body { ticks_a_second }
 
 // A pole with birds hung as near as they'll go to these depths, in millimeters.
 fn pole_with(birds: [(Name, Int)]) -> Pole {
@@ -51,14 +52,14 @@ test "a pole has run down when all of its birds are piled on the stand" {
   expect not pole_with(Name.all.map(name => (name, 0))).has_run_down()
 }
 
-fn run(edit pole: Pole, seconds: Int) {
-  for tick in 1..=seconds * body.ticks_a_second { pole.step(tick) }
+fn step_ticks(edit pole: Pole, ticks: Int) {
+  for tick in 1..=ticks { pole.step(tick) }
 }
 
 test "a flicked bird pecks its way to the stand, and comes to rest there" {
   var pole = pole_with([(:ruby, 0)])
   pole.flick(0)
-  run(edit pole, 20)
+  step_ticks(edit pole, 20 * ticks_a_second)
   Rider { bird, depth } = pole.riders[0]
   expect travel - depth < millimeter / 10 and bird.body.motion.swing.abs() < 0.01
   expect 50 <= bird.tape.total <= 60
@@ -68,7 +69,7 @@ test "a quick bird catches a slow one, and then they come down together" {
   var pole = pole_with([(:dash, 0), (:bruno, 150)])
   pole.flick(0)
   pole.flick(1)
-  run(edit pole, 4)
+  step_ticks(edit pole, 4 * ticks_a_second)
   expect pole.room_above(1) < 10 * millimeter
 
   // Alone, Dash would be 320 mm down by now, and Bruno 266.
@@ -78,7 +79,7 @@ test "a quick bird catches a slow one, and then they come down together" {
 test "a bird that hangs still holds up the one that lands on it" {
   var pole = pole_with([(:ruby, 0), (:tock, 150)])
   pole.flick(0)
-  run(edit pole, 8)
+  step_ticks(edit pole, 8 * ticks_a_second)
   expect layout(pole) == [(:ruby, 62), (:tock, 150)]
 }
 
@@ -94,7 +95,7 @@ fn marks_when_struck(
   pole.finish = finish
   pole.flick(0)
   pole.flick(1)
-  run(edit pole, seconds)
+  step_ticks(edit pole, seconds * ticks_a_second)
   pole.riders[1].bird.tape.marks.map(mark => mark.tick)
 }
 
@@ -118,7 +119,7 @@ test "a beak that bounces 1.6 mm clear and is knocked back 22 ms later is marked
 test "on an oiled pole, birds that nobody flicked slide into a pile on the stand" {
   var pole = pole_with([(:ruby, 0), (:pip, 100), (:bruno, 250)])
   pole.finish = :oiled
-  run(edit pole, 5)
+  step_ticks(edit pole, 5 * ticks_a_second)
   expect layout(pole) == [(:ruby, 264), (:pip, 352), (:bruno, 440)]
 }
 

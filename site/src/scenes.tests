@@ -1,15 +1,12 @@
 // Each scene has to do what its story says.
 import ./body { ticks_a_second }
+import ./helpers/ticking { run_out, step_ticks }
 import ./run { Run }
 import ./scope
 
-fn run(edit made: Toy, seconds: Int) {
-  for _ in 0..seconds * ticks_a_second { made.step() }
-}
-
 fn after(scene: Scene, seconds: Int) -> Toy {
   var made = scene.set_up().toy
-  run(edit made, seconds)
+  step_ticks(edit made, seconds * ticks_a_second)
   made
 }
 
@@ -38,7 +35,7 @@ test "every scene's star is on a pole, and every scene comes to rest" {
 test "Dash catches Bruno, and hurries him along" {
   var alone = Scene.chase.set_up().toy
   alone.put_away(:dash)
-  run(edit alone, 6)
+  step_ticks(edit alone, 6 * ticks_a_second)
   chased = after(:chase, 6)
   expect depth(chased, :bruno) - depth(chased, :dash) < 100
   expect depth(chased, :bruno) > depth(alone, :bruno) + 30
@@ -69,13 +66,13 @@ test "sleepers block the way on bare wood, and wake on wax" {
 test "the queue behind Hush loses its beat, and finds it when the pole is turned" {
   var queued = after(:queue, 3)
   (hush_before, pip_before) = (pecks(queued, :hush), pecks(queued, :pip))
-  run(edit queued, 3)
+  step_ticks(edit queued, 3 * ticks_a_second)
   expect pecks(queued, :hush) == hush_before and depth(queued, :hush) > 360
   expect pecks(queued, :pip) - pip_before < 12
 
   queued.turn_over(1)
   pip_at_turn = pecks(queued, :pip)
-  run(edit queued, 2)
+  step_ticks(edit queued, 2 * ticks_a_second)
   expect pecks(queued, :pip) - pip_at_turn >= 14
 }
 
@@ -93,7 +90,7 @@ fn rhythm(tuning: Tuning) -> (F64, F64) {
   made.retune(:ruby, tuning)
   _ = made.hang(:ruby, 0, 0)
   made.flick(:ruby)
-  run(edit made, 3)
+  step_ticks(edit made, 3 * ticks_a_second)
   read = made.bird(:ruby).tape.rhythm_at(made.tick) else panic("it isn't pecking")
   (read.pecks_a_second, read.millimeters_a_peck)
 }
@@ -119,11 +116,6 @@ test "the dials are right: stiffer is quicker, heavier is slower, and wider slip
   }
 }
 
-fn results(edit timed: Timed) -> List<Run> {
-  while not timed.toy.is_still() { timed.step() }
-  timed.take_ended()
-}
-
 // Each bird's name, hundredths of a second, pecks and place.
 fn completed(runs: [Run]) -> List<(Name, Int, Int, Int?)> {
   runs.filter_map(done => if done.ending is :completed(how) {
@@ -135,16 +127,16 @@ fn completed(runs: [Run]) -> List<(Name, Int, Int, Int?)> {
 
 test "the race has the same results when the poles are turned over" {
   var timed = Scene.race.set_up()
-  first = results(edit timed)
+  first = run_out(edit timed)
   expect completed(first)
     == [(:dash, 547, 32, 1), (:ziggy, 719, 39, 2), (:pip, 907, 68, 3), (:bruno, 1500, 68, 4)]
   for which in 0..4 { timed.turn_over(which) }
-  expect results(edit timed) == first
+  expect run_out(edit timed) == first
 }
 
 test "in Catching up, only Olive has a full run, and nobody is racing" {
   var timed = Scene.chase.set_up()
-  ended = results(edit timed)
+  ended = run_out(edit timed)
   expect completed(ended).map(done => (done.0, done.1))
     == [(:bruno, 780), (:dash, 784), (:olive, 940), (:tock, 1041), (:pip, 1043)]
   expect ended.map(done => (done.from, done.is_shared))

@@ -1,4 +1,5 @@
 import ./collar { Finish }
+import ./helpers/ticking { step_ticks }
 import ./tuning { Tuning }
 
 // The trace of a bird that's been on the first pole for some ticks.
@@ -34,7 +35,7 @@ fn hangs_alone(tuning: Tuning, finish: Finish) -> Bool {
   alone.refinish(0, finish)
   alone.retune(:ruby, tuning)
   _ = alone.hang(:ruby, 0, 0)
-  for _ in 0..20 { alone.step() }
+  step_ticks(edit alone, 20)
   alone.poles[0].riders[0].depth == 0
 }
 
@@ -81,7 +82,7 @@ test "a trace shows each peck once, and starts afresh when its bird has been in 
   expect scope.trace(:ruby).count(sample => sample.has_pecked) == 3
   expect watched.bird(:ruby).tape.total == 3
   watched.put_away(:ruby)
-  for _ in 0..5 { watched.step() }
+  step_ticks(edit watched, 5)
   scope.watch(watched)
   expect scope.trace(:ruby).is_empty()
 }

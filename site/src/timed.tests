@@ -1,4 +1,5 @@
 import ./body { ticks_a_second }
+import ./helpers/ticking { run_out }
 import ./pole { millimeter }
 import ./run { Completion }
 
@@ -13,13 +14,8 @@ fn hung(birds: [(Name, Size, Int)], tuning: Tuning? = none) -> Timed {
   timed
 }
 
-fn go(edit timed: Timed, ticks: Int) {
+fn step_ticks(edit timed: Timed, ticks: Int) {
   for _ in 0..ticks { timed.step() }
-}
-
-fn run_out(edit timed: Timed) -> List<Run> {
-  while not timed.toy.is_still() { timed.step() }
-  timed.take_ended()
 }
 
 test "a quick drop is timed, and a bird that sticks has stalled" {
@@ -78,7 +74,7 @@ test "each way of handling a running bird scraps its run, and no other bird's" {
   var timed = hung([(:dash, 0, 0), (:pip, 1, 300)])
   timed.flick(:dash)
   timed.flick(:pip)
-  go(edit timed, 400)
+  step_ticks(edit timed, 400)
   other = timed.watch(:pip)
   handle(edit timed, cause)
   expect timed.watch(:pip) == other and timed.take_ended().is_empty()
@@ -187,7 +183,7 @@ test "the last racer left still gets its place" {
 
 test "a winner still counts once it has set off again, and two races don't mix" {
   var timed = three_racers()
-  go(edit timed, 6 * ticks_a_second)
+  step_ticks(edit timed, 6 * ticks_a_second)
   _ = timed.hang(:olive, 3, 0)
   timed.flick(:olive)
   timed.turn_over(0)
@@ -207,7 +203,7 @@ test "a place stays on its pole until its bird is moved or starts again" {
 
 test "lining up scraps the runs, clears the results and places, and keeps what has ended" {
   var timed = three_racers()
-  go(edit timed, 6 * ticks_a_second)
+  step_ticks(edit timed, 6 * ticks_a_second)
   timed.retune(:pip, Name.ruby.as_made)
   timed.line_up()
   expect timed.watch(:dash) == :unused and shown_places(timed) == [none, none, none, none]
@@ -217,11 +213,11 @@ test "lining up scraps the runs, clears the results and places, and keeps what h
 
 test "a race that's lined up in mid-peck comes out the same, with or without a wait" {
   var timed = three_racers(), undisturbed = three_racers()
-  go(edit timed, 6 * ticks_a_second)
+  step_ticks(edit timed, 6 * ticks_a_second)
   while not timed.toy.bird(:pip).body.is_beak_on_pole() { timed.step() }
   _ = timed.take_ended()
   timed.line_up()
-  go(edit timed, each(0, 1, 400, 60 * ticks_a_second))
+  step_ticks(edit timed, each(0, 1, 400, 60 * ticks_a_second))
   for name in Name.all { timed.flick(name) }
   expect run_out(edit timed) == run_out(edit undisturbed)
 }

@@ -1,8 +1,5 @@
+import ./helpers/ticking { step_ticks }
 import ./pole { millimeter }
-
-fn run(edit toy: Toy, ticks: Int) {
-  for _ in 0..ticks { toy.step() }
-}
 
 test "a bird moves from the box to a pole, to another, and back to the box" {
   var toy = Toy()
@@ -34,10 +31,10 @@ test "the toy is still only when its birds have come to rest" {
 test "oiling a pole sets a still toy going" {
   var toy = Toy()
   _ = toy.hang(:ruby, 0, 0)
-  run(edit toy, ticks_a_second)
+  step_ticks(edit toy, ticks_a_second)
   expect toy.is_still()
   toy.refinish(0, :oiled)
-  run(edit toy, ticks_a_second / 4)
+  step_ticks(edit toy, ticks_a_second / 4)
   expect not toy.is_still() and toy.poles[0].riders[0].depth > millimeter
 }
 
@@ -57,7 +54,7 @@ test "a bird in the hand keeps its marks, can be tuned, and goes back at rest" {
   var toy = Toy()
   _ = toy.hang(:olive, 3, 0)
   toy.flick(:olive)
-  run(edit toy, ticks_a_second)
+  step_ticks(edit toy, ticks_a_second)
   (marked, taken_at) = (toy.bird(:olive).tape, toy.poles[3].riders[0].depth)
   toy.pick_up(:olive)
   expect toy.whereabouts(:olive) == :in_hand and toy.poles[3].riders.is_empty()
@@ -65,7 +62,7 @@ test "a bird in the hand keeps its marks, can be tuned, and goes back at rest" {
   tuning = Tuning { spring: 90, weight: 2, gap: 5 }
   toy.retune(:olive, tuning)
   toy.flick(:olive)
-  run(edit toy, ticks_a_second)
+  step_ticks(edit toy, ticks_a_second)
   expect toy.put_back() is none and toy.poles[3].riders[0].depth == taken_at
   expect marked.total > 0 and toy.bird(:olive).tape == marked
   expect toy.bird(:olive).body == body.Body(tuning) and toy.held() is none
@@ -126,10 +123,10 @@ test "on bare wood and wax, lined-up birds don't stir, however they're tuned" (
   }
 
   for name in Name.all { toy.flick(name) }
-  run(edit toy, 200)
+  step_ticks(edit toy, 200)
   toy.line_up()
   lined_up = toy.poles[0].riders.map(rider => (rider.depth, rider.bird.tape))
-  run(edit toy, ticks_a_second)
+  step_ticks(edit toy, ticks_a_second)
   expect toy.poles[0].riders.map(rider => (rider.depth, rider.bird.tape)) == lined_up
   expect toy.is_still() and lined_up.size == 1 + count % 6
 }
@@ -210,7 +207,7 @@ test "whatever is done while a bird is held, the poles go on as they do with tha
     holding.flick(each_name)
   }
 
-  run(edit holding, 500)
+  step_ticks(edit holding, 500)
   var boxing = copy holding
   marked = holding.bird(name).tape
   holding.pick_up(name)
@@ -221,8 +218,8 @@ test "whatever is done while a bird is held, the poles go on as they do with tha
     make(edit boxing, move)
     if holding.held() is none { break }
     ticks = if move is :wait(waited) { 3 * Int(waited) } else { 40 }
-    run(edit holding, ticks)
-    run(edit boxing, ticks)
+    step_ticks(edit holding, ticks)
+    step_ticks(edit boxing, ticks)
     expect holding.poles == boxing.poles and holding.bird(name).tape == marked
   }
 }
@@ -238,7 +235,7 @@ test "whatever has been done, lining up leaves the toy just as hanging each bird
 
   for move in moves {
     make(edit toy, move)
-    run(edit toy, 40)
+    step_ticks(edit toy, 40)
   }
 
   var by_hand = copy toy
