@@ -1,5 +1,6 @@
 // How the logbook is saved. Windows that really overlap are in test/windows.py.
 import test_tabs { BrowserTab, css, open_blank_tab, open_tab, wait }
+import ./helpers/expected { finishes_entries, race_entries }
 import ./helpers/readings { entries, records }
 import ./helpers/steps { clear_logbook, play }
 
@@ -18,14 +19,7 @@ fn upgraded_tab() -> BrowserTab {
 test "an earlier logbook carries over whole and just once, until it's cleared" {
   set_time_limit(120s)
   tab = upgraded_tab()
-  expect entries(tab) == [
-    "Ruby: 9.73 s, 55 pecks, 2nd",
-    "Pip: 6.46 s, 36 pecks, 1st",
-    "Bruno: 15.00 s, 68 pecks, 4th",
-    "Pip: 9.07 s, 68 pecks, 3rd",
-    "Ziggy: 7.19 s, 39 pecks, 2nd",
-    "Dash: 5.47 s, 32 pecks, 1st",
-  ]
+  expect entries(tab) == finishes_entries + race_entries
   play(tab, "A race", 16s)
   for _ in 0..2 {
     expect tab.texts(css(".runner")) == ["Bruno ×2", "Pip ×2", "Ziggy ×2", "Dash ×2", "Ruby", "Pip"]

@@ -1,5 +1,6 @@
 // What Line up does on the page, beginning with the cases that the owner gave.
 import test_tabs { BrowserTab, css, open_tab, wait }
+import ./helpers/expected { race_entries, twice }
 import ./helpers/readings { depth, entries, figures, placings, timer }
 import ./helpers/steps { play }
 
@@ -22,12 +23,7 @@ test "a finished race that's lined up waits, and then comes out the same" {
   expect entries(tab).size == 4
   tab.click("Flick all")
   wait(16s)
-  expect entries(tab) == [
-    "Bruno ×2: 15.00 s, 68 pecks, 4th",
-    "Pip ×2: 9.07 s, 68 pecks, 3rd",
-    "Ziggy ×2: 7.19 s, 39 pecks, 2nd",
-    "Dash ×2: 5.47 s, 32 pecks, 1st",
-  ]
+  expect entries(tab) == twice(race_entries)
 }
 
 test "lining up in mid-race scraps the runs that are under way" {
@@ -49,12 +45,7 @@ test "a race starts over with a bird's new tuning" {
   tab.click("Line up")
   tab.click("Flick all")
   wait(16s)
-  expect entries(tab) == [
-    "Bruno: 15.00 s, 68 pecks, 4th",
-    "Pip: 9.07 s, 68 pecks, 3rd",
-    "Ziggy: 7.19 s, 39 pecks, 2nd",
-    "Dash: 5.40 s, 31 pecks, 1st",
-  ]
+  expect entries(tab) == race_entries[..3] + ["Dash: 5.40 s, 31 pecks, 1st"]
   expect tab.count(css("td", text: "spring 45, +1 g, gap 1.0 mm")) == 1
 }
 

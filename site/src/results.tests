@@ -1,16 +1,15 @@
 import test_tabs { BrowserTab, css, open_blank_tab, open_tab, wait }
 import ./bird { Name }
+import ./helpers/expected {
+  finishes_entries, finishes_records, no_records, race_entries, race_records, sleepers_entries,
+  twice,
+}
 import ./helpers/readings { entries, records }
 import ./helpers/steps { clear_logbook, move_birds, play, speed_up }
 import ./logbook { Logbook }
 import ./run { Completion }
 
 with test_tabs
-
-const no_records: List<Text> = ["None yet", "None yet", "None yet"]
-
-const finishes_entries: List<Text> = ["Ruby: 9.73 s, 55 pecks, 2nd", "Pip: 6.46 s, 36 pecks, 1st"]
-const finishes_records: List<Text> = ["Ruby, 9.73 s, 55 pecks", "Pip, 6.46 s, 36 pecks", "None yet"]
 
 test "a race is logged, and counted again when the poles are turned" {
   set_time_limit(120s)
@@ -22,19 +21,10 @@ test "a race is logged, and counted again when the poles are turned" {
   wait(1s)
   tab.click("Play")
   wait(17s)
-  results: List<Text> = [
-    "15.00 s, 68 pecks, 4th",
-    "9.07 s, 68 pecks, 3rd",
-    "7.19 s, 39 pecks, 2nd",
-    "5.47 s, 32 pecks, 1st",
-  ]
-  expect tab.texts(css(".runner")) == ["Bruno", "Pip", "Ziggy", "Dash"]
-    and tab.texts(css(".result")) == results
-  expect records(tab) == ["Dash, 5.47 s, 32 pecks", "None yet", "None yet"]
+  expect entries(tab) == race_entries and records(tab) == race_records
   tab.click("Turn all")
   wait(16s)
-  expect tab.texts(css(".runner")) == ["Bruno ×2", "Pip ×2", "Ziggy ×2", "Dash ×2"]
-  expect tab.texts(css(".result")) == results
+  expect entries(tab) == twice(race_entries)
 }
 
 test "an entry gives the tuning, the finish, the starting height and any company" {
@@ -53,12 +43,7 @@ test "sleepers get no entries, and the birds that they stop have stalled" {
   set_time_limit(120s)
   tab = open_tab("/")
   play(tab, "Sleepers", 15s)
-  expect entries(tab) == [
-    "Olive: 10.81 s, 49 pecks",
-    "Ziggy: Stalled at 153 mm",
-    "Dash: 4.13 s, 25 pecks",
-    "Ruby: Stalled at 72 mm",
-  ]
+  expect entries(tab) == sleepers_entries
   expect tab.count(css("td", text: "Waxed, from 0 mm, shared")) == 2
   expect records(tab) == no_records
 }
@@ -84,12 +69,7 @@ test "an Undo resumes the runs of the set-up that it brings back" {
   tab.click("Traffic jam")
   tab.click("Undo")
   wait(15s)
-  expect entries(tab) == [
-    "Bruno: 15.00 s, 68 pecks, 4th",
-    "Pip: 9.07 s, 68 pecks, 3rd",
-    "Ziggy: 7.19 s, 39 pecks, 2nd",
-    "Dash: 5.47 s, 32 pecks, 1st",
-  ]
+  expect entries(tab) == race_entries
 }
 
 test "two tabs that run at once lose none of each other's runs" {

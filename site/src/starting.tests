@@ -1,5 +1,6 @@
 // A bird that's flicked at the top starts from rest. These are the cases that the owner gave.
 import test_tabs { open_tab, wait }
+import ./helpers/expected { race_entries, race_records }
 import ./helpers/readings { entries, records }
 import ./helpers/steps { play, speed_up }
 
@@ -17,13 +18,8 @@ test "a double click on Flick all gives the same race as one click" {
   tab.click("Flick all")
   speed_up(tab)
   wait(16s)
-  expect entries(tab) == [
-    "Bruno: 15.00 s, 68 pecks, 4th",
-    "Pip: 9.07 s, 68 pecks, 3rd",
-    "Ziggy: 7.19 s, 39 pecks, 2nd",
-    "Dash: 5.47 s, 32 pecks, 1st",
-  ]
-  expect records(tab)[0] == "Dash, 5.47 s, 32 pecks"
+  expect entries(tab) == race_entries
+  expect records(tab) == race_records
 }
 
 test "a bird that's tuned at the top has the same run, however soon it's flicked" {

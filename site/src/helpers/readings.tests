@@ -43,6 +43,7 @@ pub fn placings(tab: BrowserTab) -> List<Text> { tab.texts(css(".placing")) }
 pub fn entries(tab: BrowserTab) -> List<Text> {
   results = tab.texts(css(".result"))
   var lines = tab.texts(css(".runner"))
+  expect lines.size == results.size
   for i in 0..lines.size { lines[i].add(": {results[i]}") }
   lines
 }
