@@ -1,6 +1,6 @@
 import test_tabs { becomes_true, css, open_blank_tab, open_tab, wait }
 import ./helpers/readings { depth, figures }
-import ./helpers/steps { move_birds, paused_tab, play, speed_up, touch_tab }
+import ./helpers/steps { move_birds, play, speed_up, touch_tab }
 
 with test_tabs
 
@@ -120,35 +120,6 @@ test "a scene sets out its own birds and poles, on a fresh tape" {
   expect [1, 2, 3].map(which => tab.value("Finish of pole {which}")) == ["bare", "waxed", "oiled"]
   expect tab.count(css(".rider")) == 3 and figures(tab, "Dash")[0] == "0"
   expect tab.is_visible("Pause") and not tab.is_visible("Undo")
-}
-
-test "a scene offers back the tuning that it reset" {
-  tab = open_tab("/")
-  tab.type("Spring", "90")
-  tab.click("A race")
-  tab.click("Choose Dash")
-  expect tab.value("Spring") == "45"
-  tab.click("Undo")
-  expect tab.value("Spring") == "90" and tab.attribute("Catching up", "aria-pressed") == "true"
-}
-
-test "the offer stands while someone looks through other scenes" {
-  tab = open_tab("/")
-  tab.type("Spring", "90")
-  tab.click("A race")
-  tab.click("Sleepers")
-  tab.click("Undo")
-  expect tab.value("Spring") == "90"
-}
-
-test "a scene offers back a stack of birds and a waxed pole, though no bird was tuned" {
-  tab = paused_tab()
-  tab.type("Finish of pole 1", "Waxed")
-  tab.click("Choose Ziggy")
-  tab.click("Hang on pole 1")
-  tab.click("A race")
-  tab.click("Undo")
-  expect tab.value("Finish of pole 1") == "waxed" and depth(tab, "Ziggy") == 88.0
 }
 
 test "each peck leaves a dent that stays put on the pole, until the pole is turned" {

@@ -274,18 +274,6 @@ test "choosing a scene ends a carry, and letting go then does nothing" {
   expect tab.has_text("Choose Olive", "In the box") and tab.texts(css(".workshop h2")) == ["Ziggy"]
 }
 
-test "undoing a scene that ended a carry puts the bird back, with the tuning that it got in the hand" {
-  tab = paused_tab()
-  carry(tab, "Flick Bruno", 4, 300.0)
-  tab.type("Spring", "90")
-  tab.press_in("A race", "enter")
-  tab.pointer_up()
-  tab.click("Undo")
-  tab.click("Choose Bruno")
-  expect tab.has_text("Choose Bruno", "Pole 2") and depth(tab, "Bruno") == 160.0
-  expect tab.value("Spring") == "90"
-}
-
 test "a Pole button takes a bird out of the hand, and letting go then does nothing" {
   (button, place) = each(("Hang on pole 3", "Pole 3"), ("Put in the box", "In the box"))
   tab = paused_tab()

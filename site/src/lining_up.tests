@@ -1,12 +1,10 @@
 // What Line up does on the page, beginning with the cases that the owner gave.
-import test_tabs { BrowserTab, css, open_tab, wait }
+import test_tabs { css, open_tab, wait }
 import ./helpers/expected { race_entries, twice }
-import ./helpers/readings { depth, entries, figures, placings, timer }
+import ./helpers/readings { depth, depths, entries, figures, placings, timer }
 import ./helpers/steps { play }
 
 with test_tabs
-
-fn depths(tab: BrowserTab, names: [Text]) -> List<F64> { names.map(name => depth(tab, name)) }
 
 const racers: List<Text> = ["Pip", "Bruno", "Dash", "Ziggy"]
 
@@ -91,21 +89,6 @@ test "of the birds that are lined up, only those with a pole to themselves race"
   ]
 }
 
-test "an Undo brings back birds as they were lined up, on the finishes that they had" {
-  set_time_limit(120s)
-  tab = open_tab("/")
-  play(tab, "Sleepers", 15s)
-  tab.click("Line up")
-  for _ in 0..2 {
-    wait(2s)
-    expect depths(tab, ["Ruby", "Ziggy", "Olive", "Dash"]) == [0.0; 4]
-    expect depths(tab, ["Tock", "Bruno", "Hush", "Pip"]) == [88.0; 4]
-    expect [3, 4].all(which => tab.value("Finish of pole {which}") == "waxed")
-    tab.click("A race")
-    tab.click("Undo")
-  }
-}
-
 test "the chosen bird, the speed and Keep turning stay, and no lined-up pole is turned" {
   set_time_limit(120s)
   tab = open_tab("/")
@@ -144,11 +127,4 @@ test "a big jump of a dial sets a waiting bird off untimed, and Line up puts tha
   tab.click("Line up")
   wait(2s)
   expect depth(tab, "Pip") == 0.0
-}
-
-test "an Undo ends a pause" {
-  tab = open_tab("/")
-  play(tab, "A race")
-  for button in ["Pause", "Line up", "Sleepers", "Pause", "Undo"] { tab.click(button) }
-  expect tab.is_visible("Pause") and tab.attribute("A race", "aria-pressed") == "true"
 }

@@ -1,11 +1,12 @@
-import test_tabs { BrowserTab, css, open_blank_tab, open_tab, wait }
+// What the logbook shows, and what its buttons do. How it's saved is in saving.tests.
+import test_tabs { BrowserTab, css, open_tab, wait }
 import ./bird { Name }
 import ./helpers/expected {
   finishes_entries, finishes_records, no_records, race_entries, race_records, sleepers_entries,
   twice,
 }
 import ./helpers/readings { entries, records }
-import ./helpers/steps { clear_logbook, move_birds, play, speed_up }
+import ./helpers/steps { move_birds, play, speed_up, tab_with_old_logbook }
 import ./logbook { Logbook }
 import ./run { Completion }
 
@@ -46,68 +47,6 @@ test "sleepers get no entries, and the birds that they stop have stalled" {
   expect entries(tab) == sleepers_entries
   expect tab.count(css("td", text: "Waxed, from 0 mm, shared")) == 2
   expect records(tab) == no_records
-}
-
-test "entries and records outlast a scene and a reload" {
-  set_time_limit(120s)
-  tab = open_tab("/")
-  play(tab, "Wood, wax, oil", 11s)
-  tab.click("A race")
-  expect entries(tab) == finishes_entries and records(tab) == finishes_records
-  tab.reload()
-  expect entries(tab) == finishes_entries and records(tab) == finishes_records
-  expect tab.count(css(".toast")) == 0
-}
-
-test "an Undo resumes the runs of the set-up that it brings back" {
-  set_time_limit(120s)
-  tab = open_tab("/")
-  play(tab, "A race")
-  tab.click("Choose Ruby")
-  tab.type("Weight", "4")
-  wait(2s)
-  tab.click("Traffic jam")
-  tab.click("Undo")
-  wait(15s)
-  expect entries(tab) == race_entries
-}
-
-test "two tabs that run at once lose none of each other's runs" {
-  set_time_limit(120s)
-  tabs = [open_tab("/"), open_tab("/")]
-  for tab in tabs { play(tab, "Wood, wax, oil") }
-  wait(11s)
-  for tab in tabs { expect tab.texts(css(".runner")) == ["Ruby ×2", "Pip ×2"] }
-}
-
-test "a logbook that can't be saved says so once, and works on" {
-  set_time_limit(120s)
-  tab = open_tab("/")
-  tab.set_storage_full(true)
-  play(tab, "Wood, wax, oil", 7s)
-  expect tab.texts(css(".toast")).size == 1 and tab.has_text(css(".toast"), "can't be saved")
-  wait(11s)
-  expect entries(tab) == finishes_entries and records(tab) == finishes_records
-  tab.click("Wood, wax, oil")
-  wait(7s)
-  expect tab.texts(css(".runner")) == ["Pip ×2", "Ruby"] and tab.count(css(".toast")) == 0
-
-  tab.set_storage_full(false)
-  wait(4s)
-  tab.reload()
-  expect tab.texts(css(".runner")) == ["Ruby ×2", "Pip ×2"]
-}
-
-test "a logbook that can't be read back says so once, and works on" {
-  set_time_limit(120s)
-  tab = open_blank_tab()
-  tab.store(:local, "logbook", each("not json", `{"entries":[{"count":1}]}`))
-  tab.visit("/")
-  expect tab.texts(css(".toast")).size == 1 and tab.has_text(css(".toast"), "couldn't be read")
-  play(tab, "Wood, wax, oil", 11s)
-  expect entries(tab) == finishes_entries and tab.count(css(".toast")) == 0
-  tab.reload()
-  expect entries(tab) == finishes_entries and tab.count(css(".toast")) == 0
 }
 
 fn chosen(tab: BrowserTab) -> List<Text> { tab.texts(css(".workshop h2, .dial output")) }
@@ -165,16 +104,6 @@ test "Clear asks first, and then empties entries and records for good" {
   tab.reload()
   expect entries(tab) == finishes_entries[..1]
   expect records(tab) == [finishes_records[0], "None yet", "None yet"]
-}
-
-test "Clear works though nothing can be saved" {
-  set_time_limit(120s)
-  tab = open_tab("/")
-  play(tab, "Wood, wax, oil", 7s)
-  tab.set_storage_full(true)
-  clear_logbook(tab)
-  wait(4s)
-  expect entries(tab) == finishes_entries[..1] and records(tab)[1] == "None yet"
 }
 
 // Ruby is left as the chosen bird.
@@ -252,9 +181,7 @@ fn tab_with_full_logbook() -> BrowserTab {
     })
   }
 
-  tab = open_blank_tab()
-  tab.store(:local, "logbook", json.encode(book))
-  tab.visit("/")
+  tab = tab_with_old_logbook(json.encode(book))
   tab.click("Pause")
   tab
 }

@@ -11,8 +11,16 @@ pub const race_entries: List<Text> = [
 pub const race_records: List<Text> = ["Dash, 5.47 s, 32 pecks", "None yet", "None yet"]
 
 // "Wood, wax, oil", which is over in 11.
-pub const finishes_entries: List<Text> = ["Ruby: 9.73 s, 55 pecks, 2nd", "Pip: 6.46 s, 36 pecks, 1st"]
-pub const finishes_records: List<Text> = ["Ruby, 9.73 s, 55 pecks", "Pip, 6.46 s, 36 pecks", "None yet"]
+pub const finishes_entries: List<Text> = [
+  "Ruby: 9.73 s, 55 pecks, 2nd",
+  "Pip: 6.46 s, 36 pecks, 1st",
+]
+
+pub const finishes_records: List<Text> = [
+  "Ruby, 9.73 s, 55 pecks",
+  "Pip, 6.46 s, 36 pecks",
+  "None yet",
+]
 
 // "Sleepers", which is over in 15.
 pub const sleepers_entries: List<Text> = [

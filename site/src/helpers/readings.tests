@@ -11,6 +11,8 @@ pub fn depth(tab: BrowserTab, name: Str) -> F64 {
   220.0 + (y else panic("the transform has another form")) * if is_turned { -1.0 } else { 1.0 }
 }
 
+pub fn depths(tab: BrowserTab, names: [Text]) -> List<F64> { names.map(name => depth(tab, name)) }
+
 pub fn number(tab: BrowserTab, target: Str, attribute: Str) -> F64 {
   tab.attribute(target, attribute)?.to_float() else panic("{target} has no number for {attribute}")
 }

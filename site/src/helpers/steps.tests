@@ -55,3 +55,12 @@ pub fn clear_logbook(tab: BrowserTab) {
   tab.click("Clear")
   tab.click("Clear it")
 }
+
+// Opens the page on what's in the old storage slot, where the logbook was kept before it had a
+// ledger. Today's page only reads that slot, to carry it over.
+pub fn tab_with_old_logbook(saved: Str) -> BrowserTab {
+  tab = open_blank_tab()
+  tab.store(:local, "logbook", saved)
+  tab.visit("/")
+  tab
+}
