@@ -1,3 +1,4 @@
+// Dragging a bird, and what happens while it's held. Scrolling by touch is in swiping.tests.
 import test_tabs { BrowserTab, css, open_tab, wait }
 import ./bird { Name }
 import ./helpers/readings { depth, figures }
@@ -144,15 +145,6 @@ test "whatever is done while a bird is held, the page goes on as it does with th
     expect goings_on(holding) == goings_on(boxing)
     expect holding.count(css(".carried .plumage-{name.name}")) == 1
   }
-}
-
-test "Line up leaves a held bird in the hand, and it goes back as near as it can" {
-  tab = paused_tab()
-  carry(tab, "Flick Dash", 4, 300.0)
-  tab.press_in("Line up", "enter")
-  expect tab.has_text("Choose Dash", "In hand") and tab.count(css(".carried")) == 1
-  tab.press("escape")
-  expect (depth(tab, "Bruno"), depth(tab, "Dash")) == (0.0, 88.0)
 }
 
 test "the box and the magnifier say that a held bird is in your hand" {

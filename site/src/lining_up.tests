@@ -1,8 +1,8 @@
-// What Line up does on the page, beginning with the cases that the owner gave.
+// What Line up does on the page.
 import test_tabs { css, open_tab, wait }
 import ./helpers/expected { race_entries, twice }
 import ./helpers/readings { depth, depths, entries, figures, placings, timer }
-import ./helpers/steps { play }
+import ./helpers/steps { carry, paused_tab, play, touch_tab }
 
 with test_tabs
 
@@ -127,4 +127,35 @@ test "a big jump of a dial sets a waiting bird off untimed, and Line up puts tha
   tab.click("Line up")
   wait(2s)
   expect depth(tab, "Pip") == 0.0
+}
+
+test "Line up leaves a held bird in the hand, and it goes back as near as it can" {
+  tab = paused_tab()
+  carry(tab, "Flick Dash", 4, 300.0)
+  tab.press_in("Line up", "enter")
+  expect tab.has_text("Choose Dash", "In hand") and tab.count(css(".carried")) == 1
+  tab.press("escape")
+  expect (depth(tab, "Bruno"), depth(tab, "Dash")) == (0.0, 88.0)
+}
+
+test "Line up works from the keyboard, and comes after Turn all" {
+  tab = open_tab("/")
+  wait(1s)
+  tab.focus("Turn all")
+  tab.press("tab")
+  tab.press(each("enter", "space"))
+  wait(1s)
+  expect (depth(tab, "Dash"), depth(tab, "Bruno")) == (0.0, 88.0) and tab.is_focused("Line up")
+}
+
+test "Line up is beside Flick all on any screen, and a laptop's toolbar is one row" {
+  set_time_limit(120s)
+  has_touch = each(false, true)
+  tab = if has_touch { touch_tab() } else { open_tab("/") }
+  for (width, height) in [(340, 700), (390, 800), (768, 800), (1366, 768), (1440, 880)] {
+    tab.resize(width, height)
+    row = tab.bounding_box("Flick all").y
+    expect tab.bounding_box("Line up").y == row and not tab.overflows_horizontally(css(".toolbar"))
+    if width > 620 and not has_touch { expect tab.bounding_box("Pause").y == row }
+  }
 }

@@ -1,5 +1,7 @@
 import ./bird { Name }
 import ./body { ticks_a_second }
+import ./helpers/ticking
+import ./scenes { Scene }
 
 // A pole with birds hung as near as they'll go to these depths, in millimeters.
 fn pole_with(birds: [(Name, Int)]) -> Pole {
@@ -109,6 +111,14 @@ test "a peck that rattles as another bird lands is marked once" {
   )
   near = marks_when_struck(upper, lower, depth, finish, 4).filter(tick => (tick - again).abs() < 60)
   expect near.size == 1 and near[0] < again
+}
+
+// In "Catching up", Pip lands on Tock just as Tock pecks.
+test "a peck whose bounce is smothered by another bird is marked once" {
+  var chase = Scene.chase.set_up().toy
+  ticking.step_ticks(edit chase, 8 * ticks_a_second)
+  marks = chase.bird(:tock).tape.marks
+  for i in 1..marks.size { expect marks[i].tick - marks[i - 1].tick > 20 }
 }
 
 test "a beak that bounces 1.6 mm clear and is knocked back 22 ms later is marked twice" {

@@ -1,5 +1,5 @@
-// Compares the timed toy with a plain referee, who watches a bare toy and goes by the ticket's
-// words.
+// Compares the timed toy with a plain referee, who watches a bare toy and goes by "Runs and races"
+// in README.md. It keeps its own numbers and working, so that one slip can't change both.
 import ./bird { Name }
 import ./collar { Finish }
 import ./run { Completion, Ending, Run }

@@ -1,5 +1,8 @@
-// Each scene has to do what its story says.
+// Each scene has to do what its story says. Undoing one is in undo.tests.
+import test_tabs { css, open_tab, wait }
 import ./body { ticks_a_second }
+import ./helpers/readings { figures }
+import ./helpers/steps { speed_up }
 import ./helpers/ticking { run_out, step_ticks }
 import ./run { Run }
 import ./scope
@@ -41,12 +44,6 @@ test "Dash catches Bruno, and hurries him along" {
   expect depth(chased, :bruno) > depth(alone, :bruno) + 30
 }
 
-// Pip lands on Tock just as Tock pecks, which once left two marks a millisecond apart.
-test "a peck whose bounce is smothered by another bird is marked once" {
-  marks = after(:chase, 8).bird(:tock).tape.marks
-  for i in 1..marks.size { expect marks[i].tick - marks[i - 1].tick > 20 }
-}
-
 test "in the race Pip pecks fastest, Dash wins and Ziggy limps" {
   raced = after(:race, 5)
   runners = [Name.pip, Name.bruno, Name.dash, Name.ziggy]
@@ -84,38 +81,6 @@ test "wax lengthens the slip, and oil drops a bird that nobody flicked" {
   expect strides[1] > 1.3 * strides[0] and depth(compared, :olive) >= 439
 }
 
-// The rhythm that a bird settles into, on a bare pole of its own.
-fn rhythm(tuning: Tuning) -> (F64, F64) {
-  var made = Toy()
-  made.retune(:ruby, tuning)
-  _ = made.hang(:ruby, 0, 0)
-  made.flick(:ruby)
-  step_ticks(edit made, 3 * ticks_a_second)
-  read = made.bird(:ruby).tape.rhythm_at(made.tick) else panic("it isn't pecking")
-  (read.pecks_a_second, read.millimeters_a_peck)
-}
-
-test "the dials are right: stiffer is quicker, heavier is slower, and wider slips more at first" {
-  plain = Name.ruby.as_made
-  for spring in 25..=100 by 5 {
-    expect rhythm(Tuning { ..plain, spring }).0 > rhythm(Tuning { ..plain, spring: spring - 5 }).0
-  }
-
-  for weight in 1..=8 {
-    expect rhythm(Tuning { ..plain, weight }).0 < rhythm(Tuning { ..plain, weight: weight - 1 }).0
-  }
-
-  longest = rhythm(Tuning { ..plain, gap: 11 }).1
-  for gap in 6..=16 {
-    stride = rhythm(Tuning { ..plain, gap }).1
-    expect if gap <= 11 {
-      stride > rhythm(Tuning { ..plain, gap: gap - 1 }).1
-    } else {
-      stride < longest
-    }
-  }
-}
-
 // Each bird's name, hundredths of a second, pecks and place.
 fn completed(runs: [Run]) -> List<(Name, Int, Int, Int?)> {
   runs.filter_map(done => if done.ending is :completed(how) {
@@ -142,4 +107,16 @@ test "in Catching up, only Olive has a full run, and nobody is racing" {
   expect ended.map(done => (done.from, done.is_shared))
     == [(160, true), (0, true), (0, false), (140, true), (0, true)]
   expect ended.all(done => done.placing() is none)
+}
+
+test "a scene sets out its own birds and poles, on a fresh tape" with test_tabs {
+  tab = open_tab("/")
+  speed_up(tab, frame_rate: 60)
+  wait(5s)
+  tab.type("Wind back", "-1000")
+  tab.click("Wood, wax, oil")
+  expect tab.has_text(css(".story"), "These three are tuned alike.")
+  expect [1, 2, 3].map(which => tab.value("Finish of pole {which}")) == ["bare", "waxed", "oiled"]
+  expect tab.count(css(".rider")) == 3 and figures(tab, "Dash")[0] == "0"
+  expect tab.is_visible("Pause") and not tab.is_visible("Undo")
 }

@@ -1,4 +1,4 @@
-// A bird that's flicked at the top starts from rest. These are the cases that the owner gave.
+// A bird that's flicked at the top starts from rest.
 import test_tabs { open_tab, wait }
 import ./helpers/expected { race_entries, race_records }
 import ./helpers/readings { entries, records }

@@ -1,3 +1,4 @@
+// The tape on the page, and its sound.
 import test_tabs { BrowserTab, css, open_tab, wait }
 import ./helpers/readings { depth, figures, marks }
 import ./helpers/steps { speed_up }
@@ -103,4 +104,13 @@ test "the last marks stay in view when every bird is down, and winding back find
   expect figures(tab, "Tock")[1] == "–"
   tab.type("Wind back", "-6000")
   expect figures(tab, "Tock")[1] == "6.7"
+}
+
+test "the sound is off until it's asked for, and the toy runs on while it plays" {
+  tab = open_tab("/")
+  expect tab.attribute("Sound", "aria-pressed") == "false"
+  tab.click("Sound")
+  wait(2s)
+  expect tab.attribute("Sound", "aria-pressed") == "true" and figures(tab, "Olive")[0] == "3"
+  expect tab.browser_messages().is_empty()
 }

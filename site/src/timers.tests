@@ -1,3 +1,4 @@
+// Runs and races, as the stopwatches and the poles show them.
 import test_tabs { css, open_tab, wait }
 import ./helpers/readings { placings, timer }
 import ./helpers/steps { carry, play }

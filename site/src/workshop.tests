@@ -1,6 +1,10 @@
+// Choosing a bird, tuning it and hanging it by the buttons, and whether the dials' hints are true.
 import test_tabs { css, open_tab, wait }
+import ./bird { Name }
+import ./body { ticks_a_second }
 import ./helpers/readings { depth }
 import ./helpers/steps { move_birds, paused_tab }
+import ./helpers/ticking { step_ticks }
 import ./run { Completion }
 import ./timed { Timed }
 import ./toy { Toy }
@@ -118,6 +122,38 @@ test "what a hint says of speed is true of each bird, as its dial is turned up" 
     ]
     for i, (lower, higher) in turns {
       expect bears_out(hints[i], run_with(lower), run_with(higher))
+    }
+  }
+}
+
+// The rhythm that a bird settles into, on a bare pole of its own.
+fn rhythm(tuning: Tuning) -> (F64, F64) {
+  var made = Toy()
+  made.retune(:ruby, tuning)
+  _ = made.hang(:ruby, 0, 0)
+  made.flick(:ruby)
+  step_ticks(edit made, 3 * ticks_a_second)
+  read = made.bird(:ruby).tape.rhythm_at(made.tick) else panic("it isn't pecking")
+  (read.pecks_a_second, read.millimeters_a_peck)
+}
+
+test "stiffer pecks faster, heavier pecks slower, and wider slips more at first" {
+  plain = Name.ruby.as_made
+  for spring in 25..=100 by 5 {
+    expect rhythm(Tuning { ..plain, spring }).0 > rhythm(Tuning { ..plain, spring: spring - 5 }).0
+  }
+
+  for weight in 1..=8 {
+    expect rhythm(Tuning { ..plain, weight }).0 < rhythm(Tuning { ..plain, weight: weight - 1 }).0
+  }
+
+  longest = rhythm(Tuning { ..plain, gap: 11 }).1
+  for gap in 6..=16 {
+    stride = rhythm(Tuning { ..plain, gap }).1
+    expect if gap <= 11 {
+      stride > rhythm(Tuning { ..plain, gap: gap - 1 }).1
+    } else {
+      stride < longest
     }
   }
 }
