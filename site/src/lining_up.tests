@@ -1,7 +1,7 @@
 // What Line up does on the page.
 import test_tabs { css, open_tab, wait }
-import ./helpers/expected { race_entries, twice }
-import ./helpers/readings { depth, depths, entries, figures, placings, timer }
+import ./helpers/expected { finishes_records, race_entries, twice }
+import ./helpers/readings { courses, depth, depths, entries, figures, placings, records, timer }
 import ./helpers/steps { carry, paused_tab, play, touch_tab }
 
 with test_tabs
@@ -83,7 +83,7 @@ test "of the birds that are lined up, only those with a pole to themselves race"
     "Olive: 9.40 s",
   ]
   expect placings(tab) == ["Pole 1: 2nd 9.73 s", "Pole 4: 1st 9.40 s"]
-  expect tab.texts(css("td > span")).filter(cell => cell.starts_with("Bare")) == [
+  expect courses(tab) == [
     "Bare, from 0 mm, shared", "Bare, from 88 mm, shared", "Bare, from 0 mm, alone",
     "Bare, from 0 mm, shared", "Bare, from 88 mm, shared", "Bare, from 0 mm, alone",
   ]
@@ -116,6 +116,17 @@ test "on oil a lined-up bird slides untimed, but in a pause it waits and can joi
   expect placings(tab).size == 1 and placings(tab)[0].starts_with("Pole 3: 1st")
 }
 
+test "a race on all three finishes, from a pause, sets all three records" {
+  set_time_limit(120s)
+  tab = open_tab("/")
+  play(tab, "Wood, wax, oil")
+  for button in ["Pause", "Line up", "Flick all"] { tab.click(button) }
+  wait(11s)
+  expect entries(tab)
+    == ["Ruby: 9.73 s, 55 pecks, 3rd", "Pip: 6.46 s, 36 pecks, 2nd", "Olive: 3.03 s, 16 pecks, 1st"]
+  expect records(tab) == finishes_records[..2] + ["Olive, 3.03 s, 16 pecks"]
+}
+
 test "a big jump of a dial sets a waiting bird off untimed, and Line up puts that right" {
   set_time_limit(120s)
   tab = open_tab("/")
@@ -127,6 +138,30 @@ test "a big jump of a dial sets a waiting bird off untimed, and Line up puts tha
   tab.click("Line up")
   wait(2s)
   expect depth(tab, "Pip") == 0.0
+}
+
+test "in a pause, a tape that's wound back stays so through Line up, until Play" {
+  set_time_limit(120s)
+  tab = open_tab("/")
+  play(tab, "A race", 7s)
+  tab.type("Wind back", "-4000")
+  tab.click("Line up")
+  wait(1s)
+  expect depths(tab, racers) == [0.0; 4] and tab.value("Wind back") == "-4000"
+  tab.click("Play")
+  wait(200ms)
+  expect tab.value("Wind back") == "0"
+}
+
+test "when all is still, winding back pauses nothing, and Line up returns the tape to the present" {
+  set_time_limit(120s)
+  tab = open_tab("/")
+  play(tab, "A race", 25s)
+  tab.type("Wind back", "-4000")
+  wait(1s)
+  expect tab.is_visible("Pause") and tab.value("Wind back") == "-4000"
+  tab.click("Line up")
+  expect tab.value("Wind back") == "0"
 }
 
 test "Line up leaves a held bird in the hand, and it goes back as near as it can" {

@@ -1,10 +1,7 @@
 // What the logbook shows, and what its buttons do. How it's saved is in saving.tests.
 import test_tabs { BrowserTab, css, open_tab, wait }
 import ./bird { Name }
-import ./helpers/expected {
-  finishes_entries, finishes_records, no_records, race_entries, race_records, sleepers_entries,
-  twice,
-}
+import ./helpers/expected { finishes_entries, finishes_records, no_records, race_entries, race_records, sleepers_entries, twice }
 import ./helpers/readings { entries, records }
 import ./helpers/steps { move_birds, play, speed_up, tab_with_old_logbook }
 import ./logbook { Logbook }
@@ -74,6 +71,20 @@ test "Tune like this leaves a bird running if it's tuned so already" {
   tab.click("Tune like this: the bare record")
   wait(6s)
   expect chosen(tab)[0] == "Dash" and tab.texts(css(".runner")) == ["Dash ×2"]
+}
+
+test "Tune like this leaves a bird in the box, and says what its tuning now is" {
+  set_time_limit(120s)
+  tab = open_tab("/")
+  play(tab, "A race", 6s)
+  tab.click("Traffic jam")
+  move_birds(tab, ["Dash"], "Put in the box")
+  tab.type("Weight", "5")
+  tab.click("Choose Pip")
+  tab.click("Tune like this: the bare record")
+  expect chosen(tab) == ["Dash", "45 mN·m/rad", "+0 g", "1.0 mm"]
+  expect tab.has_text("Choose Dash", "In the box")
+    and tab.is_visible("Dash has spring 45, +0 g, gap 1.0 mm.")
 }
 
 test "an entry's button keeps the focus when the entry moves to the top" {

@@ -1,13 +1,19 @@
 // How the logbook is saved. Windows that really overlap are in test/windows.py.
 import json
 import test_tabs { css, open_tab, wait }
-import ./helpers/expected { finishes_entries, finishes_records, race_entries }
+import ./helpers/expected {
+  finishes_entries, finishes_records, race_entries, race_records, sleepers_entries, twice,
+}
 import ./helpers/readings { entries, records }
 import ./helpers/steps { clear_logbook, play, tab_with_old_logbook }
 import ./ledger { Note }
 import ./logbook { Logbook }
 
 with test_tabs
+
+// What the page saved after "A race" and "Sleepers". People have ledgers like it, so leave it as it
+// is.
+const saved_ledger: Str = embed "samples/ledger.json"
 
 // What the page saved after "A race" and "Wood, wax, oil", before it had a ledger.
 const old_logbook: Str = embed "samples/old_logbook.json"
@@ -21,6 +27,19 @@ test "entries and records outlast a scene and a reload" {
   tab.reload()
   expect entries(tab) == finishes_entries and records(tab) == finishes_records
   expect tab.count(css(".toast")) == 0
+}
+
+test "a ledger that was saved earlier opens whole, and goes on counting" {
+  set_time_limit(120s)
+  tab = open_tab("/")
+  tab.store_file("logbook/ledger", saved_ledger.bytes)
+  tab.reload()
+  expect entries(tab) == sleepers_entries + race_entries and records(tab) == race_records
+  play(tab, "Sleepers", 15s)
+  for _ in 0..2 {
+    expect entries(tab) == twice(sleepers_entries) + race_entries and records(tab) == race_records
+    tab.reload()
+  }
 }
 
 test "two tabs that run at once lose none of each other's runs" {
@@ -91,6 +110,21 @@ test "a Clear takes the runs that another tab couldn't save" {
   clear_logbook(clearing)
   wait(2s)
   for tab in [racing, clearing] { expect entries(tab) == ["Ziggy: 7.19 s, 39 pecks, 2nd"] }
+}
+
+// This is a known limit, which README.md gives.
+test "a Clear that couldn't be saved goes in later, and takes the runs saved meanwhile" {
+  set_time_limit(120s)
+  (clearing, racing) = (open_tab("/"), open_tab("/"))
+  clearing.click("Pause")
+  clearing.set_storage_full(true)
+  clear_logbook(clearing)
+  clearing.set_storage_full(false)
+
+  // Saving Dash's run gives the other tab a turn, in which its Clear goes in.
+  play(racing, "A race", 8s)
+  racing.reload()
+  for tab in [clearing, racing] { expect entries(tab) == ["Ziggy: 7.19 s, 39 pecks, 2nd"] }
 }
 
 test "a ledger that can't be read back says so once, is set aside, and is replaced" {

@@ -1,7 +1,8 @@
 // Runs and races, as the stopwatches and the poles show them.
-import test_tabs { css, open_tab, wait }
-import ./helpers/readings { placings, timer }
-import ./helpers/steps { carry, play }
+import test_tabs { becomes_true, css, open_tab, wait }
+import ./helpers/expected { no_records, race_without_dash }
+import ./helpers/readings { courses, entries, placings, records, timer }
+import ./helpers/steps { carry, move_birds, play }
 
 with test_tabs
 
@@ -57,6 +58,44 @@ test "the page says what scrapped a run" {
   play(tab, "A race", 500ms)
   if control == "Finish of pole 4" { tab.type(control, "Waxed") } else { tab.click(control) }
   expect timer(tab, "Ziggy") == said and timer(tab, "Dash").ends_with("running")
+}
+
+test "a bird that only creeps doesn't stall, and alone it has no place" {
+  set_time_limit(120s)
+  tab = open_tab("/")
+  play(tab, "Traffic jam")
+  move_birds(tab, ["Hush"], "Hang on pole 4")
+  move_birds(tab, ["Dash", "Pip", "Ruby"], "Put in the box")
+  tab.click("Flick Hush")
+  wait(28s)
+  expect entries(tab) == ["Hush: 26.85 s, 1 peck"]
+  expect placings(tab).is_empty() and records(tab) == no_records
+}
+
+test "a bird that starts 5 mm down is timed, but isn't racing and sets no record" {
+  set_time_limit(120s)
+  tab = open_tab("/")
+  play(tab, "A race")
+  tab.type("Hang at", "5")
+  move_birds(tab, ["Dash"], "Hang on pole 3")
+  tab.click("Flick all")
+  wait(16s)
+  expect entries(tab) == race_without_dash + ["Dash: 5.41 s, 31 pecks"]
+  expect courses(tab)[3] == "Bare, from 5 mm, alone"
+    and records(tab)[0] == "Ziggy, 7.19 s, 39 pecks"
+}
+
+test "a racer that's flicked again is timed from there, and drops out of the race" {
+  set_time_limit(120s)
+  tab = open_tab("/")
+  play(tab, "A race")
+  expect becomes_true(3s, () => timer(tab, "Dash") == "2.00 s running")
+  tab.click("Flick Dash")
+  expect timer(tab, "Dash") == "0.00 s restarted by a flick"
+  wait(14s)
+  expect entries(tab) == race_without_dash + ["Dash: 3.60 s, 21 pecks"]
+  expect courses(tab)[3] == "Bare, from 156 mm, alone"
+    and records(tab)[0] == "Ziggy, 7.19 s, 39 pecks"
 }
 
 test "Keep turning starts a run" {

@@ -27,6 +27,18 @@ test "a scene offers back a stack of birds and a waxed pole, though no bird was 
   expect tab.value("Finish of pole 1") == "waxed" and depth(tab, "Ziggy") == 88.0
 }
 
+test "the offer lasts ten seconds" {
+  set_time_limit(120s)
+  tab = open_tab("/")
+  play(tab, "A race")
+  tab.type("Spring", "90")
+  tab.click("Sleepers")
+  wait(9s)
+  expect tab.is_visible("Undo")
+  wait(2s)
+  expect not tab.is_visible("Undo")
+}
+
 test "the offer stands while someone looks through other scenes" {
   tab = open_tab("/")
   tab.type("Spring", "90")

@@ -50,5 +50,10 @@ pub fn entries(tab: BrowserTab) -> List<Text> {
   lines
 }
 
+// Each entry's finish, starting height and company, from the top.
+pub fn courses(tab: BrowserTab) -> List<Text> {
+  tab.texts(css("td > span")).filter(cell => cell.contains(", from "))
+}
+
 // The bare, waxed and oiled records.
 pub fn records(tab: BrowserTab) -> List<Text> { tab.texts(css(".record h3 + p")) }
