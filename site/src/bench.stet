@@ -34,7 +34,7 @@ var is_altered = false
 // How many ticks the tape has been wound back by.
 pub var wound_back = 0
 
-task run {
+task drive_clock {
   run while not @is_paused and not @toy.is_still()
 
   @wound_back = 0
@@ -45,16 +45,16 @@ task run {
     // A hidden tab gets no frames, so a long gap counts as a short one.
     owed += min(now - last_frame, 50.0) / 1000.0 * @pace.rate * F64(ticks_a_second)
     last_frame = now
-    run_for(owed.floor().to_int_clamped())
+    step_ticks(owed.floor().to_int_clamped())
     owed -= owed.floor()
   }
 }
 
-fn run_for(ticks: Int) {
+fn step_ticks(ticks: Int) {
   before = @toy.tick
   for _ in 0..ticks {
     @timed.step()
-    @scope.watch(@timed.toy)
+    @scope.take_samples(@timed.toy)
   }
 
   log_ended_runs()
@@ -159,7 +159,7 @@ pub fn wind_back(ticks: Int) {
 data SetUp { scene: Scene, timed: Timed, is_altered: Bool }
 
 // Anyone whose own set-up is cleared away is offered it back, even if it was an Undo that did it.
-pub action stage(wanted: Scene) {
+pub action set_out(wanted: Scene) {
   overlap if running
 
   var cleared = swap_in(SetUp { scene: wanted, timed: wanted.set_up(), is_altered: false })

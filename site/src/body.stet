@@ -67,7 +67,7 @@ pub fn Body.flick(edit self) {
 }
 
 // Whether it has had one flick from rest, and nothing since. Each tuning has just one such pose.
-pub spec fn Body.is_fresh(self) -> Bool { identical(self, flicked(Body(@tuning))) }
+pub spec fn Body.is_just_flicked_from_rest(self) -> Bool { identical(self, flicked(Body(@tuning))) }
 
 // This is only for claims.
 pub fn flicked(take body: Body) -> Body {

@@ -63,7 +63,7 @@ view PauseButton() {
 pub view ScenePicker() {
   <div class="scenes segmented" role="group" aria-label="Things to try">
     for scene in Scene.all {
-      <button aria-pressed={scene == bench.scene} on.click={bench.stage(scene)}>
+      <button aria-pressed={scene == bench.scene} on.click={bench.set_out(scene)}>
         {scene.title}
       </button>
     }

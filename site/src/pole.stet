@@ -153,7 +153,7 @@ pub fn Pole.retune(edit self, index: Size, tuning: Tuning) { @riders[index].bird
 // Turns the pole end for end. Each bird swivels upright on its spring, and the jolt sets it off.
 pub fn Pole.turn_over(edit self) {
   claim is_end_for_end(old self, self) and @finish == old @finish
-  claim every rider in @riders { rider.bird.body.is_fresh() }
+  claim every rider in @riders { rider.bird.body.is_just_flicked_from_rest() }
   claim every name: Name { @count_of(name) == (old self).count_of(name) }
 
   @riders = @riders.reversed().map(turned)

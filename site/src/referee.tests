@@ -199,5 +199,5 @@ test "whatever is done, the toy moves as an untimed one does, and its runs are t
   for move in moves { make(edit timed, edit referee, move) }
   while not referee.open.is_empty() { make(edit timed, edit referee, :wait(50)) }
   expect timed.toy == referee.toy and timed.take_ended() == referee.log
-  expect Name.all.all(name => timed.watch(name) is not :running(_))
+  expect Name.all.all(name => timed.stopwatch_of(name) is not :running(_))
 }

@@ -1,7 +1,10 @@
 // What the logbook shows, and what its buttons do. How it's saved is in saving.tests.
 import test_tabs { BrowserTab, css, open_tab, wait }
 import ./bird { Name }
-import ./helpers/expected { finishes_entries, finishes_records, no_records, race_entries, race_records, sleepers_entries, twice }
+import ./helpers/expected {
+  finishes_entries, finishes_records, no_records, race_entries, race_records, sleepers_entries,
+  twice,
+}
 import ./helpers/readings { entries, records }
 import ./helpers/steps { move_birds, play, speed_up, tab_with_old_logbook }
 import ./logbook { Logbook }

@@ -83,10 +83,10 @@ pub fn Scene.set_up(self) -> Timed {
   }
 
   // Nobody is flicked until all are hung, or a bird could seem to set off alone and join a race.
-  var staged = Timed(made)
+  var ready = Timed(made)
   for part in @parts() {
-    if part.is_flicked { staged.flick(part.name) }
+    if part.is_flicked { ready.flick(part.name) }
   }
 
-  staged
+  ready
 }

@@ -45,8 +45,8 @@ pub fn Scope.new() -> Scope { Scope { traces: List.filled(Name.all.size, List<Sa
 // The samples of one bird, with the oldest first.
 pub fn Scope.trace(self, name: Name) -> [Sample] { @traces[Int(name)] }
 
-// This is called after each tick.
-pub fn Scope.watch(edit self, toy: Toy) {
+// This is called after each tick, and samples every bird at each fifth one.
+pub fn Scope.take_samples(edit self, toy: Toy) {
   if toy.tick % ticks_a_sample != 0 { return }
   for name in Name.all {
     edit trace = @traces[Int(name)]

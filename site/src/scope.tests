@@ -10,7 +10,7 @@ fn trace_after(ticks: Int, finish: Finish, is_flicked: Bool) -> List<Sample> {
   if is_flicked { watched.flick(:ruby) }
   for _ in 0..ticks {
     watched.step()
-    scope.watch(watched)
+    scope.take_samples(watched)
   }
 
   scope.trace(:ruby)
@@ -76,13 +76,13 @@ test "a trace shows each peck once, and starts afresh when its bird has been in 
   watched.flick(:ruby)
   for _ in 0..1000 {
     watched.step()
-    scope.watch(watched)
+    scope.take_samples(watched)
   }
 
   expect scope.trace(:ruby).count(sample => sample.has_pecked) == 3
   expect watched.bird(:ruby).tape.total == 3
   watched.put_away(:ruby)
   step_ticks(edit watched, 5)
-  scope.watch(watched)
+  scope.take_samples(watched)
   expect scope.trace(:ruby).is_empty()
 }

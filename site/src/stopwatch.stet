@@ -20,8 +20,17 @@ pub data Sighting {
   is_down: Bool,
 }
 
-// What scrapped a run.
-pub type Scrap = picked_up | moved | boxed | retuned | refinished | flicked | turned
+// Something that's done to a bird or its pole. Any of these scraps a run that's under way, but a
+// finished run's result stands until its bird is moved.
+pub table Handling | moves_bird: Bool {
+  picked_up        | true
+  moved            | true
+  boxed            | true
+  retuned          | false
+  refinished       | false
+  flicked          | false
+  turned           | true
+}
 
 // A run that's under way.
 pub data Descent {
@@ -36,13 +45,13 @@ pub data Descent {
   gained_tick: Int,
 
   // What scrapped the run before it, if that was cut short to start this one.
-  cut_in: Scrap?,
+  cut_in: Handling?,
 }
 
 // A racer's full run: the tick at which its race started, and its time.
 pub data Arrival { race: Int, hundredths: Int }
 
-pub type Stopwatch = unused | running(Descent) | scrapped(Scrap) | stopped(Run)
+pub type Stopwatch = unused | running(Descent) | scrapped(Handling) | stopped(Run)
 
 // The tick at which its run started, if that's under way.
 pub fn Stopwatch.started(self) -> Int? {
@@ -57,19 +66,19 @@ pub fn Stopwatch.could_race(self, tick: Int) -> Bool {
     and not descent.is_shared
 }
 
-// A result stands until its bird is moved.
-pub fn Stopwatch.scrap(edit self, cause: Scrap) {
+// Scraps the run if it's under way, or clears its result if the bird has been moved.
+pub fn Stopwatch.scrap_or_clear(edit self, handling: Handling) {
   if self is :running(_) {
-    self = :scrapped(cause)
-  } else if self is :stopped(_) and cause is :picked_up | :moved | :boxed | :turned {
+    self = :scrapped(handling)
+  } else if self is :stopped(_) and handling.moves_bird {
     self = :unused
   }
 }
 
-// The bird has just been flicked or turned over.
-pub fn Stopwatch.set_off(edit self, now: Sighting, cause: Scrap) {
-  if now.is_down { return @scrap(cause) }
-  cut_in = if self is :running(_) { some(cause) } else { none }
+// Starts a run for a bird that has just been flicked or turned over, unless it's down.
+pub fn Stopwatch.set_off(edit self, now: Sighting, handling: Handling) {
+  if now.is_down { return @scrap_or_clear(handling) }
+  cut_in = if self is :running(_) { some(handling) } else { none }
   self = :running(Descent {
     start: now,
     is_shared: not now.is_alone,

@@ -3,7 +3,7 @@
 import ./bird { Name }
 import ./collar { Finish }
 import ./run { Placing, Run }
-import ./stopwatch { Arrival, Scrap, Sighting, Stopwatch }
+import ./stopwatch { Arrival, Handling, Sighting, Stopwatch }
 import ./toy { Toy }
 import ./tuning { Tuning }
 
@@ -11,7 +11,7 @@ part proofs/timed
 
 pub type Timed {
   pub readonly toy: Toy,
-  watches: List<Stopwatch>,
+  stopwatches: List<Stopwatch>,
 
   // A racer that has come in still counts after it has been moved or has started again.
   arrivals: List<Arrival> = [],
@@ -19,23 +19,23 @@ pub type Timed {
   // The runs that have ended and are waiting for the logbook, in the order that they go in.
   ended: List<Run> = [],
 }
-  claim @watches.size == Name.all.size
+  claim @stopwatches.size == Name.all.size
   // For as long as a run lasts, its bird is on a pole, with the tuning and the finish that it began
   // with.
-  claim every name: Name { is_as_begun(@watches[Int(name)], @toy, name) }
+  claim every name: Name { is_as_begun(@stopwatches[Int(name)], @toy, name) }
 
 pub fn Timed.new(take toy: Toy) -> Timed {
-  claim result.ended.is_empty() and every name: Name { result.watch(name) == :unused }
+  claim result.ended.is_empty() and every name: Name { result.stopwatch_of(name) == :unused }
 
-  Timed { toy, watches: List.filled(Name.all.size, Stopwatch.unused) }
+  Timed { toy, stopwatches: List.filled(Name.all.size, Stopwatch.unused) }
 }
 
-pub fn Timed.watch(self, name: Name) -> read Stopwatch { @watches[Int(name)] }
+pub fn Timed.stopwatch_of(self, name: Name) -> read Stopwatch { @stopwatches[Int(name)] }
 
 // The place and time that a pole shows, if a racer has come in on it.
 pub fn Timed.placing_on(self, which: Size) -> Placing? {
   for rider in @toy.poles[which].riders {
-    if @watch(rider.bird.name) is :stopped(done) and done.placing() is some(placed) {
+    if @stopwatch_of(rider.bird.name) is :stopped(done) and done.placing() is some(placed) {
       return placed
     }
   }
@@ -95,18 +95,18 @@ fn Timed.follow(edit self) {
       if Int(each) < at {
         is_kept_up(old self, self, each)
       } else {
-        @watch(each) == (old self).watch(each)
+        @stopwatch_of(each) == (old self).stopwatch_of(each)
       }
     }
 
     invariant every one: Run {
       ended.count(each => each == one)
-        == if has_just_ended(old @watches, @watches, one) { 1 } else { 0 }
+        == if has_just_ended(old @stopwatches, @stopwatches, one) { 1 } else { 0 }
     }
 
-    race = @watch(name).started() else continue
+    race = @stopwatch_of(name).started() else continue
     now = sighting(@toy, name) else panic("a running bird has left its pole")
-    done = @watches[Int(name)].follow(name, now, @toy.is_still(), @arrivals) else continue
+    done = @stopwatches[Int(name)].follow(name, now, @toy.is_still(), @arrivals) else continue
     if done.placing() is some(placed) {
       @arrivals.push(Arrival { race, hundredths: placed.hundredths })
     }
@@ -127,7 +127,7 @@ fn turn_of(seen: Toy, name: Name) -> (Int, Int) {
 pub fn Timed.flick(edit self, name: Name) {
   claim is_done_truly(old self, self, :flick(name)) and is_set_off(old self, self, name, :flicked)
   claim every other: Name {
-    other == name or is_left_alone((old self).watch(other), @watch(other))
+    other == name or is_left_alone((old self).stopwatch_of(other), @stopwatch_of(other))
   }
 
   @toy.flick(name)
@@ -140,7 +140,7 @@ pub fn Timed.turn_over(edit self, which: Size) {
     if @toy.place_of(name)?.pole == which {
       is_set_off(old self, self, name, :turned)
     } else {
-      is_left_alone((old self).watch(name), @watch(name))
+      is_left_alone((old self).stopwatch_of(name), @stopwatch_of(name))
     }
   }
 
@@ -150,7 +150,7 @@ pub fn Timed.turn_over(edit self, which: Size) {
       if Int(each) < at and @toy.place_of(each)?.pole == which {
         is_set_off(old self, self, each, :turned)
       } else {
-        is_left_alone((old self).watch(each), @watch(each))
+        is_left_alone((old self).stopwatch_of(each), @stopwatch_of(each))
       }
     }
 
@@ -159,42 +159,42 @@ pub fn Timed.turn_over(edit self, which: Size) {
 }
 
 // Every run starts here.
-fn Timed.set_off(edit self, name: Name, cause: Scrap) {
+fn Timed.set_off(edit self, name: Name, handling: Handling) {
   // No bird gets a flying start at a place or a record.
   proved require if sighting(@toy, name) is some(start) and start.depth < 1_000_000 {
-    @toy.bird(name).body.is_fresh()
+    @toy.bird(name).body.is_just_flicked_from_rest()
   }
 
   claim identical(@toy, old @toy)
     and @ended == old @ended
-    and is_set_off(old self, self, name, cause)
+    and is_set_off(old self, self, name, handling)
   claim every other: Name {
-    other == name or is_left_alone((old self).watch(other), @watch(other))
+    other == name or is_left_alone((old self).stopwatch_of(other), @stopwatch_of(other))
   }
 
   now = sighting(@toy, name) else return
-  @watches[Int(name)].set_off(now, cause)
-  if @watches.count(each => each.could_race(now.tick)) >= 2 {
-    for edit each in @watches {
+  @stopwatches[Int(name)].set_off(now, handling)
+  if @stopwatches.count(each => each.could_race(now.tick)) >= 2 {
+    for edit each in @stopwatches {
       if each.could_race(now.tick) and edit each is :running(descent) { descent.is_racing = true }
     }
   }
 
   // A race is forgotten once nobody is left in it.
-  @arrivals.retain(arrival => @watches.any(each => each.started() == arrival.race))
+  @arrivals.retain(arrival => @stopwatches.any(each => each.started() == arrival.race))
 }
 
 pub fn Timed.hang(edit self, name: Name, on: Size, depth: Int) -> Bool {
   claim is_done_truly(old self, self, :hang(name, on, depth))
   claim if result {
-    is_scrapped((old self).watch(name), @watch(name), :moved)
+    is_scrapped((old self).stopwatch_of(name), @stopwatch_of(name), :moved)
       and every other: Name { other == name or is_kept_up(old self, self, other) }
   } else {
     identical(self, old self)
   }
 
   if not @toy.hang(name, on, depth) { return false }
-  @watches[Int(name)].scrap(:moved)
+  @stopwatches[Int(name)].scrap_or_clear(:moved)
   proof toy.others_are_undisturbed(old @toy, @toy, name)
 
   // The pole's other birds have company now, and may even be down, without a tick having passed.
@@ -206,25 +206,25 @@ pub fn Timed.line_up(edit self) {
   claim is_done_truly(old self, self, :line_up) and @ended == old @ended
   claim every name: Name {
     if (old @toy).place_of(name) is not none {
-      is_moved((old self).watch(name), @watch(name))
+      is_moved((old self).stopwatch_of(name), @stopwatch_of(name))
     } else {
-      @watch(name) == (old self).watch(name)
+      @stopwatch_of(name) == (old self).stopwatch_of(name)
     }
   }
 
   // No run goes on from before, so none can be logged with part of a pole done twice.
-  claim every name: Name { @watch(name) is not :running(_) }
+  claim every name: Name { @stopwatch_of(name) is not :running(_) }
 
   for at, name in Name.all {
     invariant every each: Name {
       if Int(each) < at and @toy.place_of(each) is not none {
-        is_moved((old @watches)[Int(each)], @watches[Int(each)])
+        is_moved((old @stopwatches)[Int(each)], @stopwatches[Int(each)])
       } else {
-        @watches[Int(each)] == (old @watches)[Int(each)]
+        @stopwatches[Int(each)] == (old @stopwatches)[Int(each)]
       }
     }
 
-    if @toy.place_of(name) is not none { @watches[Int(name)].scrap(:moved) }
+    if @toy.place_of(name) is not none { @stopwatches[Int(name)].scrap_or_clear(:moved) }
   }
 
   @toy.line_up()
@@ -232,11 +232,13 @@ pub fn Timed.line_up(edit self) {
 
 pub fn Timed.put_away(edit self, name: Name) {
   claim is_done_truly(old self, self, :put_away(name))
-  claim is_scrapped((old self).watch(name), @watch(name), :boxed)
-  claim every other: Name { other == name or @watch(other) == (old self).watch(other) }
+  claim is_scrapped((old self).stopwatch_of(name), @stopwatch_of(name), :boxed)
+  claim every other: Name {
+    other == name or @stopwatch_of(other) == (old self).stopwatch_of(other)
+  }
 
   @toy.put_away(name)
-  @watches[Int(name)].scrap(:boxed)
+  @stopwatches[Int(name)].scrap_or_clear(:boxed)
   proof toy.others_are_undisturbed(old @toy, @toy, name)
 }
 
@@ -244,11 +246,13 @@ pub fn Timed.pick_up(edit self, name: Name) {
   require @toy.held() is none
 
   claim is_done_truly(old self, self, :pick_up(name))
-  claim is_scrapped((old self).watch(name), @watch(name), :picked_up)
-  claim every other: Name { other == name or @watch(other) == (old self).watch(other) }
+  claim is_scrapped((old self).stopwatch_of(name), @stopwatch_of(name), :picked_up)
+  claim every other: Name {
+    other == name or @stopwatch_of(other) == (old self).stopwatch_of(other)
+  }
 
   @toy.pick_up(name)
-  @watches[Int(name)].scrap(:picked_up)
+  @stopwatches[Int(name)].scrap_or_clear(:picked_up)
   proof toy.others_are_undisturbed(old @toy, @toy, name)
 }
 
@@ -265,13 +269,13 @@ pub fn Timed.retune(edit self, name: Name, tuning: Tuning) {
   claim is_done_truly(old self, self, :retune(name, tuning))
   claim every each: Name {
     if each == name and (old @toy).bird(name).body.tuning != tuning {
-      is_scrapped((old self).watch(each), @watch(each), :retuned)
+      is_scrapped((old self).stopwatch_of(each), @stopwatch_of(each), :retuned)
     } else {
-      @watch(each) == (old self).watch(each)
+      @stopwatch_of(each) == (old self).stopwatch_of(each)
     }
   }
 
-  if @toy.bird(name).body.tuning != tuning { @watches[Int(name)].scrap(:retuned) }
+  if @toy.bird(name).body.tuning != tuning { @stopwatches[Int(name)].scrap_or_clear(:retuned) }
   @toy.retune(name, tuning)
 }
 
@@ -279,9 +283,9 @@ pub fn Timed.refinish(edit self, which: Size, finish: Finish) {
   claim is_done_truly(old self, self, :refinish(which, finish))
   claim every name: Name {
     if (old @toy).poles[which].finish != finish and @toy.place_of(name)?.pole == which {
-      is_scrapped((old self).watch(name), @watch(name), :refinished)
+      is_scrapped((old self).stopwatch_of(name), @stopwatch_of(name), :refinished)
     } else {
-      @watch(name) == (old self).watch(name)
+      @stopwatch_of(name) == (old self).stopwatch_of(name)
     }
   }
 
@@ -289,16 +293,16 @@ pub fn Timed.refinish(edit self, which: Size, finish: Finish) {
     for at, name in Name.all {
       invariant identical(@toy, old @toy)
         and @ended == old @ended
-        and @watches.size == Name.all.size
+        and @stopwatches.size == Name.all.size
       invariant every each: Name {
         if Int(each) < at and @toy.place_of(each)?.pole == which {
-          is_scrapped((old @watches)[Int(each)], @watches[Int(each)], :refinished)
+          is_scrapped((old @stopwatches)[Int(each)], @stopwatches[Int(each)], :refinished)
         } else {
-          @watches[Int(each)] == (old @watches)[Int(each)]
+          @stopwatches[Int(each)] == (old @stopwatches)[Int(each)]
         }
       }
 
-      if @toy.place_of(name)?.pole == which { @watches[Int(name)].scrap(:refinished) }
+      if @toy.place_of(name)?.pole == which { @stopwatches[Int(name)].scrap_or_clear(:refinished) }
     }
   }
 

@@ -37,7 +37,7 @@ test "a bird stalls two seconds after its last millimeter, though the toy is sti
   timed.flick(:ruby)
   timed.flick(:bruno)
   var gained = (0, 0)
-  while timed.watch(:ruby) is :running(_) {
+  while timed.stopwatch_of(:ruby) is :running(_) {
     timed.step()
     depth = timed.toy.poles[0].riders[0].depth
     if depth >= gained.0 + millimeter { gained = (depth, timed.toy.tick) }
@@ -53,12 +53,13 @@ test "no run starts for a bird that's down, boxed, held or only sliding" {
   for name in [Name.ruby, Name.pip, Name.hush, Name.tock] { timed.flick(name) }
   timed.turn_over(1)
   timed.refinish(2, :oiled)
-  expect Name.all.all(name => timed.watch(name) == :unused) and run_out(edit timed).is_empty()
+  expect Name.all.all(name => timed.stopwatch_of(name) == :unused)
+    and run_out(edit timed).is_empty()
 }
 
 // Dash is on the first pole.
-fn handle(edit timed: Timed, cause: Scrap) {
-  match cause {
+fn handle(edit timed: Timed, handling: Handling) {
+  match handling {
     :picked_up => timed.pick_up(:dash)
     :moved => _ = timed.hang(:dash, 0, 0)
     :boxed => timed.put_away(:dash)
@@ -70,20 +71,20 @@ fn handle(edit timed: Timed, cause: Scrap) {
 }
 
 test "each way of handling a running bird scraps its run, and no other bird's" {
-  cause = each(Scrap.all)
+  handling = each(Handling.all)
   var timed = hung([(:dash, 0, 0), (:pip, 1, 300)])
   timed.flick(:dash)
   timed.flick(:pip)
   step_ticks(edit timed, 400)
-  other = timed.watch(:pip)
-  handle(edit timed, cause)
-  expect timed.watch(:pip) == other and timed.take_ended().is_empty()
-  if cause is :flicked | :turned {
-    expect timed.watch(:dash) is :running(fresh)
+  other = timed.stopwatch_of(:pip)
+  handle(edit timed, handling)
+  expect timed.stopwatch_of(:pip) == other and timed.take_ended().is_empty()
+  if handling is :flicked | :turned {
+    expect timed.stopwatch_of(:dash) is :running(fresh)
       and fresh.start.tick == 400
-      and fresh.cut_in == cause
+      and fresh.cut_in == handling
   } else {
-    expect timed.watch(:dash) == :scrapped(cause)
+    expect timed.stopwatch_of(:dash) == :scrapped(handling)
     expect run_out(edit timed).map(done => done.bird) == [:pip]
   }
 }
@@ -92,18 +93,18 @@ test "a turn that leaves a running bird down scraps its run, and starts none" {
   var timed = hung([(:dash, 0, 0)])
   timed.flick(:dash)
   timed.turn_over(0)
-  expect timed.watch(:dash) == :scrapped(:turned) and run_out(edit timed).is_empty()
+  expect timed.stopwatch_of(:dash) == :scrapped(:turned) and run_out(edit timed).is_empty()
 }
 
 test "a refused move, or a setting that changes nothing, scraps no run" {
   var timed = hung([(:ziggy, 1, 0)])
   for name in Name.all[..6] { _ = timed.hang(name, 0, 0) }
   timed.flick(:ziggy)
-  before = timed.watch(:ziggy)
+  before = timed.stopwatch_of(:ziggy)
   expect not timed.hang(:ziggy, 0, 0)
   timed.retune(:ziggy, Name.ziggy.as_made)
   timed.refinish(1, :bare)
-  expect timed.watch(:ziggy) == before
+  expect timed.stopwatch_of(:ziggy) == before
 }
 
 test "a pole has been shared though the visitor left before the next tick" {
@@ -193,11 +194,11 @@ test "a winner still counts once it has set off again, and two races don't mix" 
 }
 
 test "a place stays on its pole until its bird is moved or starts again" {
-  cause = each(Scrap.all)
+  handling = each(Handling.all)
   var timed = three_racers()
   _ = run_out(edit timed)
-  handle(edit timed, cause)
-  is_kept = cause is :retuned | :refinished | :flicked
+  handle(edit timed, handling)
+  is_kept = handling is :retuned | :refinished | :flicked
   expect shown_places(timed) == [if is_kept { 1 } else { none }, 2, 3, none]
 }
 
@@ -206,8 +207,9 @@ test "lining up scraps the runs, clears the results and places, and keeps what h
   step_ticks(edit timed, 6 * ticks_a_second)
   timed.retune(:pip, Name.ruby.as_made)
   timed.line_up()
-  expect timed.watch(:dash) == :unused and shown_places(timed) == [none, none, none, none]
-  expect timed.watch(:ziggy) == :scrapped(:moved) and timed.watch(:pip) == :scrapped(:retuned)
+  expect timed.stopwatch_of(:dash) == :unused and shown_places(timed) == [none, none, none, none]
+  expect timed.stopwatch_of(:ziggy) == :scrapped(:moved)
+    and timed.stopwatch_of(:pip) == :scrapped(:retuned)
   expect places(run_out(edit timed)) == [(:dash, 1)]
 }
 

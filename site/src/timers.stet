@@ -7,13 +7,13 @@ import ./wording
 
 // It lies over the bird's compartment, which is empty while the bird is on a pole.
 pub view Timer(name: Name) {
-  live lines = lines_of(bench.timed.watch(name), bench.timed.toy.tick)
+  live lines = lines_of(bench.timed.stopwatch_of(name), bench.timed.toy.tick)
 
   (reading, remark) = @lines else return
 
   <p
     class="timer"
-    class.running={bench.timed.watch(name) is :running(_)}
+    class.running={bench.timed.stopwatch_of(name) is :running(_)}
     role="timer"
     aria-label="{name.label}'s stopwatch"
   >
@@ -28,9 +28,13 @@ fn lines_of(watch: Stopwatch, tick: Int) -> (Text, Text)? {
     :unused => none
     :running(descent) => (
       wording.time(descent.hundredths_at(tick)),
-      if descent.cut_in is some(scrap) { "restarted {wording.cause(scrap)}" } else { "running" },
+      if descent.cut_in is some(handling) {
+        "restarted {wording.cause(handling)}"
+      } else {
+        "running"
+      },
     )
-    :scrapped(scrap) => ("Scrapped", "{wording.cause(scrap)}")
+    :scrapped(handling) => ("Scrapped", "{wording.cause(handling)}")
     :stopped(ended) => match ended.ending {
       :completed(how) => (wording.time(how.hundredths), how.pecks.with_noun("peck", "pecks"))
       :stalled(height) => ("Stalled", "at {height} mm")

@@ -366,7 +366,7 @@ pub fn Toy.turn_over(edit self, which: Size) {
   claim are_all_kept(old self, self)
   claim pole.is_end_for_end((old @poles)[which], @poles[which])
   claim every name: Name {
-    if @place_of(name)?.pole == which { @bird(name).body.is_fresh() }
+    if @place_of(name)?.pole == which { @bird(name).body.is_just_flicked_from_rest() }
   }
 
   claim every i, now in @poles { i == which or identical(now, (old @poles)[i]) }

@@ -1,6 +1,6 @@
 // How runs, times and places are put into words.
 import ./run { Ending, Run }
-import ./stopwatch { Scrap }
+import ./stopwatch { Handling }
 import ./tuning { Tuning }
 
 pub fn time(hundredths: Int) -> Text { "{hundredths / 100}.{(hundredths % 100).zero_pad(2)} s" }
@@ -35,7 +35,7 @@ pub fn course(ended: Run) -> Text {
   "{ended.finish.label}, from {ended.from} mm, {if ended.is_shared { "shared" } else { "alone" }}"
 }
 
-pub table cause(scrap: Scrap) -> Str {
+pub table cause(handling: Handling) -> Str {
   :picked_up  => "by picking up"
   :moved      => "by moving"
   :boxed      => "by boxing"

@@ -94,7 +94,7 @@ fn run_with(tuning: Tuning) -> Completion {
   alone.retune(:ruby, tuning)
   _ = alone.hang(:ruby, 0, 0)
   alone.flick(:ruby)
-  while alone.watch(:ruby) is :running(_) { alone.step() }
+  while alone.stopwatch_of(:ruby) is :running(_) { alone.step() }
   if alone.take_ended()[0].ending is :completed(done) { done } else { panic("it stalled") }
 }
 

@@ -11,7 +11,11 @@ pub const race_entries: List<Text> = [
 pub const race_records: List<Text> = ["Dash, 5.47 s, 32 pecks", "None yet", "None yet"]
 
 // The other three, if Dash takes no place.
-pub const race_without_dash: List<Text> = ["Bruno: 15.00 s, 68 pecks, 3rd", "Pip: 9.07 s, 68 pecks, 2nd", "Ziggy: 7.19 s, 39 pecks, 1st"]
+pub const race_without_dash: List<Text> = [
+  "Bruno: 15.00 s, 68 pecks, 3rd",
+  "Pip: 9.07 s, 68 pecks, 2nd",
+  "Ziggy: 7.19 s, 39 pecks, 1st",
+]
 
 // "Wood, wax, oil", which is over in 11.
 pub const finishes_entries: List<Text> = [

@@ -49,7 +49,7 @@ spec fn is_counted_once(before: Timed, after: Timed) -> Bool {
   every one: Run {
     after.ended.count(each => each == one)
       == before.ended.count(each => each == one)
-        + (if has_just_ended(before.watches, after.watches, one) { 1 } else { 0 })
+        + (if has_just_ended(before.stopwatches, after.stopwatches, one) { 1 } else { 0 })
   }
 }
 
@@ -59,13 +59,19 @@ spec fn has_just_ended(before: [Stopwatch], after: [Stopwatch], one: Run) -> Boo
 
 // A bird's stopwatch has kept up with it, by the rule of a run.
 spec fn is_kept_up(before: Timed, after: Timed, name: Name) -> Bool {
-  now = sighting(after.toy, name) else return after.watch(name) == before.watch(name)
-  stopwatch.is_followed(before.watch(name), after.watch(name), name, now, after.toy.is_still())
+  now = sighting(after.toy, name) else return after.stopwatch_of(name) == before.stopwatch_of(name)
+  stopwatch.is_followed(
+    before.stopwatch_of(name),
+    after.stopwatch_of(name),
+    name,
+    now,
+    after.toy.is_still(),
+  )
 }
 
 // A run that was under way has been scrapped, and none has started.
-spec fn is_scrapped(before: Stopwatch, after: Stopwatch, cause: Scrap) -> Bool {
-  if before is :running(_) { after == :scrapped(cause) } else { after is not :running(_) }
+spec fn is_scrapped(before: Stopwatch, after: Stopwatch, handling: Handling) -> Bool {
+  if before is :running(_) { after == :scrapped(handling) } else { after is not :running(_) }
 }
 
 // A run has been scrapped by moving, and a result has gone, along with any place that it had.
@@ -74,13 +80,13 @@ spec fn is_moved(before: Stopwatch, after: Stopwatch) -> Bool {
 }
 
 // A bird on a pole has started a run from just as it is, unless it's down.
-spec fn is_set_off(before: Timed, after: Timed, name: Name, cause: Scrap) -> Bool {
-  now = sighting(after.toy, name) else return after.watch(name) == before.watch(name)
+spec fn is_set_off(before: Timed, after: Timed, name: Name, handling: Handling) -> Bool {
+  now = sighting(after.toy, name) else return after.stopwatch_of(name) == before.stopwatch_of(name)
   if now.is_down {
-    return is_scrapped(before.watch(name), after.watch(name), cause)
+    return is_scrapped(before.stopwatch_of(name), after.stopwatch_of(name), handling)
   }
 
-  after.watch(name) is :running(fresh)
+  after.stopwatch_of(name) is :running(fresh)
     and fresh.start == now
     and fresh.is_shared == not now.is_alone
     and (fresh.gained_depth, fresh.gained_tick) == (now.depth, now.tick)
