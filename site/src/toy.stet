@@ -30,12 +30,6 @@ pub type Toy {
   claim @poles.size == pole_count
   claim if @hand?.from is some(perch) { perch.pole < pole_count }
 
-spec fn places(poles: [Pole], box: [Bird], hand: Held?, name: Name) -> Int {
-  poles.sum(each => each.count_of(name))
-    + box.count(each => each.name == name)
-    + (if hand?.bird.name == name { 1 } else { 0 })
-}
-
 // Which pole a bird is on, and how many birds are above it.
 pub data Place { pole: Size, index: Size }
 
@@ -125,21 +119,7 @@ pub fn Toy.step(edit self) {
   proof those_in_order_are_undisturbed(old self, self)
 }
 
-// This is only for the claim above.
-fn stepped(take alone: Pole, tick: Int) -> Pole {
-  alone.step(tick)
-  alone
-}
-
 fn Toy.wake(edit self) { @quiet_ticks = 0 }
-
-// The clock is as it was. Any change to a pole starts the count toward stillness afresh, or else a
-// collar that had lost its grip would hang there, waiting for a step.
-spec fn is_clock_ready(before: Toy, after: Toy) -> Bool {
-  after.tick == before.tick
-    and (after.quiet_ticks == 0
-      or (after.quiet_ticks == before.quiet_ticks and identical(after.poles, before.poles)))
-}
 
 // Where a bird would end up if it were hung at a depth, or none if the pole has no room for it.
 pub fn Toy.landing(self, name: Name, on: Size, depth: Int) -> Spot? {
@@ -174,15 +154,6 @@ pub fn Toy.hang(edit self, name: Name, on: Size, depth: Int) -> Bool {
   true
 }
 
-// Whether a bird is on a pole, at rest, in the place among `others` that's nearest to a depth.
-spec fn Toy.is_hung_near(self, name: Name, on: Size, others: [Rider], depth: Int) -> Bool {
-  place = @place_of(name) else return false
-  rider = @poles[place.pole].riders[place.index]
-  place.pole == on
-    and pole.is_nearest_free(others, rider.depth, depth)
-    and identical(rider.bird.body, Body(rider.bird.body.tuning))
-}
-
 // Every move goes by way of the box, so this is the only way that a bird leaves a pole or the hand.
 pub fn Toy.put_away(edit self, name: Name) {
   claim is_clock_ready(old self, self) and is_hand_left_alone(old self, self, name)
@@ -205,26 +176,6 @@ pub fn Toy.put_away(edit self, name: Name) {
 
   proof each_is_found(old self)
   proof all_are_kept(old self, self)
-}
-
-// What's done to one bird does nothing to another that's in the hand.
-spec fn is_hand_left_alone(before: Toy, after: Toy, name: Name) -> Bool {
-  if before.held() != name { identical(after.hand, before.hand) }
-}
-
-// On every pole, the birds other than this one are exactly as they were, and in the same order.
-spec fn are_others_left_alone(before: Toy, after: Toy, name: Name) -> Bool {
-  every i in 0..pole_count { pole.is_same_but_for(name, before.poles[i], after.poles[i]) }
-}
-
-// No bird has moved along a pole, or from one pole to another.
-spec fn are_all_in_place(before: Toy, after: Toy) -> Bool {
-  every i in 0..pole_count { pole.has_same_layout(before.poles[i], after.poles[i]) }
-}
-
-// Every bird has the marks and the tuning that it had, wherever it is now.
-spec fn are_all_kept(before: Toy, after: Toy) -> Bool {
-  every name: Name { is_kept(before.bird(name), after.bird(name)) }
 }
 
 // Takes a bird into the hand, which has to be empty.
@@ -250,12 +201,6 @@ pub fn Toy.pick_up(edit self, name: Name) {
   @hand = Held { bird: @box.remove(@box_index(name)), from }
 }
 
-// This is only for the claim above.
-fn after_boxing(take toy: Toy, name: Name) -> Toy {
-  toy.put_away(name)
-  toy
-}
-
 // Returns any bird in the hand to where it came from, or as near as it'll go. If its pole has no
 // room, it goes in the box, and the result is that pole.
 pub fn Toy.put_back(edit self) -> Size? {
@@ -279,20 +224,6 @@ pub fn Toy.put_back(edit self) -> Size? {
 
   @put_away(name)
   from?.pole
-}
-
-// A bird goes back to the free place nearest to where it was taken from. It goes in the box only if
-// it came from there, or if its pole is `full`.
-spec fn is_put_back(held: Held, before: Toy, after: Toy, full: Size?) -> Bool {
-  name = held.bird.name
-  if held.from is some(perch) and pole.has_room(before.poles[perch.pole].riders) {
-    full is none
-      and after.is_hung_near(name, perch.pole, before.poles[perch.pole].riders, perch.depth)
-  } else {
-    full == held.from?.pole
-      and after.whereabouts(name) == :in_box
-      and identical(after.poles, before.poles)
-  }
 }
 
 pub fn Toy.flick(edit self, name: Name) {

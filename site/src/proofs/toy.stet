@@ -1,5 +1,84 @@
-// Lemmas for the claims in toy.stet.
+// What the claims in toy.stet are written with, and then their lemmas.
 part of toy
+
+spec fn places(poles: [Pole], box: [Bird], hand: Held?, name: Name) -> Int {
+  poles.sum(each => each.count_of(name))
+    + box.count(each => each.name == name)
+    + (if hand?.bird.name == name { 1 } else { 0 })
+}
+
+// What a pole comes to when it's stepped by itself.
+fn stepped(take alone: Pole, tick: Int) -> Pole {
+  alone.step(tick)
+  alone
+}
+
+// The clock is as it was. Any change to a pole starts the count toward stillness afresh, or else a
+// collar that had lost its grip would hang there, waiting for a step.
+spec fn is_clock_ready(before: Toy, after: Toy) -> Bool {
+  after.tick == before.tick
+    and (after.quiet_ticks == 0
+      or (after.quiet_ticks == before.quiet_ticks and identical(after.poles, before.poles)))
+}
+
+// Whether a bird is on a pole, at rest, in the place among `others` that's nearest to a depth.
+spec fn Toy.is_hung_near(self, name: Name, on: Size, others: [Rider], depth: Int) -> Bool {
+  place = @place_of(name) else return false
+  rider = @poles[place.pole].riders[place.index]
+  place.pole == on
+    and pole.is_nearest_free(others, rider.depth, depth)
+    and identical(rider.bird.body, Body(rider.bird.body.tuning))
+}
+
+// What's done to one bird does nothing to another that's in the hand.
+spec fn is_hand_left_alone(before: Toy, after: Toy, name: Name) -> Bool {
+  if before.held() != name { identical(after.hand, before.hand) }
+}
+
+// On every pole, the birds other than this one are exactly as they were, and in the same order.
+spec fn are_others_left_alone(before: Toy, after: Toy, name: Name) -> Bool {
+  every i in 0..pole_count { pole.is_same_but_for(name, before.poles[i], after.poles[i]) }
+}
+
+// No bird has moved along a pole, or from one pole to another.
+spec fn are_all_in_place(before: Toy, after: Toy) -> Bool {
+  every i in 0..pole_count { pole.has_same_layout(before.poles[i], after.poles[i]) }
+}
+
+// Every bird has the marks and the tuning that it had, wherever it is now.
+spec fn are_all_kept(before: Toy, after: Toy) -> Bool {
+  every name: Name { is_kept(before.bird(name), after.bird(name)) }
+}
+
+// What a toy comes to when a bird is put in its box.
+fn after_boxing(take toy: Toy, name: Name) -> Toy {
+  toy.put_away(name)
+  toy
+}
+
+// A bird goes back to the free place nearest to where it was taken from. It goes in the box only if
+// it came from there, or if its pole is `full`.
+spec fn is_put_back(held: Held, before: Toy, after: Toy, full: Size?) -> Bool {
+  name = held.bird.name
+  if held.from is some(perch) and pole.has_room(before.poles[perch.pole].riders) {
+    full is none
+      and after.is_hung_near(name, perch.pole, before.poles[perch.pole].riders, perch.depth)
+  } else {
+    full == held.from?.pole
+      and after.whereabouts(name) == :in_box
+      and identical(after.poles, before.poles)
+  }
+}
+
+// A bird that was on a pole is still on it, with the same tuning, and the pole has the same finish.
+pub spec fn is_undisturbed(before: Toy, after: Toy, name: Name) -> Bool {
+  if before.place_of(name) is some(was) {
+    after.place_of(name) is some(now)
+      and now.pole == was.pole
+      and after.poles[now.pole].finish == before.poles[was.pole].finish
+      and after.bird(name).body.tuning == before.bird(name).body.tuning
+  }
+}
 
 proof fn is_somewhere(toy: Toy, name: Name) {
   claim if toy.place_of(name) is none and toy.held() != name {
@@ -99,16 +178,6 @@ proof fn held_is_on_no_pole(toy: Toy) {
 
   if toy.held() is some(name) {
     if toy.place_of(name) is some(place) { rider_is_found(toy, place.pole, place.index) }
-  }
-}
-
-// A bird that was on a pole is still on it, with the same tuning, and the pole has the same finish.
-pub spec fn is_undisturbed(before: Toy, after: Toy, name: Name) -> Bool {
-  if before.place_of(name) is some(was) {
-    after.place_of(name) is some(now)
-      and now.pole == was.pole
-      and after.poles[now.pole].finish == before.poles[was.pole].finish
-      and after.bird(name).body.tuning == before.bird(name).body.tuning
   }
 }
 
