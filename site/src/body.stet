@@ -66,15 +66,6 @@ pub fn Body.flick(edit self) {
   @motion.swing = flick_reach * (@tuning.stiffness() / @tuning.masses().inertia).sqrt()
 }
 
-// Whether it has had one flick from rest, and nothing since. Each tuning has just one such pose.
-pub spec fn Body.is_just_flicked_from_rest(self) -> Bool { identical(self, flicked(Body(@tuning))) }
-
-// This is only for claims.
-pub fn flicked(take body: Body) -> Body {
-  body.flick()
-  body
-}
-
 // Leans on for one tick, as far as the pole allows.
 pub fn Body.rock(edit self) {
   @lean = (@lean + @motion.swing * tick_seconds).clamp(deepest_lean, tail_lean)
@@ -89,33 +80,6 @@ pub fn Body.give(self) -> F64 {
 
 // The force that would stop the collar within this tick, if no other bird were touching it.
 pub fn Body.own_load(self, finish: Finish) -> F64 { @coasting(finish).speed / @give() }
-
-// The rule of the collar: a jammed one is at a stop, and one that's at a stop has the grip for its
-// load, to within a nanonewton. A collar has no grip unless it's tilted onto the pole.
-pub spec fn Body.is_held_truly(self, finish: Finish) -> Bool {
-  now = @collar(finish)
-  grip = if @lean.abs() > @tuning.play() { now.grip() } else { 0.0 }
-  (if now.is_jammed() { @motion.speed == 0.0 })
-    and (if @motion.speed == 0.0 { not (@load.abs() - grip > 1e-9) })
-}
-
-// That rule takes the grip as it's worked out, so this ties the grip to friction. However a bird is
-// tuned, bare wood and wax can hold it as it hangs at rest, and oil can't.
-pub proof fn only_oil_lets_go(tuning: Tuning, finish: Finish) {
-  claim Body(tuning).collar(finish).is_jammed() == (finish != :oiled)
-}
-
-// Whether the collar is too straight to touch the pole. The bounds on the motion keep rounding
-// small, and are over four times what any bird has been seen to reach.
-pub spec fn Body.is_loose(self) -> Bool {
-  @lean.abs() <= @tuning.play() and @motion.speed.abs() <= 100.0 and @motion.swing.abs() <= 200.0
-}
-
-// Whether it has sped up downward, over one tick, at 7 m/s² or more. The drag on a fast swing can
-// take the rest of gravity.
-pub spec fn Body.has_fallen_from(self, before: Body) -> Bool {
-  @motion.speed >= before.motion.speed + 0.0035
-}
 
 // Works out the motion for the next tick, given how hard the birds around it `push` it down.
 pub fn Body.accelerate(edit self, finish: Finish, push: F64) {

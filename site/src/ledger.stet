@@ -5,6 +5,8 @@ import ./collar { Finish }
 import ./logbook { Logbook }
 import ./run { Run }
 
+part proofs/ledger
+
 pub type Change = ended(List<Run>) | cleared
 
 // No two notes have the same id. The stamp puts them in order, and is a time in milliseconds.
@@ -56,12 +58,6 @@ fn Ledger.enter(edit self, note: Note) {
     :ended(runs) => @book.add_all(runs)
     :cleared => (@book, @cleared_at) = (Logbook(), note.stamp)
   }
-}
-
-// This is only for the claim above.
-fn with_runs(take book: Logbook, runs: [Run]) -> Logbook {
-  book.add_all(runs)
-  book
 }
 
 // It has to be given every note that's still about, since it may forget the others.

@@ -4,6 +4,8 @@ import json { Json }
 import ./collar { Finish }
 import ./run { Run }
 
+part proofs/logbook
+
 pub const entries_kept = 50
 
 pub data Entry { run: Run, count: Int }
@@ -36,18 +38,6 @@ fn beats(run: Run, record: Run?) -> Bool {
   time = run.record_time() else return false
   to_beat = record?.record_time() else return true
   time < to_beat
-}
-
-// How many times the entries say that a run has been made.
-spec fn Logbook.times(self, run: Run) -> Int {
-  @entries.first_where(entry => entry.run == run)?.count else 0
-}
-
-// Whether a run that could hold a record is no quicker than the record for its finish.
-pub spec fn Logbook.has_matched(self, run: Run) -> Bool {
-  if run.record_time() is some(time) {
-    @record(run.finish)?.record_time() is some(best) and best <= time
-  }
 }
 
 pub fn Logbook.add(edit self, run: Run) {
