@@ -1,4 +1,4 @@
-// What the claims in pole.stet are written with, and then their lemmas.
+// What the claims in pole.stet and pole_step.stet are written with, and then their lemmas.
 part of pole
 
 // How many of its riders have a name.
