@@ -20,6 +20,13 @@ pub const travel = 440 * millimeter
 // fenders meet.
 pub const spacing = 88 * millimeter
 
+// A height is a depth as the page gives it: in whole millimeters, rounded down.
+pub fn height_of(depth: Int) -> Int { depth / millimeter }
+
+// "At the top" is under 1 mm from it. Only from there does a flick start a bird from rest, and only
+// a run from there can race or hold a record.
+pub fn is_at_top(height: Int) -> Bool { height == 0 }
+
 pub data Rider { bird: Bird, depth: Int }
 
 // The riders are listed from the top down.
@@ -118,7 +125,7 @@ pub fn Pole.take_off(edit self, index: Size) -> Bird {
 pub fn Pole.flick(edit self, index: Size) {
   claim is_flicked_truly((old @riders)[index], @riders[index].bird)
 
-  if @riders[index].depth < millimeter { @riders[index].bird.steady() }
+  if is_at_top(height_of(@riders[index].depth)) { @riders[index].bird.steady() }
   @riders[index].bird.flick()
 }
 

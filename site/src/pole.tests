@@ -47,6 +47,10 @@ test "taking a bird off leaves the others where they were" {
   expect layout(pole) == [(:ruby, 30), (:dash, 440)]
 }
 
+test "a bird is at the top until it's a whole millimeter down" {
+  expect [0, 999_999, 1_000_000].map(depth => is_at_top(height_of(depth))) == [true, true, false]
+}
+
 test "a pole has run down when all of its birds are piled on the stand" {
   expect pole_with([(:ruby, 440), (:pip, 352)]).has_run_down()
   expect not pole_with([(:ruby, 440), (:pip, 350)]).has_run_down()

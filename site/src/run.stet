@@ -3,6 +3,7 @@
 import json { Json }
 import ./bird { Name }
 import ./collar { Finish }
+import ./pole { is_at_top }
 import ./tuning { Tuning }
 
 pub data Completion { hundredths: Int, pecks: Int, place: Int? = none }
@@ -41,6 +42,6 @@ pub fn Run.record_time(self) -> Int? {
   }
 
   :completed(done) = @ending else return none
-  is_full = @from == 0 and not @is_shared
+  is_full = is_at_top(@from) and not @is_shared
   if is_full and done.pecks >= fewest_pecks { done.hundredths } else { none }
 }

@@ -2,7 +2,7 @@
 import ./bird { Name }
 import ./body { ticks_a_second }
 import ./collar { Finish }
-import ./pole { millimeter }
+import ./pole { height_of, is_at_top, millimeter }
 import ./run { Completion, Ending, Run }
 import ./tuning { Tuning }
 
@@ -64,7 +64,7 @@ pub fn Stopwatch.started(self) -> Int? {
 pub fn Stopwatch.could_race(self, tick: Int) -> Bool {
   self is :running(descent)
     and descent.start.tick == tick
-    and descent.start.depth < millimeter
+    and is_at_top(height_of(descent.start.depth))
     and not descent.is_shared
 }
 
@@ -114,7 +114,7 @@ pub fn Stopwatch.follow(
       bird: name,
       tuning: descent.start.tuning,
       finish: descent.start.finish,
-      from: descent.start.depth / millimeter,
+      from: height_of(descent.start.depth),
       is_shared: descent.is_shared,
       ending: try descent.ending(now, is_toy_still, arrivals),
     }
@@ -133,7 +133,7 @@ fn Descent.ending(self, now: Sighting, is_toy_still: Bool, arrivals: [Arrival]) 
     place = if @is_racing and not @is_shared { some(ahead + 1) } else { none }
     :completed(Completion { hundredths, pecks: now.pecks - @start.pecks, place })
   } else if is_toy_still or now.tick - @gained_tick >= stalling_ticks {
-    :stalled(now.depth / millimeter)
+    :stalled(height_of(now.depth))
   } else {
     none
   }
