@@ -3,11 +3,10 @@ import ./bench
 import ./body { beak_lean, tail_lean }
 import ./lens { Lens, Seat }
 import ./scope { Hold, Sample, samples_kept }
+import ./toy { Riding }
 
 fn chosen_seat() -> Seat? {
-  place = try bench.toy.place_of(bench.chosen)
-  on = bench.toy.poles[place.pole]
-  rider = on.riders[place.index]
+  Riding { place, on, rider } = try bench.toy.riding(bench.chosen)
   Seat {
     collar: rider.bird.body.collar(on.finish),
     hold: scope.hold_of(on, place.index),

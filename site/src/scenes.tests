@@ -14,8 +14,8 @@ fn after(scene: Scene, seconds: Int) -> Toy {
 }
 
 fn depth(made: Toy, name: Name) -> Int {
-  place = made.place_of(name) else panic("{name.label} is in the box")
-  made.poles[place.pole].riders[place.index].depth / millimeter
+  found = made.riding(name) else panic("{name.label} is in the box")
+  found.rider.depth / millimeter
 }
 
 fn pecks(made: Toy, name: Name) -> Int { made.bird(name).tape.total }

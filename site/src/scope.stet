@@ -1,7 +1,7 @@
 // What each collar has been doing over the last few swings.
 import ./bird { Name }
 import ./pole { Pole, millimeter }
-import ./toy { Toy }
+import ./toy { Riding, Toy }
 
 pub table Hold | label: Str | meaning: Str {
   jammed       | "Jammed"   | "tilted, grip to spare"
@@ -60,9 +60,8 @@ pub fn Scope.take_samples(edit self, toy: Toy) {
 }
 
 fn sample_of(toy: Toy, name: Name) -> Sample? {
-  place = try toy.place_of(name)
-  on = toy.poles[place.pole]
-  seen = on.riders[place.index].bird
+  Riding { place, on, rider } = try toy.riding(name)
+  seen = rider.bird
   Sample {
     lean: seen.body.lean,
     hold: hold_of(on, place.index),

@@ -4,7 +4,7 @@ import ./bird { Name }
 import ./collar { Finish }
 import ./run { Placing, Run }
 import ./stopwatch { Arrival, Handling, Sighting, Stopwatch }
-import ./toy { Toy }
+import ./toy { Riding, Toy }
 import ./tuning { Tuning }
 
 part proofs/timed
@@ -63,9 +63,7 @@ fn sighting(seen: Toy, name: Name) -> Sighting? {
       and now.is_down == (now.depth > (440 - 88 * below - 1) * 1_000_000)
   }
 
-  place = try seen.place_of(name)
-  on = seen.poles[place.pole]
-  rider = on.riders[place.index]
+  Riding { place, on, rider } = try seen.riding(name)
   Sighting {
     tick: seen.tick,
     pecks: rider.bird.tape.total,

@@ -33,6 +33,9 @@ pub type Toy {
 // Which pole a bird is on, and how many birds are above it.
 pub data Place { pole: Size, index: Size }
 
+// A bird's place, with the pole and the rider that are there. Those two are borrowed from the toy.
+pub data Riding { place: Place, on: read Pole, rider: read Rider }
+
 pub type Whereabouts = on_pole(Size) | in_box | in_hand
 
 pub fn Toy.new() -> Toy {
@@ -58,6 +61,12 @@ pub fn Toy.place_of(self, name: Name) -> Place? {
   }
 
   none
+}
+
+// It's none for a bird that's on no pole. It's inline since every tick asks it of every runner.
+pub inline fn Toy.riding(self, name: Name) -> Riding? {
+  place = try @place_of(name)
+  Riding { place, on: @poles[place.pole], rider: @poles[place.pole].riders[place.index] }
 }
 
 pub fn Toy.held(self) -> Name? { @hand?.bird.name }
@@ -195,8 +204,7 @@ pub fn Toy.pick_up(edit self, name: Name) {
   // The other birds are left just as they'd be if this one were put in the box.
   claim identical(@poles, after_boxing(old self, name).poles)
 
-  from = @place_of(name)
-    .map(place => Perch { pole: place.pole, depth: @poles[place.pole].riders[place.index].depth })
+  from = @riding(name).map(found => Perch { pole: found.place.pole, depth: found.rider.depth })
   @put_away(name)
   @hand = Held { bird: @box.remove(@box_index(name)), from }
 }
