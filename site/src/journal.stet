@@ -5,12 +5,11 @@ import browser
 import json
 import page
 import storage
-import widgets/dialog
-import widgets/toasts
 import ./ledger { Change, Ledger, Note }
 import ./logbook { Logbook }
 import ./outbox
 import ./run { Run }
+import ./warnings
 
 const ledger_key = "logbook/ledger"
 
@@ -32,7 +31,6 @@ pub live book = {
 var last_stamp = 0
 var is_behind = true
 var has_failed = false
-var is_unreadable = false
 
 live other_windows = storage.watch("logbook/", on.outside_change: @is_behind = true)
 
@@ -91,13 +89,13 @@ fn load() -> Ledger? {
   first = Ledger(@earlier.value)
   match await Storage.get_file(ledger_key) {
     :missing => {
-      if @earlier.is_unreadable { @is_unreadable = true }
+      if @earlier.is_unreadable { warnings.show_once(:unreadable) }
       first
     }
     :found(file) => {
       bytes = try await Files.read_bytes(file)
       if json.try_decode<Ledger>(bytes.utf8_lossy()) is some(found) { return found }
-      @is_unreadable = true
+      warnings.show_once(:unreadable)
       _ = await Storage.set_file("logbook.unread", file)
       Ledger(Logbook())
     }
@@ -108,46 +106,10 @@ fn load() -> Ledger? {
 // A turn has come to nothing, which matters only if there was something to save.
 fn fall_short() {
   @posted = outbox.notes()
-  if not (@posted + @unposted).all(each => @saved.has(each)) { @has_failed = true }
-}
-
-pub action ask_to_clear() {
-  skip if running
-
-  detail = "Its entries and records will be gone for good."
-  if await dialog.confirm(
-    "Clear the logbook?",
-    detail: detail,
-    accept: "Clear it",
-    is_destructive: true,
-  ) {
-    clear()
+  if not (@posted + @unposted).all(each => @saved.has(each)) {
+    @has_failed = true
+    warnings.show_once(:unsaved)
   }
 }
 
 pub fn clear() { make(:cleared) }
-
-var has_said_unsaved = false
-var has_said_unread = false
-
-task say_if_unsaved {
-  run while @has_failed and not @has_said_unsaved
-
-  toasts.show(
-    "The logbook can't be saved, so new entries will go when you leave.",
-    kind: :warning,
-    duration: 10s,
-  )
-  @has_said_unsaved = true
-}
-
-task say_if_unread {
-  run while @is_unreadable and not @has_said_unread
-
-  toasts.show(
-    "The saved logbook couldn't be read, so this is a fresh one.",
-    kind: :warning,
-    duration: 10s,
-  )
-  @has_said_unread = true
-}

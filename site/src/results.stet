@@ -1,6 +1,7 @@
-// The logbook's records and entries.
+// Shows the logbook's records and entries, with the buttons for Clear and Tune like this.
 import json
 import extra/data_table { Query }
+import widgets/dialog
 import widgets/toasts
 import ./bench
 import ./collar { Finish }
@@ -14,7 +15,7 @@ pub view Results() {
     <header>
       <h2>"Logbook"</h2>
       <p>"A record is the quickest run from the top, alone on its pole, with ten pecks or more."</p>
-      <button class="small" on.click={journal.ask_to_clear()}>"Clear"</button>
+      <button class="small" on.click={ask_to_clear()}>"Clear"</button>
     </header>
     <ul class="records" aria-label="Records">
       for finish in Finish.all {
@@ -23,6 +24,20 @@ pub view Results() {
     </ul>
     <Entries/>
   </div>
+}
+
+action ask_to_clear() {
+  skip if running
+
+  detail = "Its entries and records will be gone for good."
+  if await dialog.confirm(
+    "Clear the logbook?",
+    detail: detail,
+    accept: "Clear it",
+    is_destructive: true,
+  ) {
+    journal.clear()
+  }
 }
 
 view Record(finish: Finish, best: Run?) {
