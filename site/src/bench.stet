@@ -62,7 +62,7 @@ fn step_ticks(ticks: Int) {
 }
 
 // A run can end in a step, or when a bird is hung beneath the runner.
-fn log_ended_runs() { journal.note(@timed.take_ended()) }
+fn log_ended_runs() { journal.add_runs(@timed.take_ended()) }
 
 task turn_poles_that_have_run_down {
   run while @keeps_turning and not @is_paused

@@ -1,5 +1,5 @@
-// The logbook as the browser keeps it. A window posts each change as a note, and then the windows
-// take turns to enter the notes in the saved ledger.
+// Keeps this window's logbook in step with the saved one. Each change goes in the outbox as a note,
+// and then the windows take turns to enter the outbox's notes in the saved ledger.
 import browser
 import page
 import storage
@@ -7,48 +7,44 @@ import ./ledger { Change, Note }
 import ./ledger_file
 import ./outbox
 import ./run { Run }
-import ./storage_keys
+import ./storage_keys { ledger_key, watched_prefix }
 import ./warnings
 
+// The ledger as this window last loaded or saved it.
 var saved = ledger_file.first_ledger()
 
-// The notes that may not be in the saved ledger yet. Only this window has the unposted ones.
-var posted: List<Note> = []
-var unposted: List<Note> = []
-
+// What the page shows. A change is in it at once, whether or not it has been saved.
 pub live book = {
   var shown = copy @saved
-  shown.enter_all(@posted + @unposted)
+  shown.enter_all(outbox.waiting)
   copy shown.book
 }
 
 var last_stamp = 0
-var is_behind = true
-var has_failed = false
+var needs_turn = true
 
-live other_windows = storage.watch(storage_keys.watched_prefix, on.outside_change: @is_behind = true)
+live other_windows = storage.watch(watched_prefix, on.outside_change: @needs_turn = true)
 
-pub fn note(runs: [Run]) {
-  if not runs.is_empty() { make(:ended(runs)) }
+pub fn add_runs(runs: [Run]) {
+  if not runs.is_empty() { write_note(:ended(runs)) }
 }
 
-fn make(take change: Change) {
+pub fn clear() { write_note(:cleared) }
+
+fn write_note(take change: Change) {
   // A note comes after any Clear that this window knows of, even if the clock has been put back.
   @last_stamp = max(Clock.now().ms(), max(@last_stamp, @saved.cleared_at) + 1)
-  made = Note { id: page.uuid(), stamp: @last_stamp, change }
-
-  // Nothing empties the outbox while the ledger can't be saved.
-  if not @has_failed and outbox.post(made) { @posted.push(made) } else { @unposted.push(made) }
-  @is_behind = true
+  outbox.add(Note { id: page.uuid(), stamp: @last_stamp, change })
+  @needs_turn = true
 }
 
-task keep_up {
+task take_turns {
   loop {
-    await until @is_behind
-    @is_behind = false
+    await until @needs_turn
+    @needs_turn = false
     if navigator.supports("locks") {
-      await navigator.locks.request(storage_keys.ledger, _ => await take_turn(notes_left: 0)) catch _ {
-        fall_short()
+      await navigator.locks.request(ledger_key, _ => await take_turn(notes_left: 0)) catch _ {
+        handle_failed_turn()
       }
     } else {
       // Plain http has no locks, so one window's save may undo another's. The latest notes are left
@@ -58,28 +54,25 @@ task keep_up {
   }
 }
 
+// Loads the ledger, enters any notes that it lacks, and saves it.
 fn take_turn(notes_left: Size) {
-  var latest = await ledger_file.load() else return fall_short()
-  @posted = outbox.notes()
-  (entering, notes) = (copy @posted, @posted + @unposted)
+  var latest = await ledger_file.load() else return handle_failed_turn()
+  outbox.read_again()
   @saved = latest
-  if not notes.all(each => latest.has(each)) {
-    latest.enter_all(notes)
-    if not await ledger_file.save(latest) { return fall_short() }
-    (@saved, @has_failed) = (latest, false)
+  if not outbox.is_all_in(latest) {
+    latest.enter_all(outbox.waiting)
+    if not await ledger_file.save(latest) { return handle_failed_turn() }
+    @saved = latest
+    outbox.resume_posting()
   }
 
-  @unposted.retain(each => not latest.has(each))
-  for each in entering[..max(entering.size - notes_left, 0)] { outbox.discard(each) }
+  outbox.discard_entered(latest, notes_left)
 }
 
-// A turn has come to nothing, which matters only if there was something to save.
-fn fall_short() {
-  @posted = outbox.notes()
-  if not (@posted + @unposted).all(each => @saved.has(each)) {
-    @has_failed = true
-    warnings.show_once(:unsaved)
-  }
+// A turn that comes to nothing matters only if there was something to save.
+fn handle_failed_turn() {
+  outbox.read_again()
+  if outbox.is_all_in(@saved) { return }
+  outbox.stop_posting()
+  warnings.show_once(:unsaved)
 }
-
-pub fn clear() { make(:cleared) }

@@ -76,6 +76,9 @@ pub fn Ledger.enter_all(edit self, notes: [Note]) {
   claim @entered.size <= 200 + notes.size
 
   for note in notes.sorted_by(note => note.stamp) { @enter(note) }
+
+  // The oldest ids are dropped, so that the ledger stops growing. One of those may belong to a note
+  // that's still about, which the next turn would then count again. So any such id is put back.
   @entered.remove_range(0, max(@entered.size - ids_kept, 0))
   for note in notes {
     if not @has(note) { @entered.push(note.id) }

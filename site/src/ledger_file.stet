@@ -5,11 +5,11 @@ import json
 import storage
 import ./ledger { Ledger }
 import ./logbook { Logbook }
-import ./storage_keys
+import ./storage_keys { ledger_key, old_logbook_key, unreadable_ledger_key }
 import ./warnings
 
 // The first ledger begins with this, and it's removed once that ledger has been saved.
-live old_logbook = storage.slot(storage_keys.old_logbook, Logbook(), shows_notice: false)
+live old_logbook = storage.slot(old_logbook_key, Logbook(), shows_notice: false)
 
 // What the ledger is until one has been saved.
 pub fn first_ledger() -> Ledger { Ledger(@old_logbook.value) }
@@ -18,7 +18,7 @@ pub fn first_ledger() -> Ledger { Ledger(@old_logbook.value) }
 pub fn load() -> Ledger? {
   // Another window may carry the old logbook over and remove it, while this one waits for the file.
   first = first_ledger()
-  match await Storage.get_file(storage_keys.ledger) {
+  match await Storage.get_file(ledger_key) {
     :missing => {
       if @old_logbook.is_unreadable { warnings.show_once(:unreadable) }
       first
@@ -27,7 +27,7 @@ pub fn load() -> Ledger? {
       bytes = try await Files.read_bytes(file)
       if json.try_decode<Ledger>(bytes.utf8_lossy()) is some(found) { return found }
       warnings.show_once(:unreadable)
-      _ = await Storage.set_file(storage_keys.unreadable_ledger, file)
+      _ = await Storage.set_file(unreadable_ledger_key, file)
       Ledger(Logbook())
     }
     :failed(_) => none
@@ -37,7 +37,7 @@ pub fn load() -> Ledger? {
 // Returns false if the browser won't keep it.
 pub fn save(latest: Ledger) -> Bool {
   file = File([json.encode(latest)], "logbook.json")
-  if not await Storage.set_file(storage_keys.ledger, file) { return false }
-  if @old_logbook.found is not none { _ = Storage.set(:local, storage_keys.old_logbook, none) }
+  if not await Storage.set_file(ledger_key, file) { return false }
+  if @old_logbook.found is not none { _ = Storage.set(:local, old_logbook_key, none) }
   true
 }

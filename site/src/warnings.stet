@@ -2,8 +2,8 @@
 import widgets/toasts
 
 pub table Warning | message: Str {
-  unsaved | "The logbook can't be saved, so new entries will go when you leave."
-  unreadable | "The saved logbook couldn't be read, so this is a fresh one."
+  unsaved         | "The logbook can't be saved, so new entries will go when you leave."
+  unreadable      | "The saved logbook couldn't be read, so this is a fresh one."
 }
 
 var shown: List<Warning> = []
